@@ -1,0 +1,143 @@
+// Who sits where in one room, and which spare desk suits a candidate best.
+
+pub type Position = Int where 1 <= it <= 1_000_000
+
+// Where a desk stands, and what it offers. An aisle is a row or a column with no desks.
+pub data Place {
+  name: Text,
+  row: Position,
+  column: Position,
+  circuit: Text,
+  access: List<Text> = [],
+}
+
+// What a room needs to know to seat someone. `id` is their position in the plan.
+pub data Candidate { id: Int, variant: Text, needs: List<Text> = [] }
+
+pub type Objection = taken | lacks(need: Text) | same_variant_at(desk: Int)
+
+// A desk is known by its position in `places`.
+pub type Seating { pub readonly places: List<Place>, pub readonly occupants: List<Candidate?> }
+  claim @occupants.size == @places.size
+  // Everyone's desk meets their needs.
+  claim every desk, occupant in @occupants {
+    if occupant is some(seated) { serves(@places[desk], seated) }
+  }
+  // No two neighbors have the same paper.
+  claim every one in 0..@places.size {
+    every other in 0..@places.size {
+      if one != other and @occupants[one] is some(a) and @occupants[other] is some(b) {
+        not (a.variant == b.variant and touches(@places[one], @places[other]))
+      }
+    }
+  }
+
+pub spec fn serves(place: Place, candidate: Candidate) -> Bool {
+  every need in candidate.needs { place.access.has(need) }
+}
+
+pub spec fn touches(a: Place, b: Place) -> Bool {
+  a.row - 1 <= b.row <= a.row + 1 and a.column - 1 <= b.column <= a.column + 1
+}
+
+pub spec fn Seating.suits(self, desk: Int, candidate: Candidate) -> Bool {
+  0 <= desk < @places.size
+    and @occupants[desk] is none
+    and serves(@places[desk], candidate)
+    and every other, occupant in @occupants {
+      if occupant is some(neighbor) {
+        not (neighbor.variant == candidate.variant and touches(@places[desk], @places[other]))
+      }
+    }
+}
+
+// Counts a diagonal step as one, so adjoining desks are one step apart.
+fn Place.steps_to(self, other: Place) -> Int {
+  max((@row - other.row).abs(), (@column - other.column).abs())
+}
+
+pub fn Seating.new(take places: List<Place>) -> Seating {
+  claim result.places == old places
+  claim every occupant in result.occupants { occupant is none }
+
+  occupants = List<Candidate?>.filled(places.size, none)
+  Seating { places, occupants }
+}
+
+// Says why the candidate can't have this desk, if they can't.
+pub fn Seating.objection(self, desk: Int, candidate: Candidate) -> Objection? {
+  require 0 <= desk < @places.size
+  claim (result is none) == @suits(desk, candidate)
+
+  if @occupants[desk] is not none { return :taken }
+  place = @places[desk]
+  for need in candidate.needs {
+    if not place.access.has(need) { return :lacks(need) }
+  }
+
+  for other, occupant in @occupants {
+    neighbor = occupant else continue
+    if place.steps_to(@places[other]) <= 1 and neighbor.variant == candidate.variant {
+      return :same_variant_at(other)
+    }
+  }
+
+  none
+}
+
+pub fn Seating.seat(edit self, desk: Int, candidate: Candidate) {
+  proved require @suits(desk, candidate)
+  claim @places == old @places and @occupants[desk] == candidate
+  claim every other, was in old @occupants { other == desk or @occupants[other] == was }
+
+  @occupants[desk] = candidate
+}
+
+pub fn Seating.vacate(edit self, desk: Int) {
+  claim @places == old @places and @occupants[desk] is none
+  claim every other, was in old @occupants { other == desk or @occupants[other] == was }
+
+  @occupants[desk] = none
+}
+
+// What a room server has seen of its machines.
+pub data Health { is_working: List<Bool>, failed_circuits: Set<Text> }
+
+// Picks a working desk that suits the candidate. `from` is the desk that they lost in this room.
+pub fn Seating.choose(self, candidate: Candidate, from: Int?, health: Health) -> Int? {
+  claim if result is some(desk) { @suits(desk, candidate) and health.is_working[desk] }
+
+  // Nobody is turned away while a working desk would suit them.
+  claim if result is none {
+    every desk in 0..@places.size { not (health.is_working[desk] and @suits(desk, candidate)) }
+  }
+
+  var best: Int? = none
+  for desk in 0..@places.size {
+    if not health.is_working[desk] or @objection(desk, candidate) is not none { continue }
+    if best is some(rival)
+        and @drawbacks(rival, candidate, from, health)
+          <= @drawbacks(desk, candidate, from, health) {
+      continue
+    }
+
+    best = desk
+  }
+
+  best
+}
+
+// Ranks a desk, with the worst drawback first. Taking equipment that someone else may need can
+// leave them with no desk at all, while a weak circuit only risks another move.
+fn Seating.drawbacks(
+  self,
+  desk: Int,
+  candidate: Candidate,
+  from: Int?,
+  health: Health,
+) -> (Int, Bool, Int) {
+  place = @places[desk]
+  unneeded = place.access.count(feature => not candidate.needs.has(feature))
+  walk = if from is some(lost) { place.steps_to(@places[lost]) } else { 0 }
+  (unneeded, health.failed_circuits.has(place.circuit), walk)
+}
