@@ -1,0 +1,122 @@
+// Reads the staff's plan of the exam: its sections, the rooms and who starts where.
+import json { Json }
+import unicode
+import ./seating { Candidate, Place, Seating }
+import ./sheet { Millis, Sheet }
+
+type Minutes = Int where 1 <= it <= 1440
+type ExtraMinutes = Int where 0 <= it <= 1440
+type Questions = Int where 1 <= it <= 1000
+
+pub data Section { name: Text, questions: Questions }
+
+// A server with no circuit has a battery, and runs through any power cut.
+pub data Room { name: Text, server_circuit: Text? = none, desks: List<Place> }
+
+data Entry {
+  name: Text,
+  variant: Text,
+  desk: Text,
+  needs: List<Text> = [],
+  extra_minutes: ExtraMinutes = 0,
+}
+
+data PlanFile {
+  minutes: Minutes,
+  sections: List<Section>,
+  rooms: List<Room>,
+  candidates: List<Entry>,
+}
+
+PlanFile is Json
+
+// A room's position in the plan, and a desk's position in that room.
+pub data DeskId { room: Int, desk: Int }
+
+pub data Entrant { name: Text, candidate: Candidate, allowance: Millis, start: DeskId }
+
+// Only `read` makes one, so its names are distinct and its starting desks keep the seating rules.
+pub type Plan {
+  pub readonly sections: List<Section>,
+  pub readonly rooms: List<Room>,
+  pub readonly entrants: List<Entrant>,
+  desk_ids: Map<Text, DeskId>,
+}
+
+// Something wrong with a file that the staff wrote.
+pub data Mistake { message: Text }
+
+pub fn Plan.read(contents: [u8]) -> Plan {
+  file = json.decode_strict<PlanFile>(contents) catch e { fail Mistake { message: "{e}" } }
+  if file.sections.is_empty() { fail Mistake { message: "the exam has no sections" } }
+  check_distinct("rooms", file.rooms.map(room => room.name))
+  check_distinct("candidates", file.candidates.map(entry => entry.name))
+  desk_ids = index_desks(file.rooms)
+
+  var entrants = List<Entrant>()
+  for id, entry in file.candidates {
+    start = desk_ids.get(entry.desk)
+      else fail Mistake { message: "{entry.name} starts at {entry.desk}, which no room has" }
+
+    // "a" and "A " are the same paper, and mustn't end up side by side.
+    candidate = Candidate { id, variant: unicode.name_key(entry.variant), needs: entry.needs }
+    allowance = (file.minutes + entry.extra_minutes) * 60_000
+    entrants.push(Entrant { name: entry.name, candidate, allowance, start })
+  }
+
+  check_starting_desks(file.rooms, entrants)
+  Plan { sections: file.sections, rooms: file.rooms, entrants, desk_ids }
+}
+
+pub fn Plan.find_desk(self, name: Str) -> DeskId? { @desk_ids.get(name) }
+
+pub fn Plan.place(self, id: DeskId) -> read Place { @rooms[id.room].desks[id.desk] }
+
+pub fn Plan.blank_sheet(self, entrant: Entrant) -> Sheet {
+  Sheet.blank(@sections.map(section => Size(section.questions)), entrant.allowance)
+}
+
+fn check_distinct(what: Str, names: [Text]) {
+  var seen = Set<Text>()
+  for name in names {
+    if seen.has(name) { fail Mistake { message: "two {what} are named {name}" } }
+    seen.add(name)
+  }
+}
+
+fn index_desks(rooms: [Room]) -> Map<Text, DeskId> {
+  var ids = Map<Text, DeskId>(), standing = Map<(Int, Int, Int), Text>()
+  for room, layout in rooms {
+    for desk, place in layout.desks {
+      if ids.has(place.name) { fail Mistake { message: "two desks are named {place.name}" } }
+      spot = (room, Int(place.row), Int(place.column))
+      if standing.get(spot) is some(other) {
+        fail Mistake { message: "desks {other} and {place.name} stand in the same spot" }
+      }
+
+      ids[place.name] = DeskId { room, desk }
+      standing[spot] = place.name
+    }
+  }
+
+  ids
+}
+
+fn check_starting_desks(rooms: [Room], entrants: [Entrant]) {
+  var floors = rooms.map(room => Seating(room.desks))
+  for entrant in entrants {
+    edit floor = floors[entrant.start.room]
+    desk = entrant.start.desk
+    if floor.objection(desk, entrant.candidate) is some(objection) {
+      reason = match objection {
+        :taken => "someone else starts there"
+        :lacks(need) => "it doesn't offer {need}"
+        :same_variant_at(other) => "it adjoins {floor.places[other].name}, with the same variant"
+      }
+
+      fail Mistake { message: "{entrant.name} can't start at {floor.places[desk].name}: {reason}" }
+    }
+
+    floor.seat(desk, entrant.candidate)
+  }
+}
