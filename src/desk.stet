@@ -1,0 +1,179 @@
+// The rules that an exam computer follows.
+import ./protocol { Reply, Report, lease, report_interval }
+import ./sheet { Choice, Millis, Sheet, carries_on }
+
+pub type Input =
+  | timer
+  | reply(Reply)
+  | sign_in(candidate: Int)
+  | answer(question: Int, choice: Choice?)
+  | close_section
+
+// The paper is visible, and the clock runs, only while the desk is `working`.
+pub type Mode = awaiting_sign_in | working | paused
+
+pub data ShownAnswer { choice: Choice?, is_saved: Bool }
+
+pub data Screen {
+  candidate: Int,
+  mode: Mode,
+  answers: List<ShownAnswer>,
+  closed: Int,
+  used: Millis,
+  remaining: Millis,
+}
+
+// One candidate's stay at a desk. `saved` is the latest sheet that the server has sent back.
+type Sitting {
+  candidate: Int,
+  draft: Sheet,
+  saved: Sheet,
+  lease_ends: Millis,
+  is_signed_in: Bool = false,
+}
+  claim carries_on(@saved, @draft)
+
+// A close has to be saved before the next section opens. Otherwise a failure could reopen a section
+// for someone who has already seen the next one.
+fn Sitting.is_working(self, now: Millis) -> Bool {
+  @is_signed_in
+    and now < @lease_ends
+    and @draft.closed == @saved.closed
+    and not @draft.is_finished()
+}
+
+fn Sitting.run_clock(edit self, from: Millis, to: Millis) {
+  require from <= to
+
+  if @is_working(from) { @draft.spend(min(to, @lease_ends) - from) }
+}
+
+fn Sitting.confirm(edit self, saved: Sheet, lease_ends: Millis) {
+  if saved.follows(@saved) and @draft.follows(saved) { @saved = saved }
+  @lease_ends = max(@lease_ends, lease_ends)
+}
+
+// `now` is the time of the latest input, counted from the desk's own start.
+pub type Desk {
+  pub readonly boot: Int,
+  term: Int = 0,
+  now: Millis = 0,
+  next_report: Millis = 0,
+  sitting: Sitting? = none,
+}
+
+pub fn Desk.new(boot: Int) -> Desk { Desk { boot } }
+
+// Takes one input, and returns the report to send, if one is due.
+pub fn Desk.handle(edit self, now: Millis, input: Input) -> Report? {
+  require now >= @now
+
+  // A desk's idea of what's saved only ever comes from the server, in a reply to this boot.
+  claim if @sitting is some(sitting) {
+    (old @sitting is some(was)
+        and sitting.saved == was.saved
+        and sitting.candidate == was.candidate)
+      or (input is :reply(reply)
+        and reply.boot == @boot
+        and reply.term == @term
+        and reply.exam is some(exam)
+        and sitting.saved == exam.sheet)
+  }
+
+  claim @term >= old @term
+  claim if @term == old @term and old @sitting is some(was) {
+    @sitting is some(sitting)
+      and carries_on(was.saved, sitting.saved)
+      // Once its lease has run out, a desk takes no answers and charges no time.
+      and (now < was.lease_ends or sitting.draft.answers == was.draft.answers)
+      and sitting.draft.used - was.draft.used <= max(min(now, was.lease_ends) - old @now, 0)
+  }
+
+  var has_news = false
+  if edit @sitting is some(sitting) {
+    was_finished = sitting.draft.is_finished()
+    sitting.run_clock(@now, now)
+    has_news = sitting.take_key(now, input) or sitting.draft.is_finished() != was_finished
+  }
+
+  @now = now
+  if input is :reply(reply) { @take_reply(reply) }
+  if not has_news and now < @next_report { return none }
+  @next_report = now + report_interval
+  Report { boot: @boot, term: @term, sent_at: now, sheet: @sitting?.draft }
+}
+
+// Returns whether the sheet changed.
+fn Sitting.take_key(edit self, now: Millis, input: Input) -> Bool {
+  match input {
+    :sign_in(candidate) => if candidate == @candidate { @is_signed_in = true }
+    :answer(question, choice) => return @is_working(now) and @draft.answer(question, choice)
+    :close_section => if @is_working(now) {
+      @draft.close_section()
+      return true
+    }
+    :timer | :reply(_) => {}
+  }
+
+  false
+}
+
+fn Desk.take_reply(edit self, reply: Reply) {
+  if reply.boot != @boot or reply.term < @term { return }
+
+  // Counting from when the report was sent means that a reply gains nothing by being late.
+  lease_ends = reply.sent_at + lease
+  if reply.term > @term {
+    @term = reply.term
+    @sitting = reply.exam.map(exam => {
+      Sitting { candidate: exam.candidate, draft: exam.sheet, saved: exam.sheet, lease_ends }
+    })
+  } else if edit @sitting is some(sitting) and reply.exam is some(exam) {
+    sitting.confirm(exam.sheet, lease_ends)
+  }
+}
+
+// When the desk next needs a `:timer`: to report, or because its lease or the exam ends.
+pub fn Desk.wake_at(self) -> Millis {
+  if @sitting is some(sitting) and sitting.is_working(@now) {
+    return min(@next_report, min(sitting.lease_ends, @now + sitting.draft.remaining()))
+  }
+
+  @next_report
+}
+
+// A desk with no exam has a blank screen.
+pub fn Desk.screen(self) -> Screen? {
+  claim (result is none) == (@sitting is none)
+  claim if result is some(screen) and @sitting is some(sitting) {
+    screen.used + screen.remaining == sitting.saved.allowance
+      and screen.closed == sitting.saved.closed
+      and every question, shown in screen.answers {
+        if shown.is_saved { shown.choice == sitting.saved.answers[question].choice }
+      }
+  }
+
+  sitting = try @sitting
+  Sitting { draft, saved, .. } = sitting
+  answers = List.filled_by(draft.answers.size, question => {
+    answer = draft.answers[question]
+    ShownAnswer { choice: answer.choice, is_saved: answer == saved.answers[question] }
+  })
+
+  mode: Mode = if sitting.is_working(@now) {
+    :working
+  } else if sitting.is_signed_in {
+    :paused
+  } else {
+    :awaiting_sign_in
+  }
+
+  Screen {
+    candidate: sitting.candidate,
+    mode,
+    answers,
+    closed: saved.closed,
+    used: draft.used,
+    remaining: draft.remaining(),
+  }
+}

@@ -1,0 +1,26 @@
+// What the nodes say to each other, and the timing that they agree on.
+//
+// No two nodes share a clock. Each counts from its own start, and only the rates have to agree.
+import ./sheet { Millis, Sheet }
+
+// A desk reports this often, and also at each change. That's how a lost save is sent again.
+pub const report_interval = 2_000
+
+// A desk works for this long after sending a report that the server answered, and then pauses.
+pub const lease = 15_000
+
+// A server gives up a desk that has been silent for this long. It has to be longer than the lease,
+// so that a desk that's only cut off has stopped before its candidate is moved.
+pub const silence_limit = 20_000
+
+// From a desk to its room's server. `boot` counts the desk's restarts, and is the only thing that a
+// desk keeps through one. `term` is the latest that the desk has been told.
+pub data Report { boot: Int, term: Int, sent_at: Millis, sheet: Sheet? }
+
+// The server's answer to a Report, whose `boot` and `sent_at` it repeats. The server starts a new
+// `term` whenever it takes an exam from the desk or gives it one, and saves nothing from an old
+// term.
+pub data Reply { boot: Int, term: Int, sent_at: Millis, exam: Exam? }
+
+// The exam that belongs on a desk, as it is on the server's disk.
+pub data Exam { candidate: Int, sheet: Sheet }
