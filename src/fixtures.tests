@@ -1,5 +1,6 @@
 // A small center that the tests share.
 import ./plan { Plan }
+import ./sheet { Choice, Sheet }
 
 // North:  N1 Asha   N2 Bilal  N3 Charu (wheelchair)    on the circuit "front"
 //         N4        N5        N6                       on the circuit "middle"
@@ -36,3 +37,10 @@ pub const small_plan = """
   """
 
 pub fn small_center() -> Plan { Plan.read(small_plan) }
+
+// The sheet after answering its first question and working for a second.
+pub fn worked_on(take sheet: Sheet, choice: Choice) -> Sheet {
+  expect sheet.answer(0, choice)
+  sheet.spend(1000)
+  sheet
+}

@@ -1,0 +1,149 @@
+// What a room server keeps on its disk: each candidate's sheet, and which desk may write to it.
+import ./protocol { Exam, Report }
+import ./seating { Candidate, Place, Seating }
+import ./sheet { Sheet, carries_on }
+
+// `turn` orders the queue, and `from` is the desk that the candidate lost in this room.
+pub data Wait { turn: Int, from: Int? }
+
+pub type Custody = waiting(Wait) | seated(desk: Int) | finished
+
+pub data Record { candidate: Candidate, sheet: Sheet, custody: Custody }
+
+// The only boot and term of a desk whose saves count.
+pub data Grant { boot: Int = 0, term: Int = 0 }
+
+pub type Ledger {
+  pub readonly seating: Seating,
+  pub readonly grants: List<Grant>,
+  pub readonly records: Map<Int, Record> = Map(),
+  next_turn: Int = 0,
+}
+  claim @grants.size == @seating.places.size
+  // The seating and the records agree, so nobody has two desks in this room.
+  claim every desk, occupant in @seating.occupants {
+    if occupant is some(seated) {
+      @records.get(seated.id) is some(record) and record.custody == :seated(desk)
+    }
+  }
+  claim every id, record in @records {
+    record.candidate.id == id
+      and if record.custody is :seated(desk) {
+        0 <= desk < @grants.size and @seating.occupants[desk] == record.candidate
+      }
+  }
+  claim every method { keeps_work(old self, self) and fences(old self, self) }
+
+// No sheet is dropped or set back.
+pub spec fn keeps_work(before: Ledger, after: Ledger) -> Bool {
+  every id, was in before.records {
+    after.records.get(id) is some(record) and carries_on(was.sheet, record.sheet)
+  }
+}
+
+// A desk that changes hands gets a new term, and no term is used again.
+spec fn fences(before: Ledger, after: Ledger) -> Bool {
+  after.grants.size == before.grants.size and every desk, was in before.grants {
+    after.grants[desk].term > was.term
+      or (after.grants[desk] == was
+        and after.seating.occupants[desk] == before.seating.occupants[desk])
+  }
+}
+
+pub fn Ledger.new(places: [Place]) -> Ledger {
+  Ledger { seating: Seating(copy places), grants: List.filled(places.size, Grant {}) }
+}
+
+// Adds a candidate to the queue for a desk.
+pub fn Ledger.enroll(edit self, candidate: Candidate, sheet: Sheet) {
+  require not @records.has(candidate.id)
+
+  custody = Custody.waiting(Wait { turn: @next_turn, from: none })
+  @records[candidate.id] = Record { candidate, sheet, custody }
+  @next_turn += 1
+}
+
+pub fn Ledger.seat(edit self, id: Int, desk: Int) {
+  require @records.get(id) is some(record)
+    and record.custody is :waiting(_)
+    and @seating.objection(desk, record.candidate) is none
+  claim @records[id].custody == :seated(desk) and @records[id].sheet == (old @records)[id].sheet
+
+  @seating.seat(desk, @records[id].candidate)
+  @records[id].custody = :seated(desk)
+  @grants[desk].term += 1
+}
+
+// Takes the exam away from a desk, and queues its candidate with the last sheet that was saved.
+pub fn Ledger.interrupt(edit self, desk: Int) {
+  require @seating.occupants[desk] is not none
+  claim every id, was in old @records { @records[id].sheet == was.sheet }
+
+  candidate = @seating.occupants[desk] else panic("the desk has an occupant")
+  @records[candidate.id].custody = :waiting(Wait { turn: @next_turn, from: desk })
+  @next_turn += 1
+  @seating.vacate(desk)
+  @grants[desk].term += 1
+}
+
+// A desk that has restarted has forgotten its exam. A new term makes it load the saved one.
+pub fn Ledger.note_restart(edit self, desk: Int, boot: Int) {
+  @grants[desk] = Grant { boot, term: @grants[desk].term + 1 }
+}
+
+// Saves a report's sheet. If the exam is over, frees the desk and returns whose it was.
+pub fn Ledger.save(edit self, desk: Int, report: Report) -> Int? {
+  // A machine that has lost its exam, or restarted since, can't change anything.
+  claim if report.boot != (old @grants)[desk].boot or report.term != (old @grants)[desk].term {
+    identical(self, old self)
+  }
+
+  // A desk writes only to the sheet of the candidate who is seated at it.
+  claim every id, was in old @records { was.custody == :seated(desk) or @records[id] == was }
+
+  // A newer sheet from the right desk is always saved.
+  claim if (old @grants)[desk] == (Grant { boot: report.boot, term: report.term })
+      and (old @seating).occupants[desk] is some(candidate)
+      and report.sheet is some(sheet)
+      and carries_on((old @records)[candidate.id].sheet, sheet) {
+    @records[candidate.id].sheet == sheet
+  }
+
+  grant = @grants[desk]
+  if report.boot != grant.boot or report.term != grant.term { return none }
+  id = try @seating.occupants[desk]?.id
+  sheet = try report.sheet
+  if not sheet.follows(@records[id].sheet) { return none }
+
+  @records[id].sheet = sheet
+  if not sheet.is_finished() { return none }
+  @records[id].custody = :finished
+  @seating.vacate(desk)
+  @grants[desk].term += 1
+  id
+}
+
+pub fn Ledger.exam_at(self, desk: Int) -> Exam? {
+  claim if result is some(exam) { @has_saved(desk, exam) } else { @seating.occupants[desk] is none }
+
+  id = try @seating.occupants[desk]?.id
+  Exam { candidate: id, sheet: @records[id].sheet }
+}
+
+pub spec fn Ledger.has_saved(self, desk: Int, exam: Exam) -> Bool {
+  @records.get(exam.candidate) is some(record)
+    and record.custody == :seated(desk)
+    and record.sheet == exam.sheet
+}
+
+// Those with the most needs go first, as they have the fewest desks to choose from. Then it's first
+// come, first served.
+pub fn Ledger.queue(self) -> List<(Candidate, Wait)> {
+  var queue = List<(Candidate, Wait)>()
+  for _, record in @records {
+    if record.custody is :waiting(wait) { queue.push((record.candidate, wait)) }
+  }
+
+  queue.sort_by(((candidate, wait)) => (-candidate.needs.size, wait.turn))
+  queue
+}
