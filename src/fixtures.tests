@@ -1,4 +1,5 @@
 // A small center that the tests share.
+import ./ledger { Ledger }
 import ./plan { Plan }
 import ./sheet { Choice, Sheet }
 
@@ -44,3 +45,6 @@ pub fn worked_on(take sheet: Sheet, choice: Choice) -> Sheet {
   sheet.spend(1000)
   sheet
 }
+
+// The north room, with Asha, Bilal and Charu at desks 0, 1 and 2, each in its term 1.
+pub fn north() -> Ledger { small_center().opening_ledgers[0] }

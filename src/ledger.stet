@@ -64,9 +64,8 @@ pub fn Ledger.enroll(edit self, candidate: Candidate, sheet: Sheet) {
 }
 
 pub fn Ledger.seat(edit self, id: Int, desk: Int) {
-  require @records.get(id) is some(record)
-    and record.custody is :waiting(_)
-    and @seating.objection(desk, record.candidate) is none
+  require @records.get(id) is some(record) and record.custody is :waiting(_)
+  proved require @seating.suits(desk, @records[id].candidate)
   claim @records[id].custody == :seated(desk) and @records[id].sheet == (old @records)[id].sheet
 
   @seating.seat(desk, @records[id].candidate)
@@ -138,12 +137,12 @@ pub spec fn Ledger.has_saved(self, desk: Int, exam: Exam) -> Bool {
 
 // Those with the most needs go first, as they have the fewest desks to choose from. Then it's first
 // come, first served.
-pub fn Ledger.queue(self) -> List<(Candidate, Wait)> {
-  var queue = List<(Candidate, Wait)>()
-  for _, record in @records {
-    if record.custody is :waiting(wait) { queue.push((record.candidate, wait)) }
+pub fn Ledger.queue(self) -> List<(Int, Wait)> {
+  var queue = List<(Int, Wait)>()
+  for id, record in @records {
+    if record.custody is :waiting(wait) { queue.push((id, wait)) }
   }
 
-  queue.sort_by(((candidate, wait)) => (-candidate.needs.size, wait.turn))
+  queue.sort_by(((id, wait)) => (-@records[id].candidate.needs.size, wait.turn))
   queue
 }

@@ -1,16 +1,4 @@
-import ./fixtures { small_center, worked_on }
-
-// The north room, with Asha, Bilal and Charu at desks 0, 1 and 2, each in its term 1.
-fn north() -> Ledger {
-  center = small_center()
-  var ledger = Ledger(center.rooms[0].desks)
-  for id, entrant in center.entrants[..3] {
-    ledger.enroll(entrant.candidate, center.blank_sheet(entrant))
-    ledger.seat(id, id)
-  }
-
-  ledger
-}
+import ./fixtures { north, worked_on }
 
 fn saving(sheet: Sheet, boot: Int = 0, term: Int = 1) -> Report {
   Report { boot, term, sent_at: 0, sheet }
@@ -54,5 +42,5 @@ test "a finished exam frees its desk" {
 test "the queue puts access needs first, and then the longest wait" {
   var ledger = north()
   for desk in [1, 0, 2] { ledger.interrupt(desk) }
-  expect ledger.queue().map(((candidate, _)) => candidate.id) == [2, 1, 0]
+  expect ledger.queue().map(((id, _)) => id) == [2, 1, 0]
 }

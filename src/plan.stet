@@ -1,7 +1,8 @@
 // Reads the staff's plan of the exam: its sections, the rooms and who starts where.
 import json { Json }
 import unicode
-import ./seating { Candidate, Place, Seating }
+import ./ledger { Ledger }
+import ./seating { Candidate, Place }
 import ./sheet { Millis, Sheet }
 
 type Minutes = Int where 1 <= it <= 1440
@@ -40,6 +41,7 @@ pub type Plan {
   pub readonly sections: List<Section>,
   pub readonly rooms: List<Room>,
   pub readonly entrants: List<Entrant>,
+  pub readonly opening_ledgers: List<Ledger>,  // What each room's server starts with.
   desk_ids: Map<Text, DeskId>,
 }
 
@@ -64,17 +66,13 @@ pub fn Plan.read(contents: [u8]) -> Plan {
     entrants.push(Entrant { name: entry.name, candidate, allowance, start })
   }
 
-  check_starting_desks(file.rooms, entrants)
-  Plan { sections: file.sections, rooms: file.rooms, entrants, desk_ids }
+  opening_ledgers = seat_entrants(file, entrants)
+  Plan { sections: file.sections, rooms: file.rooms, entrants, opening_ledgers, desk_ids }
 }
 
 pub fn Plan.find_desk(self, name: Str) -> DeskId? { @desk_ids.get(name) }
 
 pub fn Plan.place(self, id: DeskId) -> read Place { @rooms[id.room].desks[id.desk] }
-
-pub fn Plan.blank_sheet(self, entrant: Entrant) -> Sheet {
-  Sheet.blank(@sections.map(section => Size(section.questions)), entrant.allowance)
-}
 
 fn check_distinct(what: Str, names: [Text]) {
   var seen = Set<Text>()
@@ -102,21 +100,27 @@ fn index_desks(rooms: [Room]) -> Map<Text, DeskId> {
   ids
 }
 
-fn check_starting_desks(rooms: [Room], entrants: [Entrant]) {
-  var floors = rooms.map(room => Seating(room.desks))
+fn seat_entrants(file: PlanFile, entrants: [Entrant]) -> List<Ledger> {
+  questions = file.sections.map(section => Size(section.questions))
+  var ledgers = file.rooms.map(room => Ledger(room.desks))
   for entrant in entrants {
-    edit floor = floors[entrant.start.room]
+    edit ledger = ledgers[entrant.start.room]
+    id = entrant.candidate.id
     desk = entrant.start.desk
-    if floor.objection(desk, entrant.candidate) is some(objection) {
+    ledger.enroll(entrant.candidate, Sheet.blank(questions, entrant.allowance))
+    if ledger.seating.objection(desk, entrant.candidate) is some(objection) {
+      places = ledger.seating.places
       reason = match objection {
         :taken => "someone else starts there"
         :lacks(need) => "it doesn't offer {need}"
-        :same_variant_at(other) => "it adjoins {floor.places[other].name}, with the same variant"
+        :same_variant_at(other) => "it adjoins {places[other].name}, with the same variant"
       }
 
-      fail Mistake { message: "{entrant.name} can't start at {floor.places[desk].name}: {reason}" }
+      fail Mistake { message: "{entrant.name} can't start at {places[desk].name}: {reason}" }
     }
 
-    floor.seat(desk, entrant.candidate)
+    ledger.seat(id, desk)
   }
+
+  ledgers
 }

@@ -11,7 +11,7 @@ test "a plan gives each candidate a desk, and an allowance with their extra time
   expect center.entrants[3].start == DeskId { room: 1, desk: 0 }
   expect center.find_desk("S2") == DeskId { room: 1, desk: 1 }
 
-  blank = center.blank_sheet(center.entrants[2])
+  blank = center.opening_ledgers[0].records[2].sheet
   expect blank.allowance == 720_000
   expect blank.answers.map(answer => answer.section) == [0, 0, 0, 0, 0, 0, 1, 1, 1, 1]
 }

@@ -1,0 +1,137 @@
+// The rules that a room server follows. Its ledger is on disk before anything that a step puts in
+// the outbox is sent. All else is forgotten in a crash.
+import ./ledger { Ledger, keeps_work }
+import ./protocol { Reply, Report, lease, report_interval, silence_limit }
+import ./seating { Health }
+import ./sheet { Millis }
+
+// How often the server needs a `:timer`.
+pub const tick_interval = 1_000
+
+// A spare desk counts as working if it has reported this recently.
+const spare_freshness = 3 * report_interval
+
+// Desks on one circuit fail or return together, but the server notices them up to a report apart.
+// It waits this long before seating anyone, so that it chooses with the whole row in view.
+const gathering_time = report_interval + tick_interval
+
+pub type Input = timer | report(desk: Int, Report)
+
+pub type Message = reply(desk: Int, Reply)
+
+// What the server's console tells the invigilator.
+pub type Notice =
+  | interrupted(candidate: Int)        // Take them from their desk to wait.
+  | seated(candidate: Int, desk: Int)  // Send them to this desk.
+  | reloaded(candidate: Int)           // Their desk restarted, and they can sign in again.
+  | finished(candidate: Int)           // They may leave.
+
+pub data Outbox { messages: List<Message> = [], notices: List<Notice> = [] }
+
+// Times are counted from the server's own start.
+pub type Server {
+  pub readonly ledger: Ledger,
+  heard_at: List<Millis?>,
+  failed_circuits: Set<Text> = Set(),
+  gathering_ends: Millis? = none,
+}
+  claim @heard_at.size == @ledger.grants.size
+  claim every method { keeps_work((old self).ledger, @ledger) }
+
+pub fn Server.new(take ledger: Ledger) -> Server {
+  Server { heard_at: List<Millis?>.filled(ledger.grants.size, none), ledger }
+}
+
+pub fn Server.handle(edit self, now: Millis, input: Input) -> Outbox {
+  // A desk is only ever told that something is saved if it's on the disk.
+  claim every message in result.messages {
+    if message is :reply(desk, reply) and reply.exam is some(exam) { @ledger.has_saved(desk, exam) }
+  }
+
+  // Nobody is taken from a desk whose lease may still be running, unless they have finished.
+  claim every desk, occupant in (old @ledger).seating.occupants {
+    if occupant is some(candidate) and now - ((old @heard_at)[desk] else 0) <= lease {
+      @ledger.seating.occupants[desk] == occupant
+        or @ledger.records[candidate.id].sheet.is_finished()
+    }
+  }
+
+  var outbox = Outbox {}
+  match input {
+    :report(desk, report) => @take_report(now, desk, report, edit outbox)
+    :timer => {
+      @give_up_silent_desks(now, edit outbox)
+      @seat_queue(now, edit outbox)
+    }
+  }
+
+  outbox
+}
+
+fn Server.take_report(edit self, now: Millis, desk: Int, report: Report, edit outbox: Outbox) {
+  boot = @ledger.grants[desk].boot
+  if report.boot < boot { return }
+  if @heard_at[desk] is none or @silence(now, desk) >= silence_limit { @gather(now) }
+  @heard_at[desk] = now
+
+  if report.boot > boot {
+    @ledger.note_restart(desk, report.boot)
+    @distrust_circuit(desk)
+    if @ledger.seating.occupants[desk] is some(candidate) {
+      outbox.notices.push(:reloaded(candidate.id))
+    }
+  }
+
+  if @ledger.save(desk, report) is some(id) { outbox.notices.push(:finished(id)) }
+  term = @ledger.grants[desk].term
+  reply = Reply { boot: report.boot, term, sent_at: report.sent_at, exam: @ledger.exam_at(desk) }
+  outbox.messages.push(:reply(desk, reply))
+}
+
+// A server that has restarted may have granted a lease just before, so it counts from its start.
+fn Server.silence(self, now: Millis, desk: Int) -> Millis { now - (@heard_at[desk] else 0) }
+
+fn Server.distrust_circuit(edit self, desk: Int) {
+  @failed_circuits.add(@ledger.seating.places[desk].circuit)
+}
+
+fn Server.gather(edit self, now: Millis) {
+  if @gathering_ends is none { @gathering_ends = now + gathering_time }
+}
+
+fn Server.give_up_silent_desks(edit self, now: Millis, edit outbox: Outbox) {
+  claim every desk, occupant in (old @ledger).seating.occupants {
+    @ledger.seating.occupants[desk] == occupant or (old self).silence(now, desk) > lease
+  }
+
+  for desk in 0..@heard_at.size {
+    id = @ledger.seating.occupants[desk]?.id else continue
+    if @silence(now, desk) < silence_limit { continue }
+    @ledger.interrupt(desk)
+    @distrust_circuit(desk)
+    @gather(now)
+    outbox.notices.push(:interrupted(id))
+  }
+}
+
+fn Server.health(self, now: Millis) -> Health {
+  is_working = @heard_at.map(heard => heard is some(at) and now - at <= spare_freshness)
+  Health { is_working, failed_circuits: @failed_circuits }
+}
+
+fn Server.seat_queue(edit self, now: Millis, edit outbox: Outbox) {
+  claim every desk, occupant in (old @ledger).seating.occupants {
+    occupant is none or @ledger.seating.occupants[desk] == occupant
+  }
+
+  if @gathering_ends is some(end) and now < end { return }
+  @gathering_ends = none
+
+  health = @health(now)
+  for (id, wait) in @ledger.queue() {
+    candidate = @ledger.records[id].candidate
+    desk = @ledger.seating.choose(candidate, wait.from, health) else continue
+    @ledger.seat(id, desk)
+    outbox.notices.push(:seated(id, desk))
+  }
+}
