@@ -1,14 +1,28 @@
 // What a room server keeps on its disk: each candidate's sheet, and which desk may write to it.
-import ./protocol { Exam, Report }
+import ./protocol { Exam, Report, Transfer }
 import ./seating { Candidate, Place, Seating }
 import ./sheet { Sheet, carries_on }
 
 // `turn` orders the queue, and `from` is the desk that the candidate lost in this room.
 pub data Wait { turn: Int, from: Int? }
 
-pub type Custody = waiting(Wait) | seated(desk: Int) | finished
+pub type Custody =
+  | waiting(Wait)
+  | seated(desk: Int)
+  | finished
+  // That room may or may not have the exam yet, so this one can't take it back.
+  | leaving(room: Int)
+  | gone
 
-pub data Record { candidate: Candidate, sheet: Sheet, custody: Custody }
+// Whether this room is the one in charge of the exam.
+pub fn Custody.is_held(self) -> Bool {
+  match self {
+    :waiting(_) | :seated(_) | :finished => true
+    :leaving(_) | :gone => false
+  }
+}
+
+pub data Record { candidate: Candidate, sheet: Sheet, custody: Custody, hops: Int = 0 }
 
 // The only boot and term of a desk whose saves count.
 pub data Grant { boot: Int = 0, term: Int = 0 }
@@ -33,6 +47,14 @@ pub type Ledger {
       }
   }
   claim every method { keeps_work(old self, self) and fences(old self, self) }
+  // An exam that was handed over comes back only by a later handover.
+  claim every method {
+    every id, was in (old self).records {
+      @records.get(id) is some(record)
+        and record.hops >= was.hops
+        and (was.custody.is_held() or not record.custody.is_held() or record.hops > was.hops)
+    }
+  }
 
 // No sheet is dropped or set back.
 pub spec fn keeps_work(before: Ledger, after: Ledger) -> Bool {
@@ -54,13 +76,47 @@ pub fn Ledger.new(places: [Place]) -> Ledger {
   Ledger { seating: Seating(copy places), grants: List.filled(places.size, Grant {}) }
 }
 
-// Adds a candidate to the queue for a desk.
-pub fn Ledger.enroll(edit self, candidate: Candidate, sheet: Sheet) {
-  require not @records.has(candidate.id)
+// Queues a candidate who starts here or is handed over. Returns false for a repeated handover.
+pub fn Ledger.enroll(edit self, transfer: Transfer) -> Bool {
+  claim result
+    == not ((old @records).get(transfer.candidate.id) is some(was) and was.hops >= transfer.hops)
+  claim if result {
+    @records[transfer.candidate.id].as_transfer() == transfer
+  } else {
+    identical(self, old self)
+  }
+
+  claim @seating == old @seating
+
+  Transfer { candidate, sheet, hops } = transfer
+  if @records.get(candidate.id) is some(was) {
+    if was.hops >= hops { return false }
+    if was.custody.is_held() { panic("an exam can only return to a room that it left") }
+    if not sheet.follows(was.sheet) { panic("an exam returns with the work that it left with") }
+  }
 
   custody = Custody.waiting(Wait { turn: @next_turn, from: none })
-  @records[candidate.id] = Record { candidate, sheet, custody }
+  @records[candidate.id] = Record { candidate, sheet, custody, hops }
   @next_turn += 1
+  true
+}
+
+pub fn Record.as_transfer(self) -> Transfer {
+  Transfer { candidate: @candidate, sheet: @sheet, hops: @hops }
+}
+
+pub fn Ledger.hand_over(edit self, id: Int, room: Int) {
+  require @records.get(id) is some(record) and record.custody is :waiting(_)
+  claim @records[id].sheet == (old @records)[id].sheet and @records[id].custody == :leaving(room)
+
+  @records[id].custody = :leaving(room)
+  @records[id].hops += 1
+}
+
+// The record stays, so that a late copy of an earlier handover is still known to be old.
+pub fn Ledger.confirm_handover(edit self, id: Int, hops: Int) {
+  edit record = @records.get(id) else return
+  if record.custody is :leaving(_) and record.hops == hops { record.custody = :gone }
 }
 
 pub fn Ledger.seat(edit self, id: Int, desk: Int) {

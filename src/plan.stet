@@ -2,6 +2,7 @@
 import json { Json }
 import unicode
 import ./ledger { Ledger }
+import ./protocol { Transfer }
 import ./seating { Candidate, Place }
 import ./sheet { Millis, Sheet }
 
@@ -107,7 +108,8 @@ fn seat_entrants(file: PlanFile, entrants: [Entrant]) -> List<Ledger> {
     edit ledger = ledgers[entrant.start.room]
     id = entrant.candidate.id
     desk = entrant.start.desk
-    ledger.enroll(entrant.candidate, Sheet.blank(questions, entrant.allowance))
+    sheet = Sheet.blank(questions, entrant.allowance)
+    _ = ledger.enroll(Transfer { candidate: entrant.candidate, sheet, hops: 0 })
     if ledger.seating.objection(desk, entrant.candidate) is some(objection) {
       places = ledger.seating.places
       reason = match objection {

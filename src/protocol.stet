@@ -1,6 +1,7 @@
 // What the nodes say to each other, and the timing that they agree on.
 //
 // No two nodes share a clock. Each counts from its own start, and only the rates have to agree.
+import ./seating { Candidate }
 import ./sheet { Millis, Sheet }
 
 // A desk reports this often, and also at each change. That's how a lost save is sent again.
@@ -24,3 +25,14 @@ pub data Reply { boot: Int, term: Int, sent_at: Millis, exam: Exam? }
 
 // The exam that belongs on a desk, as it is on the server's disk.
 pub data Exam { candidate: Int, sheet: Sheet }
+
+// From one room server to another. A `vacancy` promises nothing, so losing one leaves nothing to
+// undo. A room takes any `handover`, and if the desk has gone by then, it seeks another itself.
+pub type Letter =
+  | seeking(Candidate)
+  | vacancy(candidate: Int)
+  | handover(Transfer)
+  | received(candidate: Int, hops: Int)
+
+// `hops` counts this exam's handovers, which tells a repeated one from a new one.
+pub data Transfer { candidate: Candidate, sheet: Sheet, hops: Int }

@@ -1,8 +1,8 @@
 // The rules that a room server follows. Its ledger is on disk before anything that a step puts in
 // the outbox is sent. All else is forgotten in a crash.
 import ./ledger { Ledger, keeps_work }
-import ./protocol { Reply, Report, lease, report_interval, silence_limit }
-import ./seating { Health }
+import ./protocol { Letter, Reply, Report, lease, report_interval, silence_limit }
+import ./seating { Candidate, Health }
 import ./sheet { Millis }
 
 // How often the server needs a `:timer`.
@@ -15,9 +15,9 @@ const spare_freshness = 3 * report_interval
 // It waits this long before seating anyone, so that it chooses with the whole row in view.
 const gathering_time = report_interval + tick_interval
 
-pub type Input = timer | report(desk: Int, Report)
+pub type Input = timer | report(desk: Int, Report) | letter(room: Int, Letter)
 
-pub type Message = reply(desk: Int, Reply)
+pub type Message = reply(desk: Int, Reply) | letter(room: Int, Letter) | to_other_rooms(Letter)
 
 // What the server's console tells the invigilator.
 pub type Notice =
@@ -59,7 +59,11 @@ pub fn Server.handle(edit self, now: Millis, input: Input) -> Outbox {
   var outbox = Outbox {}
   match input {
     :report(desk, report) => @take_report(now, desk, report, edit outbox)
+    :letter(room, letter) => if @take_letter(now, letter, room) is some(answer) {
+      outbox.messages.push(:letter(room, answer))
+    }
     :timer => {
+      outbox.messages = @unconfirmed_handovers()
       @give_up_silent_desks(now, edit outbox)
       @seat_queue(now, edit outbox)
     }
@@ -130,8 +134,60 @@ fn Server.seat_queue(edit self, now: Millis, edit outbox: Outbox) {
   health = @health(now)
   for (id, wait) in @ledger.queue() {
     candidate = @ledger.records[id].candidate
-    desk = @ledger.seating.choose(candidate, wait.from, health) else continue
-    @ledger.seat(id, desk)
-    outbox.notices.push(:seated(id, desk))
+    if @ledger.seating.choose(candidate, wait.from, health) is some(desk) {
+      @ledger.seat(id, desk)
+      outbox.notices.push(:seated(id, desk))
+    } else {
+      outbox.messages.push(:to_other_rooms(:seeking(candidate)))
+    }
   }
+}
+
+fn Server.has_desk_for(self, now: Millis, candidate: Candidate) -> Bool {
+  @ledger.seating.choose(candidate, none, @health(now)) is not none
+}
+
+// Returns the answer to send to that room, if there is one.
+fn Server.take_letter(edit self, now: Millis, letter: Letter, room: Int) -> Letter? {
+  // A handover is acknowledged only once it's on the disk.
+  claim if result is some(:received(id, hops)) {
+    @ledger.records.get(id) is some(record) and record.hops >= hops
+  }
+
+  // An exam is sent as it was saved, and only by a room that has given it up.
+  claim if result is some(:handover(transfer)) {
+    @ledger.records.get(transfer.candidate.id) is some(record)
+      and record.sheet == transfer.sheet
+      and record.custody == :leaving(room)
+  }
+
+  match letter {
+    :seeking(candidate) => if @has_desk_for(now, candidate) { return :vacancy(candidate.id) }
+    :vacancy(id) => {
+      record = try @ledger.records.get(id)
+      if record.custody is not :waiting(_) or @has_desk_for(now, record.candidate) { return none }
+      @ledger.hand_over(id, room)
+      return :handover(@ledger.records[id].as_transfer())
+    }
+    :handover(transfer) => {
+      if @ledger.enroll(transfer) { @gather(now) }
+      return :received(transfer.candidate.id, transfer.hops)
+    }
+    :received(id, hops) => @ledger.confirm_handover(id, hops)
+  }
+
+  none
+}
+
+fn Server.unconfirmed_handovers(self) -> List<Message> {
+  claim every message in result { message is :letter(_, :handover(_)) }
+
+  var messages = List<Message>()
+  for _, record in @ledger.records {
+    if record.custody is :leaving(room) {
+      messages.push(:letter(room, :handover(record.as_transfer())))
+    }
+  }
+
+  messages
 }

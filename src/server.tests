@@ -1,4 +1,4 @@
-import ./fixtures { north, worked_on }
+import ./fixtures { north, small_center, worked_on }
 import ./protocol { Exam }
 
 fn heartbeat(boot: Int = 0) -> Report { Report { boot, term: 0, sent_at: 0, sheet: none } }
@@ -52,4 +52,61 @@ test "a desk that restarts quickly reloads its exam, and its old boot is ignored
   expect outbox.messages is [:reply(0, Reply { boot: 1, term: 2, exam: some(_), .. })]
   expect server.handle(5001, :report(0, heartbeat(boot: 1))).notices.is_empty()
   expect server.handle(5002, :report(0, heartbeat(boot: 0))) == Outbox {}
+}
+
+// Delivers a letter from a room, and returns the answer.
+fn Server.ask(edit self, second: Int, room: Int, letter: Letter) -> Letter? {
+  [:letter(_, answer)] = @handle(second * 1000, :letter(room, letter)).messages else return none
+  answer
+}
+
+// The north room's server, at second 30, with Charu waiting after some work.
+fn north_with_charu_waiting() -> Server {
+  var server = Server(north())
+  sheet = worked_on(server.ledger.records[2].sheet, :d)
+  _ = server.handle(0, :report(2, Report { boot: 0, term: 1, sent_at: 0, sheet }))
+  messages = server.run(0, 30, [0, 1, 8]).messages
+  expect messages.has(:to_other_rooms(:seeking(server.ledger.records[2].candidate)))
+  server
+}
+
+test "an exam goes to one other room, once, through lost letters and a restart" {
+  var first = north_with_charu_waiting(), second = Server(small_center().opening_ledgers[1])
+  charu = first.ledger.records[2]
+  expect second.ask(0, 0, :seeking(charu.candidate)) is none
+
+  _ = second.run(0, 30, [0, 1])
+  expect second.ask(30, 0, :seeking(charu.candidate)) == :vacancy(2)
+  handover = first.ask(30, 1, :vacancy(2)) else panic("the first vacancy is taken")
+  expect first.ask(30, 5, :vacancy(2)) is none
+
+  // Her own desk is back, but the other room may have her exam by now.
+  first = Server(first.ledger)
+  expect first.run(0, 4, [0, 1, 2]) == Outbox { messages: List.filled(5, :letter(1, handover)) }
+
+  expect second.ask(30, 0, handover) == :received(2, 1)
+  expect second.run(31, 35, [0, 1]).notices == [:seated(2, 1)]
+  expect second.ask(35, 0, handover) == :received(2, 1)
+  expect second.ledger.exam_at(1) == Exam { candidate: 2, sheet: charu.sheet }
+
+  expect first.ask(5, 1, :received(2, 1)) is none
+  expect first.run(5, 9, [0, 1, 2]) == Outbox {}
+}
+
+test "an exam can come back, and the letters of its first trip then change nothing" {
+  var first = north_with_charu_waiting(), second = Server(small_center().opening_ledgers[1])
+  there = first.ask(30, 1, :vacancy(2)) else panic("Charu is waiting")
+  receipt = second.ask(0, 0, there) else panic("a handover is acknowledged")
+  back = second.ask(0, 0, :vacancy(2)) else panic("no desk there is working")
+  expect first.ask(30, 1, back) == :received(2, 2)
+
+  _ = first.ask(30, 1, receipt)
+  _ = second.ask(0, 0, there)
+  expect first.ledger.records[2].custody is :waiting(_)
+  expect second.ledger.records[2].custody == :leaving(0)
+
+  // Nor does the old receipt end a second trip.
+  _ = first.ask(30, 1, :vacancy(2))
+  _ = first.ask(30, 1, receipt)
+  expect first.ledger.records[2].custody == :leaving(1)
 }
