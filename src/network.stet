@@ -1,0 +1,66 @@
+// The simulated network, which loses, delays and repeats packets, and knows which parts are broken.
+import random
+import ./drill { Conditions, Part }
+import ./plan { DeskId }
+import ./protocol { Letter, Reply, Report }
+import ./sheet { Millis }
+
+// A repeat can come long after its sender has been given up, or has restarted.
+const max_repeat_delay = 60_000
+
+pub type Packet = report(DeskId, Report) | reply(DeskId, Reply) | letter(from: Int, to: Int, Letter)
+
+// `lost` counts the packets dropped at random, and `blocked` those that a broken part stopped.
+pub data Traffic { sent: Int = 0, lost: Int = 0, repeated: Int = 0, blocked: Int = 0 }
+
+pub type Network {
+  conditions: Conditions,
+  rng: random.Rng,
+  faults_on: Map<Part, Int> = Map(),  // Faults can overlap, and a part works when all have ended.
+  pub readonly traffic: Traffic = Traffic {},
+}
+
+pub fn Network.new(conditions: Conditions, rng: random.Rng) -> Network {
+  Network { conditions, rng }
+}
+
+pub fn Network.is_broken(self, part: Part) -> Bool { @faults_on.has(part) }
+
+pub fn Network.damage(edit self, part: Part) { @faults_on.increment(part) }
+
+// Ends one fault on the part, and returns whether it works again.
+pub fn Network.mend(edit self, part: Part) -> Bool {
+  @faults_on[part] -= 1
+  if @faults_on[part] > 0 { return false }
+  _ = @faults_on.swap_remove(part)
+  true
+}
+
+// Returns how long each copy of the packet takes to arrive.
+pub fn Network.send(edit self, packet: Packet) -> List<Millis> {
+  @traffic.sent += 1
+  if not @lets_through(packet) { return [] }
+  if @rng.below(100) < @conditions.loss_percent {
+    @traffic.lost += 1
+    return []
+  }
+
+  delay = @rng.between(1, @conditions.max_delay_ms)
+  if @rng.below(100) >= @conditions.repeat_percent { return [delay] }
+  @traffic.repeated += 1
+  [delay, delay + @rng.between(1, max_repeat_delay)]
+}
+
+// A packet needs its route and its receiver both when it's sent and when it arrives. Its sender may
+// have died in between.
+pub fn Network.lets_through(edit self, packet: Packet) -> Bool {
+  is_blocked = match packet {
+    :report(id, _) => @is_broken(:cable(id)) or @is_broken(:server(id.room))
+    :reply(id, _) => @is_broken(:cable(id)) or @is_broken(:desk(id))
+    :letter(from, to, _) =>
+      @is_broken(:uplink(from)) or @is_broken(:uplink(to)) or @is_broken(:server(to))
+  }
+
+  if is_blocked { @traffic.blocked += 1 }
+  not is_blocked
+}
