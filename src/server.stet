@@ -26,6 +26,12 @@ pub type Notice =
   | reloaded(candidate: Int)           // Their desk restarted, and they can sign in again.
   | finished(candidate: Int)           // They may leave.
 
+pub fn Notice.candidate(self) -> Int {
+  match self {
+    :interrupted(id) | :seated(id, _) | :reloaded(id) | :finished(id) => id
+  }
+}
+
 pub data Outbox { messages: List<Message> = [], notices: List<Notice> = [] }
 
 // Times are counted from the server's own start.

@@ -53,12 +53,18 @@ pub fn Witness.note_answer(edit self, question: Int, choice: Choice?) {
 
 pub fn Witness.note_close(edit self) { @asked_closed = @shown_closed + 1 }
 
-// Called whenever the candidate's screen may have changed, with none if it's dark.
-pub fn Witness.watch(edit self, now: Millis, screen: Screen?) {
+// Stops the stopwatch, as when the desk goes dark.
+pub fn Witness.stop(edit self, now: Millis) {
   if @is_working { @spans[@spans.size - 1].to = now }
-  was_working = replace(edit @is_working, screen?.mode == :working)
+  @is_working = false
+}
+
+// Called whenever the candidate's screen may have changed.
+pub fn Witness.watch(edit self, now: Millis, shown: Screen) {
+  was_working = @is_working
+  @stop(now)
+  @is_working = shown.mode == :working
   if @is_working and not was_working { @spans.push(Span { from: now, to: now }) }
-  shown = screen else return
 
   @check(shown)
   if shown.used > @stopwatch() { fail Breach.overcharged }

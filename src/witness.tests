@@ -21,7 +21,7 @@ fn interrupted() -> Witness {
   witness.watch(11_000, showing(10_000, :a))
   witness.note_answer(0, :b)
   witness.watch(30_000, showing(29_000, :b, is_saved: false))
-  witness.watch(31_000, none)
+  witness.stop(31_000)
   witness
 }
 
@@ -54,7 +54,7 @@ test "the clock has to keep pace with a working screen, and stop with a paused o
 test "a second failure before any save goes back only to the first move" {
   var witness = interrupted()
   _ = witness.resume(90_000, showing(28_000, :a))
-  witness.watch(91_000, none)
+  witness.stop(91_000)
   expect witness.judge(showing(28_000, :a)).stopped_at == 90_000
   expect witness.judge(showing(27_000, :a)) fails Breach.undercharged
   expect witness.judge(showing(28_000, :b)) fails Breach.answer_lost
