@@ -121,7 +121,10 @@ fn World.restart(edit self, part: Part) {
       @agenda.add(wakes_at, :desk_wakes(id))
     }
     :server(room) => {
-      @servers[room] = ServerMachine { node: Server(@servers[room].node.ledger), started_at: @now }
+      @servers[room] = ServerMachine {
+        node: Server(copy @servers[room].node.ledger),
+        started_at: @now,
+      }
     }
     :cable(_) | :uplink(_) => {}
   }
@@ -165,7 +168,7 @@ fn World.step_server(edit self, room: Int, input: server.Input) {
       :reply(id, reply) => @send(:reply(DeskId { room, desk: id }, reply))
       :letter(to, letter) => @send(:letter(room, to, letter))
       :to_other_rooms(letter) => for to in 0..@servers.size {
-        if to != room { @send(:letter(room, to, letter)) }
+        if to != room { @send(:letter(room, to, copy letter)) }
       }
     }
   }
