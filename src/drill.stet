@@ -5,7 +5,7 @@ import ./sheet { Millis }
 
 pub type Percent = Int where 0 <= it <= 100
 pub type Delay = Int where 1 <= it <= 60_000
-pub type Seconds = Int where 0 <= it <= 86_400
+pub type Seconds = Int where 0 <= it <= 604_800  // a week
 
 pub data Conditions {
   loss_percent: Percent = 0,

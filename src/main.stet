@@ -1,11 +1,14 @@
 // exam-desks run PLAN [DRILL] [--seed N]
+// exam-desks stress PLAN [--runs N] [--seed N]
 import cli
 import io
+import json
 import system
 import ./drill { Drill }
 import ./plan { Mistake, Plan }
 import ./report
 import ./simulation
+import ./stress
 
 // Simulates a practice exam in which computers fail, and their candidates move to spare desks.
 data Options {
@@ -15,7 +18,15 @@ data Options {
 
 type Command =
   | run(plan: cli.File, drill: cli.File?)  // run one exam, and report every move
+  | stress(plan: cli.File, Stress)  // run many with random faults, and stop if a rule is broken
 
+type Runs = Int where it >= 1
+
+data Stress {
+  runs: Runs = 100,  // how many exams to run
+}
+
+Stress is cli.Cli
 Options is cli.Cli { command as "COMMAND" }
 
 // Each holds the message for the user.
@@ -47,10 +58,22 @@ fn run_exam(plan_file: cli.File, drill_file: cli.File?, seed: Int) {
   print(report.describe(center, script, run))
 }
 
+// If a drill finds a problem, it's printed, so that `run` can show that again.
+fn stress_plan(plan_file: cli.File, runs: Runs, seed: Int) {
+  center = load(plan_file, contents => Plan.read(contents))
+  totals = stress.search(center, runs, seed) catch finding {
+    print(json.pretty(json.encode(finding.script)) + "\n")
+    fail Failure.broken_rule(report.describe_finding(center, finding))
+  }
+
+  print(report.describe_totals(totals))
+}
+
 fn main() -> u8 {
   options = cli.read<Options>("exam-desks") catch e { return cli.report(e) }
   match options.command {
     :run(plan_file, drill_file) => run_exam(plan_file, drill_file, options.seed)
+    :stress(plan_file, how) => stress_plan(plan_file, how.runs, options.seed)
   } catch failure {
     (code, message) = match failure {
       :broken_rule(message) => (1, message)

@@ -39,3 +39,11 @@ test "a file that's missing or wrong exits with 2" with scenarios {
     expect run_command(each("run row", "run", "")).exit_code == 2
   })
 }
+
+test "stress runs as many exams as it's asked to" with scenarios {
+  with_tool(() => {
+    stressed = run_command("stress plan --runs 3 --seed 9")
+    expect stressed.exit_code == 0 and stressed.stdout.starts_with("Exams: 3\n")
+    expect run_command("stress plan --runs 0").exit_code == 2
+  })
+}

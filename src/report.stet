@@ -7,6 +7,7 @@ import ./observer { BrokenRule, Move, Resumption }
 import ./plan { DeskId, Plan }
 import ./sheet { Millis }
 import ./simulation { Run }
+import ./stress { Finding, Totals }
 
 pub fn describe(center: Plan, script: Drill, run: Run) -> Text {
   faults =
@@ -27,6 +28,26 @@ pub fn describe(center: Plan, script: Drill, run: Run) -> Text {
 pub fn describe_breach(center: Plan, broken: BrokenRule) -> Text {
   name = center.entrants[broken.candidate].name
   "a rule was broken for {name} at {clock(broken.at)}: {broken.breach.text}"
+}
+
+pub fn describe_finding(center: Plan, finding: Finding) -> Text {
+  problem = match finding.problem {
+    :broken(broken) => describe_breach(center, broken)
+    :unfinished(candidate) => "{center.entrants[candidate].name} didn't finish"
+  }
+
+  "with this drill and --seed {finding.seed}, {problem}"
+}
+
+pub fn describe_totals(totals: Totals) -> Text {
+  """
+    Exams: {totals.runs}
+    Faults: {totals.faults}
+    Moves: {totals.moves}, with {totals.between_rooms} to another room
+    Restarts at the same desk: {totals.restarts}
+    Everyone finished, and no rule was broken.
+
+    """
 }
 
 fn titled(title: Str, lines: [Text]) -> List<Text> {

@@ -106,3 +106,9 @@ test "a breach names the candidate, the time and the rule" {
     breach: :section_reopened,
   }) == "a rule was broken for Bilal at 0:01:01: a closed section is open again"
 }
+
+test "a finding gives the seed that repeats it" {
+  finding = Finding { script: Drill {}, seed: 42, problem: :unfinished(3) }
+  expect describe_finding(small_center(), finding)
+    == "with this drill and --seed 42, Dev didn't finish"
+}

@@ -23,6 +23,9 @@ expect_exit 0 "$PROGRAM" run "$examples/center.json" "$examples/bad-day.json"
 expect_text out 'Aarav Meena: Hall A11 -> Lab B23'
 expect_text out '12 of 12 finished'
 
+expect_exit 0 "$PROGRAM" stress "$examples/center.json"
+expect_text out 'Everyone finished, and no rule was broken.'
+
 expect_exit 2 "$PROGRAM" run missing
 expect_text err 'no such file or folder'
 

@@ -1,0 +1,66 @@
+import json
+import ./fixtures { small_center }
+
+// Three rooms of three desks, with one spare between them, so that exams race for it and are passed
+// from room to room.
+fn crowded_center() -> Plan {
+  rooms = ["X", "Y", "Z"].map(room => {
+    desks = [1, 2, 3].map(column => {
+      `{"name": "#%", "row": 1, "column": %, "circuit": "#"}`.replace("%", "{column}")
+    })
+
+    (`{"name": "#", "desks": [` + desks.join(",") + "]}").replace("#", room)
+  })
+
+  candidates = ["X1", "X2", "X3", "Y1", "Y2", "Y3", "Z1", "Z2"].map(desk => {
+    `{"name": "#", "desk": "#", "variant": "%"}`.replace("#", desk).replace("%", desk[1..])
+  })
+
+  Plan.read(
+    `{"minutes": 4, "sections": [{"name": "A", "questions": 20}, {"name": "B", "questions": 20}],`
+      + `"rooms": [`
+      + rooms.join(",")
+      + `], "candidates": [`
+      + candidates.join(",")
+      + "]}"
+  )
+}
+
+test "invented drills break no rule, and reach every kind of move" {
+  set_time_limit(120s)
+  totals = search(each(small_center(), crowded_center()), 300, 1)
+  expect totals.moves > 60 and totals.between_rooms > 10 and totals.restarts > 10
+}
+
+test "an invented drill can be saved, and run again" (seed: Int) {
+  center = small_center()
+  var rng = random.new(seed)
+  script = invent(center, edit rng)
+  expect Drill.read(json.encode(script), center) == script
+}
+
+test "an empty center has nothing to break" {
+  empty =
+    `{"minutes": 1, "sections": [{"name": "A", "questions": 1}], "rooms": [], "candidates": []}`
+  expect search(Plan.read(empty), 3, 1) == Totals { runs: 3 }
+}
+
+type EarlySecond = Int where 0 <= it <= 300
+data Blow { at: EarlySecond, kind: Kind, target: u8, lasts: EarlySecond? }
+
+// Unlike the invented drills, these may never end, and their network may be useless.
+test "no rule is broken even when nobody can finish" (
+  network: Conditions,
+  blows: [Blow; 5],
+  seed: Int,
+) {
+  set_time_limit(120s)
+  center = crowded_center()
+  faults = blows.map(blow => {
+    names = targets(center, blow.kind)
+    lasts = blow.lasts.map(seconds => drill.Seconds(seconds))
+    Fault { at: blow.at, kind: blow.kind, target: names[Int(blow.target) % names.size], lasts }
+  })
+
+  _ = simulation.run(center, Drill { network, faults }, seed)
+}
