@@ -7,6 +7,7 @@ import ./sheet { Choice, Millis }
 
 const walk_in_room = 30_000
 const walk_between_rooms = 120_000
+const quickest_key = 250
 
 pub type Person {
   rng: random.Rng,
@@ -38,7 +39,7 @@ pub fn Person.walk_to(edit self, now: Millis, desk: DeskId) {
 }
 
 // How long until they next press a key.
-pub fn Person.think(edit self) -> Millis { 1 + @rng.between(0, @pace * 3 / 2) }
+pub fn Person.think(edit self) -> Millis { quickest_key + @rng.between(0, @pace * 3 / 2) }
 
 // They mostly take the open section's questions in order. Now and then they change or clear an
 // answer, or try one in another section.
