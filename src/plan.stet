@@ -109,7 +109,9 @@ fn seat_entrants(file: PlanFile, entrants: [Entrant]) -> List<Ledger> {
     id = entrant.candidate.id
     desk = entrant.start.desk
     sheet = Sheet.blank(questions, entrant.allowance)
-    _ = ledger.enroll(Transfer { candidate: entrant.candidate, sheet, hops: 0 })
+    is_new = ledger.enroll(Transfer { candidate: entrant.candidate, sheet, hops: 0 })
+    if not is_new { panic("each entrant has an id of their own") }
+
     if ledger.seating.objection(desk, entrant.candidate) is some(objection) {
       places = ledger.seating.places
       reason = match objection {
