@@ -13,8 +13,8 @@ seconds credited.
 `run PLAN [DRILL]` runs one exam. A move in its report looks like this, where a dot is a blank answer
 and brackets mark a closed section:
 
-    0:25:20  Aarav Meena: Hall A11 -> Lab B23
-             resumed at 0:27:28 with 0:24:59 used and 0:45:01 left, 148 s credited
+    0:25:21  Aarav Meena: Hall A11 -> Lab B23
+             resumed at 0:27:26 with 0:24:59 used and 0:45:01 left, 146 s credited
              10 answers recovered: Physics [CBDCCBADBB]  Chemistry ..........  Maths ..........
 
 `stress PLAN` runs many exams with random faults. If one breaks a rule or leaves someone unfinished,

@@ -34,18 +34,21 @@ pub fn Notice.candidate(self) -> Int {
 
 pub data Outbox { messages: List<Message> = [], notices: List<Notice> = [] }
 
+// A desk's newest report: when the server heard it, and when the desk sent it, by the desk's clock.
+data Contact { heard_at: Millis, sent_at: Millis }
+
 // Times are counted from the server's own start.
 pub type Server {
   pub readonly ledger: Ledger,
-  heard_at: List<Millis?>,
+  contacts: List<Contact?>,
   failed_circuits: Set<Text> = Set(),
   gathering_ends: Millis? = none,
 }
-  claim @heard_at.size == @ledger.grants.size
+  claim @contacts.size == @ledger.grants.size
   claim every method { keeps_work((old self).ledger, @ledger) }
 
 pub fn Server.new(take ledger: Ledger) -> Server {
-  Server { heard_at: List<Millis?>.filled(ledger.grants.size, none), ledger }
+  Server { contacts: List<Contact?>.filled(ledger.grants.size, none), ledger }
 }
 
 pub fn Server.handle(edit self, now: Millis, input: Input) -> Outbox {
@@ -56,7 +59,7 @@ pub fn Server.handle(edit self, now: Millis, input: Input) -> Outbox {
 
   // Nobody is taken from a desk whose lease may still be running, unless they have finished.
   claim every desk, occupant in (old @ledger).seating.occupants {
-    if occupant is some(candidate) and now - ((old @heard_at)[desk] else 0) <= lease {
+    if occupant is some(candidate) and now - ((old @contacts)[desk]?.heard_at else 0) <= lease {
       @ledger.seating.occupants[desk] == occupant
         or @ledger.records[candidate.id].sheet.is_finished()
     }
@@ -81,8 +84,14 @@ pub fn Server.handle(edit self, now: Millis, input: Input) -> Outbox {
 fn Server.take_report(edit self, now: Millis, desk: Int, report: Report, edit outbox: Outbox) {
   boot = @ledger.grants[desk].boot
   if report.boot < boot { return }
-  if @heard_at[desk] is none or @silence(now, desk) >= silence_limit { @gather(now) }
-  @heard_at[desk] = now
+
+  // A late or repeated report is no sign of life, and could make a dead spare look like a good one.
+  if report.boot == boot and @contacts[desk] is some(last) and report.sent_at <= last.sent_at {
+    return
+  }
+
+  if @contacts[desk] is none or @silence(now, desk) >= silence_limit { @gather(now) }
+  @contacts[desk] = Contact { heard_at: now, sent_at: report.sent_at }
 
   if report.boot > boot {
     @ledger.note_restart(desk, report.boot)
@@ -99,7 +108,9 @@ fn Server.take_report(edit self, now: Millis, desk: Int, report: Report, edit ou
 }
 
 // A server that has restarted may have granted a lease just before, so it counts from its start.
-fn Server.silence(self, now: Millis, desk: Int) -> Millis { now - (@heard_at[desk] else 0) }
+fn Server.silence(self, now: Millis, desk: Int) -> Millis {
+  now - (@contacts[desk]?.heard_at else 0)
+}
 
 fn Server.distrust_circuit(edit self, desk: Int) {
   @failed_circuits.add(@ledger.seating.places[desk].circuit)
@@ -114,7 +125,7 @@ fn Server.give_up_silent_desks(edit self, now: Millis, edit outbox: Outbox) {
     @ledger.seating.occupants[desk] == occupant or (old self).silence(now, desk) > lease
   }
 
-  for desk in 0..@heard_at.size {
+  for desk in 0..@contacts.size {
     id = @ledger.seating.occupants[desk]?.id else continue
     if @silence(now, desk) < silence_limit { continue }
     @ledger.interrupt(desk)
@@ -125,7 +136,8 @@ fn Server.give_up_silent_desks(edit self, now: Millis, edit outbox: Outbox) {
 }
 
 fn Server.health(self, now: Millis) -> Health {
-  is_working = @heard_at.map(heard => heard is some(at) and now - at <= spare_freshness)
+  is_working =
+    @contacts.map(contact => contact is some(last) and now - last.heard_at <= spare_freshness)
   Health { is_working, failed_circuits: @failed_circuits }
 }
 

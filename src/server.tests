@@ -1,14 +1,16 @@
 import ./fixtures { north, small_center, worked_on }
 import ./protocol { Exam }
 
-fn heartbeat(boot: Int = 0) -> Report { Report { boot, term: 0, sent_at: 0, sheet: none } }
+fn heartbeat(sent_at: Millis, boot: Int = 0) -> Report {
+  Report { boot, term: 0, sent_at, sheet: none }
+}
 
 // Runs the server through these seconds, in each of which the `live` desks report.
 fn Server.run(edit self, from: Int, to: Int, live: [Int]) -> Outbox {
   var all = Outbox {}
   for second in from..=to {
     for desk in live {
-      all.notices += @handle(second * 1000, :report(desk, heartbeat())).notices
+      all.notices += @handle(second * 1000, :report(desk, heartbeat(second * 1000))).notices
     }
 
     ticked = @handle(second * 1000, :timer)
@@ -45,13 +47,24 @@ test "a spare that has gone quiet isn't chosen" {
   expect server.run(11, 30, [1, 2, 6]).notices == [:interrupted(0), :seated(0, 6)]
 }
 
+test "a late copy of a report doesn't make a dead desk look alive" {
+  var server = Server(north())
+  _ = server.run(0, 10, [0, 1, 2, 3, 6])
+  _ = server.run(11, 29, [1, 2, 6])
+  for desk in [0, 3] {
+    _ = server.handle(29_500, :report(desk, heartbeat(each(9000, 10_000))))
+  }
+
+  expect server.run(30, 33, [1, 2, 6]).notices == [:interrupted(0), :seated(0, 6)]
+}
+
 test "a desk that restarts quickly reloads its exam, and its old boot is ignored" {
   var server = Server(north())
-  outbox = server.handle(5000, :report(0, heartbeat(boot: 1)))
+  outbox = server.handle(5000, :report(0, heartbeat(0, boot: 1)))
   expect outbox.notices == [:reloaded(0)]
   expect outbox.messages is [:reply(0, Reply { boot: 1, term: 2, exam: some(_), .. })]
-  expect server.handle(5001, :report(0, heartbeat(boot: 1))).notices.is_empty()
-  expect server.handle(5002, :report(0, heartbeat(boot: 0))) == Outbox {}
+  expect server.handle(5001, :report(0, heartbeat(1, boot: 1))).notices.is_empty()
+  expect server.handle(5002, :report(0, heartbeat(4000, boot: 0))) == Outbox {}
 }
 
 // Delivers a letter from a room, and returns the answer.
