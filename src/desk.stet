@@ -1,5 +1,5 @@
 // The rules that an exam computer follows.
-import ./protocol { Reply, Report, lease, report_interval }
+import ./protocol { Exam, Reply, Report, lease, report_interval }
 import ./sheet { Choice, Millis, Sheet, carries_on }
 
 pub type Input =
@@ -36,6 +36,13 @@ type Sitting {
 // A close has to be saved before the next section opens. Otherwise a failure could reopen a section
 // for someone who has already seen the next one.
 fn Sitting.is_working(self, now: Millis) -> Bool {
+  // The other claims lean on this, so it's held to what the candidate was promised.
+  claim if result {
+    @is_signed_in and now < @lease_ends and @draft.used < @draft.allowance
+  }
+
+  claim if result { @saved.closed == @draft.closed < @draft.sections }
+
   @is_signed_in
     and now < @lease_ends
     and @draft.closed == @saved.closed
@@ -89,6 +96,31 @@ pub fn Desk.handle(edit self, now: Millis, input: Input) -> Report? {
       and sitting.draft.used - was.draft.used <= max(min(now, was.lease_ends) - old @now, 0)
   }
 
+  // A new term replaces whatever was on the desk with exactly the server's exam, and shows it to
+  // that exam's candidate. Nothing else loads an exam, or clears one.
+  claim if input is :reply(reply) and reply.boot == @boot and reply.term > old @term {
+    @term == reply.term
+      and if reply.exam is some(exam) {
+        @sitting is some(sitting)
+          and sitting.starts_from(exam)
+          and @screen() is some(screen)
+          and screen.presents(exam)
+      } else {
+        @sitting is none
+      }
+  } else {
+    @term == old @term and (@sitting is none) == (old @sitting is none)
+  }
+
+  // From then on, the sheet changes only by its own candidate's keys and by their time at work.
+  claim if @term == old @term and old @sitting is some(was) and @sitting is some(sitting) {
+    sitting.candidate == was.candidate
+      and sitting.is_signed_in == (was.is_signed_in or input == :sign_in(was.candidate))
+      and carries_on(was.draft, sitting.draft)
+      and sitting.draft.used == was.clock_after(old @now, now)
+      and obeys(was.draft, sitting.draft, input, was.takes_keys(old @now, now))
+  }
+
   var has_news = false
   if edit @sitting is some(sitting) {
     was_finished = sitting.draft.is_finished()
@@ -101,6 +133,53 @@ pub fn Desk.handle(edit self, now: Millis, input: Input) -> Report? {
   if not has_news and now < @next_report { return none }
   @next_report = now + report_interval
   Report { boot: @boot, term: @term, sent_at: now, sheet: @sitting?.draft }
+}
+
+spec fn Sitting.starts_from(self, exam: Exam) -> Bool {
+  @candidate == exam.candidate
+    and @draft == exam.sheet
+    and @saved == exam.sheet
+    and not @is_signed_in
+}
+
+// What a candidate finds at a desk that has just loaded their exam.
+spec fn Screen.presents(self, exam: Exam) -> Bool {
+  @candidate == exam.candidate
+    and @mode == :awaiting_sign_in
+    and @closed == exam.sheet.closed
+    and @used == exam.sheet.used
+    and @remaining == exam.sheet.allowance - exam.sheet.used
+    and @answers.size == exam.sheet.answers.size
+    and every question, shown in @answers {
+      shown.is_saved and shown.choice == exam.sheet.answers[question].choice
+    }
+}
+
+// The time used at `to`, if the desk's last input was at `from`.
+spec fn Sitting.clock_after(self, from: Millis, to: Millis) -> Int {
+  if not @is_working(from) { return @draft.used }
+  min(@draft.used + min(to, @lease_ends) - from, @draft.allowance)
+}
+
+spec fn Sitting.takes_keys(self, from: Millis, to: Millis) -> Bool {
+  @is_working(to) and @clock_after(from, to) < @draft.allowance
+}
+
+// A key that's taken has its whole effect, and nothing else touches an answer or a section.
+spec fn obeys(before: Sheet, after: Sheet, input: Input, is_taken: Bool) -> Bool {
+  after.closed
+      == (if is_taken and input == :close_section { before.closed + 1 } else { before.closed })
+    and after.answers.size == before.answers.size
+    and every question, was in before.answers {
+      if is_taken
+          and was.section == before.closed
+          and input is :answer(key, choice)
+          and key == question {
+        after.answers[question].choice == choice
+      } else {
+        after.answers[question] == was
+      }
+    }
 }
 
 // Returns whether the sheet changed.
@@ -150,6 +229,20 @@ pub fn Desk.screen(self) -> Screen? {
       and screen.closed == sitting.saved.closed
       and every question, shown in screen.answers {
         if shown.is_saved { shown.choice == sitting.saved.answers[question].choice }
+      }
+  }
+
+  // It's the whole draft, with its own clock, and the paper shows just while the candidate can
+  // work.
+  claim if result is some(screen) and @sitting is some(sitting) {
+    screen.candidate == sitting.candidate
+      and screen.used == sitting.draft.used
+      and (screen.mode == :working) == sitting.is_working(@now)
+      and (screen.mode == :awaiting_sign_in) == not sitting.is_signed_in
+      and screen.answers.size == sitting.draft.answers.size
+      and every question, answer in sitting.draft.answers {
+        screen.answers[question].choice == answer.choice
+          and screen.answers[question].is_saved == (answer == sitting.saved.answers[question])
       }
   }
 

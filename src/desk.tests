@@ -95,3 +95,26 @@ test "a new term clears the desk, and no old reply brings the exam back" {
   _ = desk.handle(200, :reply(each(loading(), Reply { ..loading(term: 5), boot: 2 })))
   expect desk.screen() is none
 }
+
+test "a desk drops one candidate's unsaved work, and shows the next one their own" {
+  var desk = signed_in()
+  _ = desk.save(100, :answer(1, :d))
+
+  var sheet = Sheet.blank([2, 1], 90_000)
+  expect sheet.answer(0, :c)
+  sheet.close_section()
+  sheet.spend(41_000)
+  _ = desk.handle(200, :reply(Reply { ..loading(term: 3), exam: Exam { candidate: 8, sheet } }))
+  _ = desk.handle(300, :sign_in(7))
+  _ = desk.handle(400, :answer(2, :a))
+
+  answers = [some(Choice.c), none, none].map(choice => ShownAnswer { choice, is_saved: true })
+  expect desk.shown() == Screen {
+    candidate: 8,
+    mode: :awaiting_sign_in,
+    answers,
+    closed: 1,
+    used: 41_000,
+    remaining: 49_000,
+  }
+}

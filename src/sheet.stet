@@ -82,6 +82,9 @@ pub fn Sheet.answer(edit self, question: Int, choice: Choice?) -> Bool {
 }
 
 pub fn Sheet.close_section(edit self) {
+  claim @closed == if (old self).is_finished() { old @closed } else { old @closed + 1 }
+  claim @answers == old @answers and @used == old @used
+
   if not @is_finished() { @closed += 1 }
 }
 
