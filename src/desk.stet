@@ -121,6 +121,24 @@ pub fn Desk.handle(edit self, now: Millis, input: Input) -> Report? {
       and obeys(was.draft, sitting.draft, input, was.takes_keys(old @now, now))
   }
 
+  // A report says when it was sent, and carries the whole draft as it was then.
+  claim @now == now and @boot == old @boot
+  claim if result is some(report) {
+    report.boot == @boot
+      and report.term == @term
+      and report.sent_at == now
+      and report.sheet == @sitting?.draft
+  }
+
+  // A lease counts from the sending of the report that was answered, however late the answer comes.
+  claim if @sitting is some(sitting) {
+    if @term == old @term and old @sitting is some(was) {
+      sitting.lease_ends == max(was.lease_ends, @lease_from(input) else was.lease_ends)
+    } else {
+      @lease_from(input) == sitting.lease_ends
+    }
+  }
+
   var has_news = false
   if edit @sitting is some(sitting) {
     was_finished = sitting.draft.is_finished()
@@ -133,6 +151,13 @@ pub fn Desk.handle(edit self, now: Millis, input: Input) -> Report? {
   if not has_news and now < @next_report { return none }
   @next_report = now + report_interval
   Report { boot: @boot, term: @term, sent_at: now, sheet: @sitting?.draft }
+}
+
+// The end of the lease that this input grants, if it grants one.
+spec fn Desk.lease_from(self, input: Input) -> Int? {
+  :reply(reply) = input else return none
+  if reply.boot != @boot or reply.term != @term or reply.exam is none { return none }
+  reply.sent_at + lease
 }
 
 spec fn Sitting.starts_from(self, exam: Exam) -> Bool {
@@ -214,6 +239,11 @@ fn Desk.take_reply(edit self, reply: Reply) {
 
 // When the desk next needs a `:timer`: to report, or because its lease or the exam ends.
 pub fn Desk.wake_at(self) -> Millis {
+  // A screen that shows the paper is redrawn by the time that it has to hide it.
+  claim if @sitting is some(sitting) and sitting.is_working(@now) {
+    result <= sitting.lease_ends and result <= @now + sitting.draft.remaining()
+  }
+
   if @sitting is some(sitting) and sitting.is_working(@now) {
     return min(@next_report, min(sitting.lease_ends, @now + sitting.draft.remaining()))
   }

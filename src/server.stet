@@ -1,6 +1,6 @@
 // The rules that a room server follows. Its ledger is on disk before anything that a step puts in
 // the outbox is sent. All else is forgotten in a crash.
-import ./ledger { Ledger, keeps_work }
+import ./ledger { Grant, Ledger, keeps_work }
 import ./protocol { Letter, Reply, Report, lease, report_interval, silence_limit }
 import ./seating { Candidate, Health }
 import ./sheet { Millis }
@@ -48,6 +48,9 @@ pub type Server {
   claim every method { keeps_work((old self).ledger, @ledger) }
 
 pub fn Server.new(take ledger: Ledger) -> Server {
+  claim identical(result.ledger, old ledger)
+  claim every contact in result.contacts { contact is none }
+
   Server { contacts: List<Contact?>.filled(ledger.grants.size, none), ledger }
 }
 
@@ -65,6 +68,30 @@ pub fn Server.handle(edit self, now: Millis, input: Input) -> Outbox {
     }
   }
 
+  // A reply grants a lease, so it answers just the report in hand, which goes on record as heard.
+  claim every message in result.messages {
+    if message is :reply(desk, reply) {
+      input is :report(sender, report)
+        and sender == desk
+        and @has_answered(now, desk, report, reply)
+    }
+  }
+
+  // That record stands until the desk is heard again.
+  claim every desk, was in old @contacts {
+    @contacts[desk] == was
+      or (input is :report(sender, _) and sender == desk and @contacts[desk]?.heard_at == now)
+  }
+
+  // While its lease may be running, only the desk itself can end its term.
+  claim every desk, grant in (old @ledger).grants {
+    if (old @ledger).seating.occupants[desk] is not none
+        and now - ((old @contacts)[desk]?.heard_at else 0) <= lease {
+      @ledger.grants[desk] == grant
+        or (input is :report(sender, report) and sender == desk and ends_term(report, grant))
+    }
+  }
+
   var outbox = Outbox {}
   match input {
     :report(desk, report) => @take_report(now, desk, report, edit outbox)
@@ -79,6 +106,24 @@ pub fn Server.handle(edit self, now: Millis, input: Input) -> Outbox {
   }
 
   outbox
+}
+
+spec fn Server.has_answered(self, now: Millis, desk: Int, report: Report, reply: Reply) -> Bool {
+  0 <= desk < @contacts.size
+    and @contacts[desk]?.heard_at == now
+    and reply.sent_at == report.sent_at
+    and reply.boot == report.boot
+    and reply.boot == @ledger.grants[desk].boot
+    and reply.term == @ledger.grants[desk].term
+}
+
+// The desk has restarted, or its candidate has finished. Either way, it has stopped working.
+spec fn ends_term(report: Report, grant: Grant) -> Bool {
+  report.boot > grant.boot
+    or (report.boot == grant.boot
+      and report.term == grant.term
+      and report.sheet is some(sheet)
+      and sheet.is_finished())
 }
 
 fn Server.take_report(edit self, now: Millis, desk: Int, report: Report, edit outbox: Outbox) {
@@ -122,7 +167,9 @@ fn Server.gather(edit self, now: Millis) {
 
 fn Server.give_up_silent_desks(edit self, now: Millis, edit outbox: Outbox) {
   claim every desk, occupant in (old @ledger).seating.occupants {
-    @ledger.seating.occupants[desk] == occupant or (old self).silence(now, desk) > lease
+    (@ledger.seating.occupants[desk] == occupant
+        and @ledger.grants[desk] == (old @ledger).grants[desk])
+      or (old self).silence(now, desk) > lease
   }
 
   for desk in 0..@contacts.size {
@@ -143,7 +190,13 @@ fn Server.health(self, now: Millis) -> Health {
 
 fn Server.seat_queue(edit self, now: Millis, edit outbox: Outbox) {
   claim every desk, occupant in (old @ledger).seating.occupants {
-    occupant is none or @ledger.seating.occupants[desk] == occupant
+    occupant is none
+      or (@ledger.seating.occupants[desk] == occupant
+        and @ledger.grants[desk] == (old @ledger).grants[desk])
+  }
+
+  claim every message in outbox.messages {
+    message is :to_other_rooms(_) or (old outbox).messages.has(message)
   }
 
   if @gathering_ends is some(end) and now < end { return }
