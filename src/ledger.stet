@@ -55,11 +55,24 @@ pub type Ledger {
         and (was.custody.is_held() or not record.custody.is_held() or record.hops > was.hops)
     }
   }
+  // Until then its record stands still, so each copy of a handover is the same, and to the same
+  // room.
+  claim every method {
+    every id, was in (old self).records {
+      if not was.custody.is_held()
+          and @records.get(id) is some(record)
+          and record.hops == was.hops {
+        record.sheet == was.sheet and (record.custody == was.custody or record.custody == :gone)
+      }
+    }
+  }
 
-// No sheet is dropped or set back.
+// No sheet is dropped or set back, and nobody's needs or variant change.
 pub spec fn keeps_work(before: Ledger, after: Ledger) -> Bool {
   every id, was in before.records {
-    after.records.get(id) is some(record) and carries_on(was.sheet, record.sheet)
+    after.records.get(id) is some(record)
+      and carries_on(was.sheet, record.sheet)
+      and record.candidate == was.candidate
   }
 }
 
@@ -86,13 +99,14 @@ pub fn Ledger.enroll(edit self, transfer: Transfer) -> Bool {
     identical(self, old self)
   }
 
-  claim @seating == old @seating
+  claim @seating == old @seating and @grants == old @grants
 
   Transfer { candidate, sheet, hops } = transfer
   if @records.get(candidate.id) is some(was) {
     if was.hops >= hops { return false }
     if was.custody.is_held() { panic("an exam can only return to a room that it left") }
     if not sheet.follows(was.sheet) { panic("an exam returns with the work that it left with") }
+    if candidate != was.candidate { panic("an exam returns with the same needs and variant") }
   }
 
   custody = Custody.waiting(Wait { turn: @next_turn, from: none })
@@ -102,7 +116,21 @@ pub fn Ledger.enroll(edit self, transfer: Transfer) -> Bool {
 }
 
 pub fn Record.as_transfer(self) -> Transfer {
+  claim @matches(result)
+
   Transfer { candidate: @candidate, sheet: @sheet, hops: @hops }
+}
+
+// The candidate, with their needs and variant, and their sheet and its count of handovers.
+pub spec fn Record.matches(self, transfer: Transfer) -> Bool {
+  transfer.candidate == @candidate and transfer.sheet == @sheet and transfer.hops == @hops
+}
+
+// This room has given the exam up to that one, and the transfer has all of it as it's on the disk.
+pub spec fn Ledger.is_handing_over(self, room: Int, transfer: Transfer) -> Bool {
+  @records.get(transfer.candidate.id) is some(record)
+    and record.custody == :leaving(room)
+    and record.matches(transfer)
 }
 
 pub fn Ledger.hand_over(edit self, id: Int, room: Int) {

@@ -1,7 +1,7 @@
 // The rules that a room server follows. Its ledger is on disk before anything that a step puts in
 // the outbox is sent. All else is forgotten in a crash.
 import ./ledger { Grant, Ledger, keeps_work }
-import ./protocol { Letter, Reply, Report, lease, report_interval, silence_limit }
+import ./protocol { Letter, Reply, Report, Transfer, lease, report_interval, silence_limit }
 import ./seating { Candidate, Health }
 import ./sheet { Millis }
 
@@ -92,6 +92,31 @@ pub fn Server.handle(edit self, now: Millis, input: Input) -> Outbox {
     }
   }
 
+  // A handover, first or repeated, comes from a room that has given the exam up, and carries the
+  // saved sheet with the candidate's needs and variant. A receipt is only for one that's on the
+  // disk.
+  claim every message in result.messages {
+    if message is :letter(room, letter) { @may_send(room, letter, input) }
+  }
+
+  // The room that it reaches queues the exam just as it was sent, unless it's had it already.
+  claim if input is :letter(room, :handover(transfer)) {
+    result.messages == [:letter(room, :received(transfer.candidate.id, transfer.hops))]
+      and has_taken_in(old @ledger, @ledger, transfer)
+  }
+
+  // A handover is repeated at each tick, and only its own receipt ends that.
+  claim every id, was in (old @ledger).records {
+    if was.custody is :leaving(room) {
+      (if input is :timer {
+        result.messages.has(:letter(room, :handover(was.as_transfer())))
+      })
+        and (@ledger.records[id].custody == was.custody
+          or @ledger.records[id].hops > was.hops
+          or (input is :letter(_, letter) and letter == :received(id, was.hops)))
+    }
+  }
+
   var outbox = Outbox {}
   match input {
     :report(desk, report) => @take_report(now, desk, report, edit outbox)
@@ -124,6 +149,27 @@ spec fn ends_term(report: Report, grant: Grant) -> Bool {
       and report.term == grant.term
       and report.sheet is some(sheet)
       and sheet.is_finished())
+}
+
+spec fn Server.may_send(self, room: Int, letter: Letter, input: Input) -> Bool {
+  match letter {
+    :handover(transfer) => @ledger.is_handing_over(room, transfer)
+    :received(id, hops) => input is :letter(_, :handover(transfer))
+      and transfer.candidate.id == id
+      and transfer.hops == hops
+    :seeking(_) | :vacancy(_) => true
+  }
+}
+
+spec fn has_taken_in(before: Ledger, after: Ledger, transfer: Transfer) -> Bool {
+  id = transfer.candidate.id
+  if before.records.get(id) is some(was) and was.hops >= transfer.hops {
+    return identical(after, before)
+  }
+
+  after.records.get(id) is some(record)
+    and record.matches(transfer)
+    and record.custody is :waiting(_)
 }
 
 fn Server.take_report(edit self, now: Millis, desk: Int, report: Report, edit outbox: Outbox) {
@@ -165,12 +211,19 @@ fn Server.gather(edit self, now: Millis) {
   if @gathering_ends is none { @gathering_ends = now + gathering_time }
 }
 
+spec fn keeps_handovers(before: Ledger, after: Ledger) -> Bool {
+  every id, was in before.records { was.custody.is_held() or after.records.get(id) == was }
+}
+
 fn Server.give_up_silent_desks(edit self, now: Millis, edit outbox: Outbox) {
   claim every desk, occupant in (old @ledger).seating.occupants {
     (@ledger.seating.occupants[desk] == occupant
         and @ledger.grants[desk] == (old @ledger).grants[desk])
       or (old self).silence(now, desk) > lease
   }
+
+  claim keeps_handovers(old @ledger, @ledger)
+  claim outbox.messages == old outbox.messages
 
   for desk in 0..@contacts.size {
     id = @ledger.seating.occupants[desk]?.id else continue
@@ -199,6 +252,9 @@ fn Server.seat_queue(edit self, now: Millis, edit outbox: Outbox) {
     message is :to_other_rooms(_) or (old outbox).messages.has(message)
   }
 
+  claim every message in (old outbox).messages { outbox.messages.has(message) }
+  claim keeps_handovers(old @ledger, @ledger)
+
   if @gathering_ends is some(end) and now < end { return }
   @gathering_ends = none
 
@@ -226,11 +282,7 @@ fn Server.take_letter(edit self, now: Millis, letter: Letter, room: Int) -> Lett
   }
 
   // An exam is sent as it was saved, and only by a room that has given it up.
-  claim if result is some(:handover(transfer)) {
-    @ledger.records.get(transfer.candidate.id) is some(record)
-      and record.sheet == transfer.sheet
-      and record.custody == :leaving(room)
-  }
+  claim if result is some(:handover(transfer)) { @ledger.is_handing_over(room, transfer) }
 
   match letter {
     :seeking(candidate) => if @has_desk_for(now, candidate) { return :vacancy(candidate.id) }
@@ -251,7 +303,15 @@ fn Server.take_letter(edit self, now: Millis, letter: Letter, room: Int) -> Lett
 }
 
 fn Server.unconfirmed_handovers(self) -> List<Message> {
-  claim every message in result { message is :letter(_, :handover(_)) }
+  claim every message in result {
+    message is :letter(room, :handover(transfer)) and @ledger.is_handing_over(room, transfer)
+  }
+
+  claim every _, record in @ledger.records {
+    if record.custody is :leaving(room) {
+      result.has(:letter(room, :handover(record.as_transfer())))
+    }
+  }
 
   var messages = List<Message>()
   for _, record in @ledger.records {
