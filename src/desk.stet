@@ -24,11 +24,11 @@ pub data Screen {
 }
 
 // One candidate's stay at a desk. `saved` is the latest sheet that the server has sent back.
-type Sitting {
-  candidate: Int,
-  draft: Sheet,
-  saved: Sheet,
-  lease_ends: Millis,
+pub type Sitting {
+  pub readonly candidate: Int,
+  pub readonly draft: Sheet,
+  pub readonly saved: Sheet,
+  pub readonly lease_ends: Millis,
   is_signed_in: Bool = false,
 }
   claim carries_on(@saved, @draft)
@@ -63,10 +63,10 @@ fn Sitting.confirm(edit self, saved: Sheet, lease_ends: Millis) {
 // `now` is the time of the latest input, counted from the desk's own start.
 pub type Desk {
   pub readonly boot: Int,
-  term: Int = 0,
-  now: Millis = 0,
+  pub readonly term: Int = 0,
+  pub readonly now: Millis = 0,
   next_report: Millis = 0,
-  sitting: Sitting? = none,
+  pub readonly sitting: Sitting? = none,
 }
 
 pub fn Desk.new(boot: Int) -> Desk { Desk { boot } }

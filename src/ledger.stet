@@ -77,7 +77,7 @@ pub spec fn keeps_work(before: Ledger, after: Ledger) -> Bool {
 }
 
 // A desk that changes hands gets a new term, and no term is used again.
-spec fn fences(before: Ledger, after: Ledger) -> Bool {
+pub spec fn fences(before: Ledger, after: Ledger) -> Bool {
   after.grants.size == before.grants.size and every desk, was in before.grants {
     after.grants[desk].term > was.term
       or (after.grants[desk] == was

@@ -1,6 +1,6 @@
 // The rules that a room server follows. Its ledger is on disk before anything that a step puts in
 // the outbox is sent. All else is forgotten in a crash.
-import ./ledger { Grant, Ledger, keeps_work }
+import ./ledger { Grant, Ledger, fences, keeps_work }
 import ./protocol { Letter, Reply, Report, Transfer, lease, report_interval, silence_limit }
 import ./seating { Candidate, Health }
 import ./sheet { Millis }
@@ -35,17 +35,19 @@ pub fn Notice.candidate(self) -> Int {
 pub data Outbox { messages: List<Message> = [], notices: List<Notice> = [] }
 
 // A desk's newest report: when the server heard it, and when the desk sent it, by the desk's clock.
-data Contact { heard_at: Millis, sent_at: Millis }
+pub data Contact { heard_at: Millis, sent_at: Millis }
 
 // Times are counted from the server's own start.
 pub type Server {
   pub readonly ledger: Ledger,
-  contacts: List<Contact?>,
+  pub readonly contacts: List<Contact?>,
   failed_circuits: Set<Text> = Set(),
   gathering_ends: Millis? = none,
 }
   claim @contacts.size == @ledger.grants.size
-  claim every method { keeps_work((old self).ledger, @ledger) }
+  claim every method {
+    keeps_work((old self).ledger, @ledger) and fences((old self).ledger, @ledger)
+  }
 
 pub fn Server.new(take ledger: Ledger) -> Server {
   claim identical(result.ledger, old ledger)

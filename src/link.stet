@@ -1,0 +1,124 @@
+// Proves what a desk and its server keep together, which neither one's claims can say alone.
+//
+// A Link holds a real Desk, a real Server and every packet that has ever passed between them. Its
+// methods are all the things that can happen to them, so its claims hold after any run of those. A
+// packet can be delivered at any time and any number of times, or never. A machine that's down is
+// one that gets no input. The command never runs this code.
+import ./desk { Desk, Screen }
+import ./ledger { Ledger }
+import ./protocol { Exam, Reply, Report, lease }
+import ./server { Server }
+import ./sheet { Millis, Sheet, carries_on }
+
+pub type Link {
+  seat: Int,  // The desk's position in its room.
+  desk: Desk,
+  server: Server,
+  desk_clock: Millis = 0,
+  server_clock: Millis = 0,
+  reports: List<Report> = [],
+  replies: List<Reply> = [],
+}
+  claim 0 <= @seat < @server.contacts.size
+  claim @desk.now <= @desk_clock and @silence() >= 0
+  claim every report in @reports { @accounts_for(report) }
+  claim every reply in @replies { @stands_by(reply) }
+  claim if @desk.sitting is some(sitting) {
+    @backs(@desk.term, sitting.candidate, sitting.lease_ends)
+  }
+
+// How long the server has gone without hearing the desk, by its own record.
+spec fn Link.silence(self) -> Int { @server_clock - (@server.contacts[@seat]?.heard_at else 0) }
+
+// The desk will never work in this term again.
+spec fn Link.is_done_with(self, term: Int) -> Bool {
+  @desk.term > term
+    or (@desk.term == term and if @desk.sitting is some(sitting) { sitting.draft.is_finished() })
+}
+
+spec fn Link.accounts_for(self, report: Report) -> Bool {
+  report.boot <= @desk.boot
+    and if report.boot == @desk.boot {
+      report.sent_at <= @desk_clock
+        and if report.sheet is some(sheet) and sheet.is_finished() { @is_done_with(report.term) }
+    }
+}
+
+spec fn Link.stands_by(self, reply: Reply) -> Bool {
+  reply.boot <= @desk.boot
+    and if reply.boot == @desk.boot and reply.exam is some(exam) {
+      @backs(reply.term, exam.candidate, reply.sent_at + lease)
+    }
+}
+
+// A lease in the server's present term runs out before the server can give the desk up. One in an
+// earlier term is of no more use to the desk.
+spec fn Link.backs(self, term: Int, candidate: Int, lease_ends: Int) -> Bool {
+  grant = @server.ledger.grants[@seat]
+  left = lease_ends - @desk_clock
+  if term == grant.term {
+    grant.boot == @desk.boot
+      and @server.ledger.seating.occupants[@seat]?.id == candidate
+      and left + @silence() <= lease
+  } else {
+    term < grant.term and (left <= 0 or @is_done_with(term))
+  }
+}
+
+pub fn Link.new(ledger: Ledger, seat: Int) -> Link {
+  require 0 <= seat < ledger.grants.size
+
+  Link { seat, desk: Desk(0), server: Server(ledger) }
+}
+
+// What the candidate sees, if the desk is woken when it asks to be.
+pub fn Link.screen(self) -> Screen? {
+  require @desk_clock == @desk.now or @desk_clock < @desk.wake_at()
+
+  // An exam runs only at the one desk that its server has it seated at.
+  claim if result is some(screen) and screen.mode == :working {
+    @server.ledger.records.get(screen.candidate) is some(record)
+      and record.custody == :seated(@seat)
+  }
+
+  @desk.screen()
+}
+
+// The two clocks run at the same rate.
+pub fn Link.wait(edit self, time: Size) {
+  @desk_clock += time
+  @server_clock += time
+}
+
+// A timer or a key.
+pub fn Link.use_desk(edit self, input: desk.Input) {
+  require input is not :reply(_)
+
+  if @desk.handle(@desk_clock, input) is some(report) { @reports.push(report) }
+}
+
+pub fn Link.deliver_reply(edit self, number: Int) {
+  if @desk.handle(@desk_clock, :reply(@replies[number])) is some(report) { @reports.push(report) }
+}
+
+pub fn Link.deliver_report(edit self, number: Int) {
+  outbox = @server.handle(@server_clock, :report(@seat, @reports[number]))
+  if outbox.messages is [:reply(_, reply)] { @replies.push(reply) }
+}
+
+// A timer, or anything at all from another desk or another room.
+pub fn Link.use_server(edit self, input: server.Input) {
+  require not (input is :report(sender, _) and sender == @seat)
+
+  _ = @server.handle(@server_clock, input)
+}
+
+pub fn Link.restart_desk(edit self) {
+  @desk = Desk(@desk.boot + 1)
+  @desk_clock = 0
+}
+
+pub fn Link.restart_server(edit self) {
+  @server = Server(copy @server.ledger)
+  @server_clock = 0
+}
