@@ -26,6 +26,30 @@ pub type Link {
   claim if @desk.sitting is some(sitting) {
     @backs(@desk.term, sitting.candidate, sitting.lease_ends)
   }
+  // What the server has ever called saved is still on its disk, or later work is.
+  claim every reply in @replies {
+    if reply.exam is some(exam) { @keeps(exam.candidate, exam.sheet) }
+  }
+  claim if @desk.sitting is some(sitting) { @keeps(sitting.candidate, sitting.saved) }
+  // A term is for one candidate, so no reply can confirm someone else's work.
+  claim every reply in @replies {
+    if reply.boot == @desk.boot and reply.exam is some(exam) {
+      @is_only_for(reply.term, exam.candidate)
+    }
+  }
+
+spec fn Link.keeps(self, candidate: Int, sheet: Sheet) -> Bool {
+  @server.ledger.records.get(candidate) is some(record) and carries_on(sheet, record.sheet)
+}
+
+spec fn Link.is_only_for(self, term: Int, candidate: Int) -> Bool {
+  (if @desk.term == term and @desk.sitting is some(sitting) { sitting.candidate == candidate })
+    and every reply in @replies {
+      if reply.boot == @desk.boot and reply.term == term and reply.exam is some(exam) {
+        exam.candidate == candidate
+      }
+    }
+}
 
 // How long the server has gone without hearing the desk, by its own record.
 spec fn Link.silence(self) -> Int { @server_clock - (@server.contacts[@seat]?.heard_at else 0) }
@@ -79,6 +103,25 @@ pub fn Link.screen(self) -> Screen? {
   claim if result is some(screen) and screen.mode == :working {
     @server.ledger.records.get(screen.candidate) is some(record)
       and record.custody == :seated(@seat)
+  }
+
+  // An answer that's shown as saved is on the server's disk, unless a later change to it is. A
+  // section that's shown as closed is closed there, with the answers that are shown.
+  claim if result is some(screen) and @desk.sitting is some(sitting) {
+    @server.ledger.records.get(screen.candidate) is some(record)
+      and record.sheet.closed >= screen.closed
+      and record.sheet.allowance == screen.used + screen.remaining
+      and record.sheet.answers.size == screen.answers.size
+      and every question, kept in record.sheet.answers {
+        shown = screen.answers[question]
+        if kept.section < screen.closed {
+          shown.is_saved and kept.choice == shown.choice
+        } else {
+          not shown.is_saved
+            or kept.choice == shown.choice
+            or kept.version > sitting.draft.answers[question].version
+        }
+      }
   }
 
   @desk.screen()

@@ -56,3 +56,19 @@ test "a desk that restarts ignores its old replies, and then reloads the exam" {
   link.exchange()
   expect link.screen()?.mode == :awaiting_sign_in
 }
+
+test "an answer that's shown as saved outlives both machines" {
+  var link = asha_at_work()
+  link.use_desk(:answer(0, :c))
+  link.idle(2000)
+  link.exchange()
+  saved = link.screen()?.answers[0]
+  expect saved == desk.ShownAnswer { choice: :c, is_saved: true }
+
+  link.use_desk(:answer(0, :d))
+  link.restart_server()
+  link.restart_desk()
+  link.use_desk(:timer)
+  link.exchange()
+  expect link.screen()?.answers[0] == saved
+}
