@@ -181,7 +181,7 @@ spec fn Screen.presents(self, exam: Exam) -> Bool {
 }
 
 // The time used at `to`, if the desk's last input was at `from`.
-spec fn Sitting.clock_after(self, from: Millis, to: Millis) -> Int {
+pub spec fn Sitting.clock_after(self, from: Millis, to: Millis) -> Int {
   if not @is_working(from) { return @draft.used }
   min(@draft.used + min(to, @lease_ends) - from, @draft.allowance)
 }

@@ -206,6 +206,14 @@ pub fn Ledger.save(edit self, desk: Int, report: Report) -> Int? {
   id
 }
 
+// Whose sheet the report is a later copy of, if it's from the desk's present boot and term.
+pub spec fn Ledger.accepts(self, desk: Int, report: Report) -> Int? {
+  grant = try @grants.get(desk)
+  if report.boot != grant.boot or report.term != grant.term { return none }
+  id = try @seating.occupants[desk]?.id
+  if carries_on(@records[id].sheet, try report.sheet) { id } else { none }
+}
+
 pub fn Ledger.exam_at(self, desk: Int) -> Exam? {
   claim if result is some(exam) { @has_saved(desk, exam) } else { @seating.occupants[desk] is none }
 

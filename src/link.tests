@@ -72,3 +72,15 @@ test "an answer that's shown as saved outlives both machines" {
   link.exchange()
   expect link.screen()?.answers[0] == saved
 }
+
+test "a desk whose saves are all lost gets just 15 seconds ahead of the disk" {
+  var link = asha_at_work()
+  link.idle(4000)
+  link.exchange()
+  for _ in 0..9 {
+    link.idle(2000)
+    link.deliver_reply(1)
+  }
+
+  expect link.screen()?.used == 19_000 and link.server.ledger.records[0].sheet.used == 4000
+}

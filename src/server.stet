@@ -94,6 +94,23 @@ pub fn Server.handle(edit self, now: Millis, input: Input) -> Outbox {
     }
   }
 
+  // A new report is always answered. If it's from the desk's term, its sheet is saved first.
+  claim if input is :report(desk, report) and (old self).is_news(desk, report) {
+    result.messages is [:reply(_, _)]
+      and if (old @ledger).accepts(desk, report) is some(id) {
+        @ledger.records[id].sheet == report.sheet
+      }
+  }
+
+  // Nothing else changes a sheet that's in this room's charge.
+  claim every id, was in (old @ledger).records {
+    @ledger.records[id].sheet == was.sheet
+      or not was.custody.is_held()
+      or (input is :report(desk, report)
+        and (old @ledger).accepts(desk, report) == id
+        and @ledger.records[id].sheet == report.sheet)
+  }
+
   // A handover, first or repeated, comes from a room that has given the exam up, and carries the
   // saved sheet with the candidate's needs and variant. A receipt is only for one that's on the
   // disk.
@@ -133,6 +150,13 @@ pub fn Server.handle(edit self, now: Millis, input: Input) -> Outbox {
   }
 
   outbox
+}
+
+spec fn Server.is_news(self, desk: Int, report: Report) -> Bool {
+  0 <= desk < @contacts.size
+    and (report.boot > @ledger.grants[desk].boot
+      or (report.boot == @ledger.grants[desk].boot
+        and if @contacts[desk] is some(last) { report.sent_at > last.sent_at }))
 }
 
 spec fn Server.has_answered(self, now: Millis, desk: Int, report: Report, reply: Reply) -> Bool {
@@ -192,9 +216,10 @@ fn Server.take_report(edit self, now: Millis, desk: Int, report: Report, edit ou
     if @ledger.seating.occupants[desk] is some(candidate) {
       outbox.notices.push(:reloaded(candidate.id))
     }
+  } else if @ledger.save(desk, report) is some(id) {
+    outbox.notices.push(:finished(id))
   }
 
-  if @ledger.save(desk, report) is some(id) { outbox.notices.push(:finished(id)) }
   term = @ledger.grants[desk].term
   reply = Reply { boot: report.boot, term, sent_at: report.sent_at, exam: @ledger.exam_at(desk) }
   outbox.messages.push(:reply(desk, reply))
@@ -213,8 +238,13 @@ fn Server.gather(edit self, now: Millis) {
   if @gathering_ends is none { @gathering_ends = now + gathering_time }
 }
 
-spec fn keeps_handovers(before: Ledger, after: Ledger) -> Bool {
-  every id, was in before.records { was.custody.is_held() or after.records.get(id) == was }
+// No sheet changes, and nor does an exam that the room has given up.
+spec fn only_reseats(before: Ledger, after: Ledger) -> Bool {
+  every id, was in before.records {
+    after.records.get(id) is some(record)
+      and record.sheet == was.sheet
+      and (was.custody.is_held() or record == was)
+  }
 }
 
 fn Server.give_up_silent_desks(edit self, now: Millis, edit outbox: Outbox) {
@@ -224,7 +254,7 @@ fn Server.give_up_silent_desks(edit self, now: Millis, edit outbox: Outbox) {
       or (old self).silence(now, desk) > lease
   }
 
-  claim keeps_handovers(old @ledger, @ledger)
+  claim only_reseats(old @ledger, @ledger)
   claim outbox.messages == old outbox.messages
 
   for desk in 0..@contacts.size {
@@ -255,7 +285,7 @@ fn Server.seat_queue(edit self, now: Millis, edit outbox: Outbox) {
   }
 
   claim every message in (old outbox).messages { outbox.messages.has(message) }
-  claim keeps_handovers(old @ledger, @ledger)
+  claim only_reseats(old @ledger, @ledger)
 
   if @gathering_ends is some(end) and now < end { return }
   @gathering_ends = none
