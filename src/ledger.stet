@@ -55,17 +55,19 @@ pub type Ledger {
         and (was.custody.is_held() or not record.custody.is_held() or record.hops > was.hops)
     }
   }
-  // Until then its record stands still, so each copy of a handover is the same, and to the same
-  // room.
-  claim every method {
-    every id, was in (old self).records {
-      if not was.custody.is_held()
-          and @records.get(id) is some(record)
-          and record.hops == was.hops {
-        record.sheet == was.sheet and (record.custody == was.custody or record.custody == :gone)
-      }
+  claim every method { freezes_handovers(old self, self) }
+
+// The record of an exam that has left stands still, so each copy of its handover is the same, and
+// goes to the same room.
+pub spec fn freezes_handovers(before: Ledger, after: Ledger) -> Bool {
+  every id, was in before.records {
+    if not was.custody.is_held()
+        and after.records.get(id) is some(record)
+        and record.hops == was.hops {
+      record.sheet == was.sheet and (record.custody == was.custody or record.custody == :gone)
     }
   }
+}
 
 // No sheet is dropped or set back, and nobody's needs or variant change.
 pub spec fn keeps_work(before: Ledger, after: Ledger) -> Bool {

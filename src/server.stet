@@ -1,6 +1,6 @@
 // The rules that a room server follows. Its ledger is on disk before anything that a step puts in
 // the outbox is sent. All else is forgotten in a crash.
-import ./ledger { Grant, Ledger, fences, keeps_work }
+import ./ledger { Grant, Ledger, Record, fences, freezes_handovers, keeps_work }
 import ./protocol { Letter, Reply, Report, Transfer, lease, report_interval, silence_limit }
 import ./seating { Candidate, Health }
 import ./sheet { Millis }
@@ -46,7 +46,9 @@ pub type Server {
 }
   claim @contacts.size == @ledger.grants.size
   claim every method {
-    keeps_work((old self).ledger, @ledger) and fences((old self).ledger, @ledger)
+    keeps_work((old self).ledger, @ledger)
+      and fences((old self).ledger, @ledger)
+      and freezes_handovers((old self).ledger, @ledger)
   }
 
 pub fn Server.new(take ledger: Ledger) -> Server {
@@ -124,6 +126,16 @@ pub fn Server.handle(edit self, now: Millis, input: Input) -> Outbox {
       and has_taken_in(old @ledger, @ledger, transfer)
   }
 
+  // Only a handover brings an exam to this room, and only an offer of a vacancy takes one away.
+  claim every id, record in @ledger.records {
+    (input is :letter(_, :handover(transfer)) and transfer.candidate.id == id)
+      or ((old @ledger).records.get(id) is some(was)
+        and (stays_put(was, record)
+          or (input is :letter(room, letter)
+            and letter == :vacancy(id)
+            and leaves_for(room, was, record))))
+  }
+
   // A handover is repeated at each tick, and only its own receipt ends that.
   claim every id, was in (old @ledger).records {
     if was.custody is :leaving(room) {
@@ -187,6 +199,14 @@ spec fn Server.may_send(self, room: Int, letter: Letter, input: Input) -> Bool {
   }
 }
 
+spec fn stays_put(was: Record, record: Record) -> Bool {
+  record.hops == was.hops and record.custody.is_held() == was.custody.is_held()
+}
+
+spec fn leaves_for(room: Int, was: Record, record: Record) -> Bool {
+  was.custody is :waiting(_) and record.custody == :leaving(room) and record.hops == was.hops + 1
+}
+
 spec fn has_taken_in(before: Ledger, after: Ledger, transfer: Transfer) -> Bool {
   id = transfer.candidate.id
   if before.records.get(id) is some(was) and was.hops >= transfer.hops {
@@ -238,11 +258,12 @@ fn Server.gather(edit self, now: Millis) {
   if @gathering_ends is none { @gathering_ends = now + gathering_time }
 }
 
-// No sheet changes, and nor does an exam that the room has given up.
+// No sheet changes, no exam comes or goes, and one that the room has given up is left alone.
 spec fn only_reseats(before: Ledger, after: Ledger) -> Bool {
-  every id, was in before.records {
+  (every id, _ in after.records { before.records.has(id) }) and every id, was in before.records {
     after.records.get(id) is some(record)
       and record.sheet == was.sheet
+      and stays_put(was, record)
       and (was.custody.is_held() or record == was)
   }
 }
