@@ -46,6 +46,12 @@ pub type Ledger {
         0 <= desk < @grants.size and @seating.occupants[desk] == record.candidate
       }
   }
+  // Nobody's exam is ended while they have both time and a section left.
+  claim every _, record in @records {
+    if record.custody is :finished {
+      record.sheet.closed == record.sheet.sections or record.sheet.used == record.sheet.allowance
+    }
+  }
   claim every method { keeps_work(old self, self) and fences(old self, self) }
   // An exam that was handed over comes back only by a later handover.
   claim every method {
@@ -163,6 +169,8 @@ pub fn Ledger.seat(edit self, id: Int, desk: Int) {
 pub fn Ledger.interrupt(edit self, desk: Int) {
   require @seating.occupants[desk] is not none
   claim every id, was in old @records { @records[id].sheet == was.sheet }
+  claim @seating.occupants[desk] is none
+  claim if (old @seating).occupants[desk] is some(was) { @records[was.id].custody is :waiting(_) }
 
   candidate = @seating.occupants[desk] else panic("the desk has an occupant")
   @records[candidate.id].custody = :waiting(Wait { turn: @next_turn, from: desk })

@@ -1,6 +1,6 @@
 // The rules that a room server follows. Its ledger is on disk before anything that a step puts in
 // the outbox is sent. All else is forgotten in a crash.
-import ./ledger { Grant, Ledger, Record, fences, freezes_handovers, keeps_work }
+import ./ledger { Custody, Grant, Ledger, Record, fences, freezes_handovers, keeps_work }
 import ./protocol { Letter, Reply, Report, Transfer, lease, report_interval, silence_limit }
 import ./seating { Candidate, Health }
 import ./sheet { Millis }
@@ -148,6 +148,19 @@ pub fn Server.handle(edit self, now: Millis, input: Input) -> Outbox {
     }
   }
 
+  // The invigilator is only sent to the desk that the ledger has for a candidate, which suits them.
+  // And nobody is told to leave until their finished sheet is on the disk.
+  claim every notice in result.notices { is_on_record(@ledger, notice) }
+
+  // Nobody is left at a desk that has gone silent.
+  claim every desk, occupant in (old @ledger).seating.occupants {
+    if input is :timer
+        and occupant is some(candidate)
+        and now - ((old @contacts)[desk]?.heard_at else 0) >= silence_limit {
+      result.notices.has(:interrupted(candidate.id))
+    }
+  }
+
   var outbox = Outbox {}
   match input {
     :report(desk, report) => @take_report(now, desk, report, edit outbox)
@@ -196,6 +209,14 @@ spec fn Server.may_send(self, room: Int, letter: Letter, input: Input) -> Bool {
       and transfer.candidate.id == id
       and transfer.hops == hops
     :seeking(_) | :vacancy(_) => true
+  }
+}
+
+spec fn is_on_record(ledger: Ledger, notice: Notice) -> Bool {
+  match notice {
+    :seated(id, desk) => ledger.records.get(id)?.custody == Custody.seated(desk)
+    :finished(id) => ledger.records.get(id)?.custody == Custody.finished
+    :interrupted(_) | :reloaded(_) => true
   }
 }
 
@@ -277,6 +298,15 @@ fn Server.give_up_silent_desks(edit self, now: Millis, edit outbox: Outbox) {
 
   claim only_reseats(old @ledger, @ledger)
   claim outbox.messages == old outbox.messages
+  claim every notice in outbox.notices {
+    notice is :interrupted(_) or (old outbox).notices.has(notice)
+  }
+
+  claim every desk, occupant in (old @ledger).seating.occupants {
+    if occupant is some(candidate) and (old self).silence(now, desk) >= silence_limit {
+      outbox.notices.has(:interrupted(candidate.id))
+    }
+  }
 
   for desk in 0..@contacts.size {
     id = @ledger.seating.occupants[desk]?.id else continue
@@ -306,6 +336,11 @@ fn Server.seat_queue(edit self, now: Millis, edit outbox: Outbox) {
   }
 
   claim every message in (old outbox).messages { outbox.messages.has(message) }
+  claim every notice in (old outbox).notices { outbox.notices.has(notice) }
+  claim every notice in outbox.notices {
+    (notice is :seated(_, _) and is_on_record(@ledger, notice)) or (old outbox).notices.has(notice)
+  }
+
   claim only_reseats(old @ledger, @ledger)
 
   if @gathering_ends is some(end) and now < end { return }
