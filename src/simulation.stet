@@ -1,6 +1,7 @@
 // Runs a drill: the desks and servers, the network between them, and the people at the desks.
 import random
 import ./agenda { Agenda }
+import ./auditor { Auditor }
 import ./desk { Desk }
 import ./drill { Drill, Part }
 import ./network { Network, Packet, Traffic }
@@ -39,9 +40,11 @@ type World {
   people: List<Person>,
   unfinished: Int,
   observer: Observer,
+  auditor: Auditor,
 }
 
-// Fails as soon as the observer sees a rule broken. The same seed always gives the same run.
+// Fails as soon as the observer sees a rule broken, or at the end if a credit is wrong. The same
+// seed always gives the same run.
 pub fn run(center: Plan, script: Drill, seed: Int) -> Run {
   var world = World(center, script, seed)
   last_change = script.faults.map(fault => fault.ends() else fault.starts()).max() else 0
@@ -52,10 +55,14 @@ pub fn run(center: Plan, script: Drill, seed: Int) -> Run {
     world.handle(event)
   }
 
-  ledgers = world.servers.map(machine => machine.node.ledger)
-  outcomes =
-    center.entrants.map(entrant => world.observer.outcome(world.now, entrant.candidate.id, ledgers))
-  Run { ended_at: world.now, moves: world.observer.moves, outcomes, traffic: world.network.traffic }
+  world.wind_up()
+}
+
+fn World.wind_up(self) -> Run {
+  ledgers = @servers.map(machine => machine.node.ledger)
+  outcomes = @center.entrants.map(entrant => @observer.outcome(@now, entrant.candidate.id, ledgers))
+  @auditor.check(@now, @observer.moves, outcomes)
+  Run { ended_at: @now, moves: @observer.moves, outcomes, traffic: @network.traffic }
 }
 
 fn World.new(center: Plan, script: Drill, seed: Int) -> World {
@@ -88,6 +95,7 @@ fn World.new(center: Plan, script: Drill, seed: Int) -> World {
     people,
     unfinished: center.entrants.size,
     observer: Observer(center),
+    auditor: Auditor(center.entrants.size),
   }
 }
 
@@ -153,6 +161,7 @@ fn World.step_desk(edit self, id: DeskId, input: desk.Input) {
 
   shown = screen else return
   @observer.see(@now, id, shown)
+  @auditor.see(@now, id, shown)
   if shown.mode == :awaiting_sign_in and @people[shown.candidate].seat(@now) == id {
     @step_desk(id, :sign_in(shown.candidate))
   }
@@ -176,6 +185,7 @@ fn World.step_server(edit self, room: Int, input: server.Input) {
 
 fn World.invigilate(edit self, room: Int, notice: Notice) {
   @observer.hear(@center, @now, room, notice)
+  @auditor.hear(notice)
   match notice {
     :interrupted(candidate) => @people[candidate].stand_up()
     :seated(candidate, id) => @people[candidate].walk_to(@now, DeskId { room, desk: id })

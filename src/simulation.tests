@@ -1,6 +1,7 @@
 // Every run here is also watched by the observer, which fails it if a rule is broken.
 import ./drill { Conditions, Fault, Kind }
 import ./fixtures { small_center }
+import ./observer { BrokenRule }
 
 fn fault(at: Int, kind: Kind, target: Str, lasts: Int? = none) -> Fault {
   Fault { at, kind, target, lasts: lasts.map(seconds => drill.Seconds(seconds)) }
@@ -94,4 +95,21 @@ test "a seed repeats its run" {
 
   expect run(small_center(), script, 5) == run(small_center(), script, 5)
   expect run(small_center(), script, 5) != run(small_center(), script, 6)
+}
+
+fn World.run_until(edit self, end: Millis) {
+  while @now < end {
+    (at, event) = @agenda.next() else panic("the servers' next tick is always on the agenda")
+    @now = at
+    @handle(event)
+  }
+}
+
+test "a run is failed if the auditor doesn't bear out its credits" {
+  var world = World(small_center(), Drill { faults: [fault(50, :desk_crash, "N1")] }, 1)
+  world.run_until(200_000)
+  expect world.wind_up() succeeds
+
+  world.auditor = Auditor(4)
+  expect world.wind_up() fails BrokenRule { candidate: 0, breach: :credit_wrong, .. }
 }

@@ -4,7 +4,7 @@ import ./desk { Screen }
 import ./sheet { Choice, Millis, Sheet }
 
 // From NOTES.md. It isn't the protocol's lease, so that a longer lease shows up as a breach.
-const max_free_time = 15_000
+pub const max_free_time = 15_000
 
 pub table Breach   | text: Str {
   answer_lost      | "an answer is neither the one shown as saved nor a later one"
@@ -13,6 +13,7 @@ pub table Breach   | text: Str {
   allowance_wrong  | "time used and time remaining don't add up to the allowance"
   overcharged      | "time was charged with no working desk"
   undercharged     | "too much time at a working desk went uncharged"
+  credit_wrong     | "the seconds credited aren't those that went uncharged"
   needs_unmet      | "the desk doesn't meet the candidate's needs"
   same_variant     | "the desk adjoins someone with the same variant"
   desk_shared      | "someone else has the desk"
