@@ -1,5 +1,5 @@
 import ./fixtures { small_center }
-import ./protocol { Transfer }
+import ./protocol { Report, Transfer }
 
 fn north_desk(desk: Int) -> DeskId { DeskId { room: 0, desk } }
 
@@ -63,4 +63,135 @@ test "an exam has to end up with exactly one room" {
 
   expect ledgers[1].enroll(Transfer { ..ledgers[0].records[0].as_transfer(), hops: 1 })
   expect observer.outcome(0, 0, ledgers) fails BrokenRule { breach: :custody, .. }
+}
+
+// A stretch of Asha's exam, in seconds. A failure loses her last `lost` seconds of work, or all
+// since she last resumed. A `false_start` is a replacement desk that fails before she can sign in.
+type Stage =
+  | work(Span)
+  | pause(Span)
+  | restart(lost: Loss, away: Span)
+  | move(lost: Loss, away: Span)
+  | false_start(lost: Loss, away: Span)
+
+type Span = Int where 1 <= it <= 40
+type Loss = Int where 0 <= it <= 15
+type Stages = List<Stage> where it.size <= 14  // Then her time can't run out.
+
+// The plain way to work out a credit: mark each second as charged or not, and count.
+data Timeline { is_charged: List<Bool> = [], resumed_at: Int = 0, credits: List<Int> = [] }
+
+fn Timeline.now(self) -> Millis { @is_charged.size * 1000 }
+
+fn Timeline.used(self) -> Millis { @is_charged.count(is_charged => is_charged) * 1000 }
+
+// The second at which her last charged work ended, or she last resumed.
+fn Timeline.kept_until(self) -> Int {
+  max((@is_charged.find_last_where(is_charged => is_charged) else -1) + 1, @resumed_at)
+}
+
+fn Timeline.lose(edit self, seconds: Int) {
+  for _ in 0..seconds {
+    if @kept_until() > @resumed_at { @is_charged[@kept_until() - 1] = false }
+  }
+}
+
+fn Timeline.resume(edit self) {
+  @credits.push(@is_charged.size - @kept_until())
+  @resumed_at = @is_charged.size
+}
+
+fn Timeline.total_credit(self) -> Int {
+  @is_charged[..@kept_until()].count(is_charged => not is_charged)
+}
+
+// Each resumption's credit and the total, in milliseconds.
+data Credits { each_move: List<Millis>, total: Millis }
+
+// Shows the stages to an observer, and then ends the run with `lost` seconds unsaved. Returns the
+// observer's credits, and the timeline's.
+fn play(stages: [Stage], lost: Loss) -> (Credits, Credits) {
+  center = small_center()
+  var observer = Observer(center), timeline = Timeline {}, desk = 0
+  observer.see(0, north_desk(desk), asha_at(0))
+  for stage in stages {
+    match stage {
+      :work(seconds) => timeline.is_charged.grow_by(seconds, true)
+      :pause(seconds) => {
+        observer.see(timeline.now(), north_desk(desk), Screen {
+          ..asha_at(timeline.used()),
+          mode: :paused,
+        })
+
+        timeline.is_charged.grow_by(seconds, false)
+      }
+      :restart(unsaved, away) | :move(unsaved, away) | :false_start(unsaved, away) => {
+        observer.see_go_dark(timeline.now(), north_desk(desk))
+        timeline.lose(unsaved)
+        timeline.is_charged.grow_by(away, false)
+        for notice in notices_for(stage, edit desk) {
+          observer.hear(center, timeline.now(), 0, notice)
+        }
+
+        timeline.resume()
+      }
+    }
+
+    observer.see(timeline.now(), north_desk(desk), asha_at(timeline.used()))
+  }
+
+  timeline.lose(lost)
+  var ledger = copy center.opening_ledgers[0]
+  var sheet = copy ledger.records[0].sheet
+  sheet.spend(timeline.used())
+  _ = ledger.save(0, Report { boot: 0, term: 1, sent_at: 0, sheet })
+
+  observed = Credits {
+    each_move: observer.moves.filter_map(move => move.resumed?.credited),
+    total: observer.outcome(timeline.now(), 0, [ledger]).credited,
+  }
+
+  counted = Credits {
+    each_move: timeline.credits.map(seconds => seconds * 1000),
+    total: timeline.total_credit() * 1000,
+  }
+
+  (observed, counted)
+}
+
+// She goes back and forth between desks 0 and 6.
+fn notices_for(stage: Stage, edit desk: Int) -> List<Notice> {
+  if stage is :restart(_, _) { return [:reloaded(0)] }
+  desk = 6 - desk
+  moved: List<Notice> = [:interrupted(0), :seated(0, desk)]
+  if stage is :move(_, _) { return moved }
+  failed: List<Notice> = [:interrupted(0), :seated(0, 3), :reloaded(0)]
+  failed + moved
+}
+
+test "each second of several moves, restarts and pauses is credited once" {
+  stages: List<Stage> = [
+    :work(30),
+    :pause(7),
+    :work(20),
+    :move(lost: 2, away: 40),  // 42, and the pause before it counts only in the total.
+    :work(10),
+    :pause(9),
+    :work(3),
+    :restart(lost: 5, away: 6),  // 20, as the work that's lost reaches back past the pause.
+    :work(4),
+    :false_start(lost: 15, away: 35),  // 39, as only 4 seconds had been worked.
+    :work(25),
+    :pause(11),
+    :work(8),
+  ]
+
+  (observed, _) = play(stages, 1)
+  expect observed == Credits { each_move: [42_000, 20_000, 39_000], total: 119_000 }
+}
+
+test "the credits agree with a count of the uncharged seconds" (stages: Stages, lost: Loss) {
+  (observed, counted) = play(stages, lost)
+  expect observed == counted
+  expect observed.each_move.sum() <= observed.total
 }

@@ -69,6 +69,30 @@ test "a replacement that dies during the walk leads to another move" {
   expect done.moves[0].resumed is none and done.all_finished()
 }
 
+test "one candidate's two moves, restart and pause are each credited, and add up" {
+  faults = [
+    fault(40, :desk_crash, "N1"),
+    fault(120, :desk_crash, "N4", lasts: 6),
+    fault(160, :server_crash, "North", lasts: 75),
+    fault(270, :desk_unplugged, "N4"),
+  ]
+
+  done = run_faults(faults, each(1..=5))
+  moves = done.moves.filter(move => move.candidate == 0)
+  expect done.routes() == ["Asha N1 N4", "Asha N4 N4", "Asha N4 N7"] and done.all_finished()
+
+  // Her last save before each fault is at most a report's interval, and its journey, before it.
+  var credited = 0
+  for number, struck_at in [40_000, 120_000, 270_000] {
+    resumed = moves[number].resumed else panic("she resumes each time")
+    expect struck_at - 2020 <= resumed.at - resumed.credited <= struck_at
+    credited += resumed.credited
+  }
+
+  // The rest is the pause, from her lease's end until she's next answered, and a few round trips.
+  expect 60_000 <= done.outcomes[0].credited - credited <= 64_200
+}
+
 test "with no suitable desk, a candidate waits with the clock stopped" {
   lost = [fault(100, :desk_crash, "N3")]
   waited = run_faults(lost + [fault(0, :room_cut_off, "South", lasts: 1000)])
