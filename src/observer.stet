@@ -38,8 +38,7 @@ pub type Observer {
 
 pub fn Observer.new(center: Plan) -> Observer {
   followed = center.entrants.map(entrant => {
-    blank = center.opening_ledgers[entrant.start.room].records[entrant.candidate.id].sheet
-    Followed { witness: Witness(blank), desk: entrant.start }
+    Followed { witness: Witness(center.sections, entrant.allowance), desk: entrant.start }
   })
 
   Observer { followed }

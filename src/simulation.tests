@@ -1,6 +1,7 @@
 // Every run here is also watched by the observer, which fails it if a rule is broken.
 import ./drill { Conditions, Fault, Kind }
-import ./fixtures { small_center }
+import ./fixtures { small_center, small_plan }
+import ./ledger { Ledger }
 import ./observer { BrokenRule }
 
 fn fault(at: Int, kind: Kind, target: Str, lasts: Int? = none) -> Fault {
@@ -136,4 +137,36 @@ test "a run is failed if the auditor doesn't bear out its credits" {
 
   world.auditor = Auditor(4)
   expect world.wind_up() fails BrokenRule { candidate: 0, breach: :credit_wrong, .. }
+}
+
+// The north server loses its disk, and goes on from this one.
+fn World.swap_disk(edit self, disk: Ledger) {
+  @servers[0] = ServerMachine { node: Server(disk), started_at: @now }
+}
+
+test "a run is stopped if a move brings back an old sheet" {
+  center = small_center()
+  var world = World(center, Drill { faults: [fault(200, :desk_crash, "N1")] }, 1)
+  world.run_until(201_000)
+  world.swap_disk(center.opening_ledgers[0])
+  expect world.run_until(400_000) fails BrokenRule { candidate: 0, breach: :answer_lost, .. }
+}
+
+test "a run is stopped if a server takes someone from a desk that's still working" {
+  var world = World(small_center(), Drill {}, 1)
+  world.run_until(100_000)
+  world.servers[0].started_at -= 60_000
+  expect world.step_server(0, :timer) fails BrokenRule { breach: :second_desk, .. }
+}
+
+test "a run is stopped if a server has an allowance that isn't the plan's" {
+  var world = World(small_center(), Drill {}, 1)
+  world.swap_disk(Plan.read(small_plan.replace(`, "extra_minutes": 2`, "")).opening_ledgers[0])
+  expect world.run_until(1000) fails BrokenRule { candidate: 2, breach: :allowance_wrong, .. }
+}
+
+test "a run is stopped if a server has forgotten someone's needs" {
+  var world = World(small_center(), Drill { faults: [fault(10, :desk_crash, "N3")] }, 1)
+  world.swap_disk(Plan.read(small_plan.replace(`"needs": ["wheelchair"], `, "")).opening_ledgers[0])
+  expect world.run_until(60_000) fails BrokenRule { candidate: 2, breach: :needs_unmet, .. }
 }

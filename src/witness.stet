@@ -1,7 +1,8 @@
 // Looks over one candidate's shoulder, with a notebook and a stopwatch of its own, and fails if
 // their screen ever breaks a promise. It uses none of the nodes' rules, and they never see it.
 import ./desk { Screen }
-import ./sheet { Choice, Millis, Sheet }
+import ./plan { Section }
+import ./sheet { Choice, Millis }
 
 // From NOTES.md. It isn't the protocol's lease, so that a longer lease shows up as a breach.
 pub const max_free_time = 15_000
@@ -42,9 +43,14 @@ pub type Witness {
   pub readonly is_working: Bool = false,
 }
 
-pub fn Witness.new(blank: Sheet) -> Witness {
-  questions = blank.answers.map(answer => Question { section: answer.section })
-  Witness { questions, allowance: blank.allowance }
+// It starts from the plan and not from a server's sheet, which could be wrong from the start.
+pub fn Witness.new(sections: [Section], allowance: Millis) -> Witness {
+  var questions = List<Question>()
+  for number, section in sections {
+    questions.grow_by(section.questions, Question { section: number })
+  }
+
+  Witness { questions, allowance }
 }
 
 // An answer to any section but the open one has to have no effect, so it isn't noted.

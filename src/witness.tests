@@ -15,7 +15,7 @@ fn showing(
 // The candidate starts at second 1. A is shown as saved, and then B is still being saved when the
 // desk goes dark at second 31.
 fn interrupted() -> Witness {
-  var witness = Witness(Sheet.blank([1, 1], 60_000))
+  var witness = Witness(["A", "B"].map(name => Section { name, questions: 1 }), 60_000)
   witness.watch(1000, showing(0, none))
   witness.note_answer(0, :a)
   witness.watch(11_000, showing(10_000, :a))
@@ -70,4 +70,10 @@ test "a section closes only when asked, and then stays as it was" {
   witness.note_answer(0, :d)
   expect witness.judge(showing(28_000, :a)) fails Breach.section_reopened
   expect witness.judge(showing(28_000, :d, closed: 1)) fails Breach.answer_lost
+}
+
+test "a screen that leaves out a question has lost its answer" {
+  whole = showing(28_000, :a)
+  expect interrupted()
+    .judge(Screen { ..whole, answers: whole.answers[..1] }) fails Breach.answer_lost
 }
