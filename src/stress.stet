@@ -3,7 +3,7 @@ import random
 import ./drill { Conditions, Drill, Fault, Kind }
 import ./observer { BrokenRule }
 import ./plan { Plan }
-import ./simulation
+import ./simulation { Run }
 
 // Every fault in an invented drill ends, so a candidate who doesn't finish is a failure too.
 pub type Problem = broken(BrokenRule) | unfinished(candidate: Int)
@@ -24,15 +24,7 @@ pub fn search(center: Plan, runs: Int, seed: Int) -> Totals {
   var totals = Totals {}, rng = random.new(seed)
   for _ in 0..runs {
     script = invent(center, edit rng)
-    run_seed = rng.below(1_000_000)
-    run = simulation.run(center, script, run_seed) catch broken {
-      fail Finding { script, seed: run_seed, problem: :broken(broken) }
-    }
-
-    if run.outcomes.find_where(outcome => not outcome.is_finished) is some(candidate) {
-      fail Finding { script, seed: run_seed, problem: :unfinished(candidate) }
-    }
-
+    run = try_drill(center, script, rng.below(1_000_000))
     totals.runs += 1
     totals.faults += script.faults.size
     totals.restarts += run.moves.count(move => move.is_restart)
@@ -43,6 +35,18 @@ pub fn search(center: Plan, runs: Int, seed: Int) -> Totals {
   }
 
   totals
+}
+
+fn try_drill(center: Plan, script: Drill, seed: Int) -> Run {
+  run = simulation.run(center, script, seed) catch broken {
+    fail Finding { script, seed, problem: :broken(broken) }
+  }
+
+  if run.outcomes.find_where(outcome => not outcome.is_finished) is some(candidate) {
+    fail Finding { script, seed, problem: :unfinished(candidate) }
+  }
+
+  run
 }
 
 // Faults come in bursts, since the hard cases are those that strike in the middle of a move.

@@ -32,6 +32,11 @@ test "invented drills break no rule, and reach every kind of move" {
   expect totals.moves > 60 and totals.between_rooms > 10 and totals.restarts > 10
 }
 
+test "a drill that leaves someone unfinished is a finding" {
+  script = Drill { faults: [Fault { at: 5, kind: :server_crash, target: "South" }] }
+  expect try_drill(small_center(), script, 7) fails Finding { seed: 7, problem: :unfinished(3), .. }
+}
+
 test "an invented drill can be saved, and run again" (seed: Int) {
   center = small_center()
   var rng = random.new(seed)

@@ -29,5 +29,10 @@ expect_text out 'Everyone finished, and no rule was broken.'
 expect_exit 2 "$PROGRAM" run missing
 expect_text err 'no such file or folder'
 
+if [ -w /dev/full ]; then
+  expect_exit 3 sh -c '"$0" run "$1" > /dev/full' "$PROGRAM" "$examples/center.json"
+  expect_text err 'the output is incomplete'
+fi
+
 expect_exit 0 "$PROGRAM" --help
 expect_text out usage
