@@ -22,12 +22,13 @@ SPEC.md is a brief, so these were decided without the owner.
 - Questions have one choice from A to D, and an answer can be changed or cleared while its section is open.
 - A closed section is shown as closed, and the next one opens, only once the close is saved. The clock stops meanwhile.
 - A close, or an exam's end, that wasn't yet saved when the desk failed is undone like any other unsaved work.
-- A candidate's credit is all the time that passed uncharged up to their last saved work. It includes pauses with no move, so it can be more than their moves' credits.
+- A candidate's credit is all the time that passed uncharged up to their last saved work, or up to their last resumption if nothing was saved after it. It includes pauses with no move, so it can be more than their moves' credits.
 - The report rounds time used down, time left up, and credits to the nearest second.
-- A desk that restarts before its server gives it up reloads the exam in place. That's reported as a restart, and isn't counted as a move.
+- A desk that restarts before its server gives it up reloads the exam in place. That's reported as a restart, and isn't counted as a move. If the candidate hadn't yet resumed from an earlier move or restart, it's part of that one.
 - A candidate whose desk is given up leaves it to wait, and one who finishes leaves the room. Neither counts as anyone's neighbor, and their desks become spares.
 - Those waiting are seated by the number of their access needs, and then by who came first. Nobody who is working is moved to make room.
 - Walking takes 30 seconds within a room, and 2 minutes to another.
 - Variants are compared without regard to case or outer spaces. Needs, circuits and names have to match exactly.
 - Circuits with the same name in different rooms are one circuit.
+- A network so slow or lossy that hardly a report is answered within 15 seconds is a fault that never ends, and can leave people unfinished.
 - A run ends when everyone has finished, or when the drill is over and nobody has been able to work for 10 minutes. `run` exits with 0 even if someone is left unfinished.

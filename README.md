@@ -59,26 +59,65 @@ Both are JSON, and a `?` marks a field that can be left out.
   between is credited. No node relies on another's time of day.
 
 ## What's proved, and what's tested
-[NOTES.md](NOTES.md) lists the rules. These parts are proved of each node, for any messages in any order:
+[NOTES.md](NOTES.md) lists the rules.
+
+**Proved of each node,** for any messages in any order:
 - In a room's seating, every desk meets its candidate's needs, no two neighbors have the same variant,
-  and nobody has two desks. The chooser finds a desk whenever one that it's told is working would suit.
-- A desk shows an answer as saved, or a section as closed, only if it's so in a sheet from the server.
-  A server replies to a desk only with the sheet that's on its disk.
+  and nobody has two desks. The invigilator is only sent to the desk that the seating has. The chooser
+  finds a desk whenever one that it's told is working would suit.
+- A desk that loads an exam starts with exactly the answers, closed sections and clock that the server
+  sent, and only that exam's candidate can sign in. After that, only keys pressed while it's working
+  change the answers or close a section, and the clock runs just while it's working.
+- The screen has every answer and the sheet's own time used, which adds up with the time remaining to
+  the sheet's allowance. It shows an answer as saved, or a section as closed, only if it's so in a
+  sheet from the server.
+- A lease counts from the sending of the report that was answered. A desk whose lease has run out takes
+  no answers and charges no time.
+- A server answers every new report, puts it on record as heard, and replies only with the sheet that's
+  on its disk. A save from an old term or an old boot changes nothing on the disk.
+- A server takes nobody from a desk that it has heard from within a lease's time, unless they've
+  finished. It does take them at its first tick after 20 seconds of silence.
 - A server never drops a sheet or sets it back. Closed sections stay closed with their answers, the
-  time used never falls, the allowance never changes, and an answer is replaced only by a later version.
-  For an exam that returns from another room, this is checked as it arrives.
-- The time used and the time remaining on a screen add up to the sheet's allowance.
-- A save from an old term or an old boot changes nothing on the disk.
-- A desk whose lease has run out takes no answers and charges no time. A server takes nobody from a desk
-  that it has on record as heard from within a lease's time, unless they've finished.
+  time used never falls, the allowance, needs and variant never change, and an answer is replaced only
+  by a later version. For an exam that returns from another room, this is checked as it arrives.
+- A handover, first or repeated, carries the saved sheet, the needs and the variant, and the other room
+  queues it just as it was sent. It's repeated at each tick until its receipt comes, or the exam returns.
+- Nobody is told that they've finished while their saved sheet has both time and a section left.
 
-That these add up to the rules across the whole center is only tested. So are the fairness of the
-credit, an exam having one desk and one room at a time, everyone finishing, the reading of the files,
-and the report. Every run, yours included, is watched by an observer that shares none of the nodes'
-rules ([observer.stet](src/observer.stet), [witness.stet](src/witness.stet)). It follows each screen with its
-own notebook and stopwatch, and stops the run at the first breach. The tests put hundreds of random
-drills past it.
+**Proved of a desk and its server together** ([link.stet](src/link.stet)), however their packets are
+lost, delayed or repeated, whenever either restarts, and whatever the other desks and rooms send:
+- The desk shows the paper only while the server has that candidate seated there.
+- An answer that's shown as saved is on the server's disk, unless a later version of it is. A section
+  that's shown as closed is closed there, with the answers that are shown.
+- Until the server ends the desk's term, the time used on its disk is never ahead of the desk's, nor
+  more than 15 seconds behind. So a failure charges nothing, and gives back at most that.
 
-The simulation takes it that clocks run at the same rate, that a server's disk survives a crash, and
-that the invigilator acts on a server's notice at once. A three-hour exam for 900 candidates takes
-about 45 seconds.
+**Proved of all the rooms together** ([relay.stet](src/relay.stet)), for an exam that starts in one,
+however their letters are lost, delayed or repeated, and whenever they restart:
+- At most one room is in charge of the exam. It has all the work that any room has saved, with the same
+  needs and variant.
+- If none is, a room is still handing it to one that hasn't had that handover.
+- The check on a returning exam never fails.
+
+**Where the proofs stop.** Those two proofs drive the real nodes, but with a model of the network and
+not with the simulation. That an exam runs on one desk in the whole center, and keeps its saved work
+through any number of moves, follows from the parts above, but no one claim says so. The proofs don't
+rule out a panic, and don't say that anyone is ever seated again or finishes.
+
+**Checked in every run,** yours included, by code that shares none of the nodes' rules:
+- An observer ([observer.stet](src/observer.stet), [witness.stet](src/witness.stet)) starts from the
+  plan, and follows each screen with its own notebook and stopwatch. It checks rules 1 to 6, and stops
+  the run at the first breach. At the end, it checks that no exam is lost or in two rooms.
+- The observer also works out the seconds credited, which isn't proved. An auditor
+  ([auditor.stet](src/auditor.stet)) works them out again from the desks' clocks, and fails the run at
+  its end if a move's credit or a candidate's total differs by a millisecond.
+
+**Only tested:** that everyone finishes once the faults end, which suitable desk is chosen, the order of
+the queue, the reading of the files, the simulation itself, and the report. The tests put hundreds of
+random drills past the observer and the auditor, and make sure that they do fail a run that goes wrong.
+They also compare the credits with a second-by-second count, over random series of moves, restarts and
+pauses.
+
+The proofs and the simulation take it that clocks run at the same rate, that a desk is woken on time and
+keeps its boot count, that a server's disk survives a crash, and that the invigilator acts on a server's
+notice at once. A three-hour exam for 900 candidates takes about 45 seconds.
