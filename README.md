@@ -75,8 +75,8 @@ Both are JSON, and a `?` marks a field that can be left out.
   no answers and charges no time.
 - A server answers every new report, puts it on record as heard, and replies only with the sheet that's
   on its disk. A save from an old term or an old boot changes nothing on the disk.
-- A server takes nobody from a desk that it has heard from within a lease's time, unless they've
-  finished. It does take them at its first tick after 20 seconds of silence.
+- A server takes nobody from a desk that it has on record as heard within a lease's time, unless they've
+  finished. It does take them at its first tick once the desk's silence reaches its limit.
 - A server never drops a sheet or sets it back. Closed sections stay closed with their answers, the
   time used never falls, the allowance, needs and variant never change, and an answer is replaced only
   by a later version. For an exam that returns from another room, this is checked as it arrives.
