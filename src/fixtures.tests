@@ -48,3 +48,39 @@ pub fn worked_on(take sheet: Sheet, choice: Choice) -> Sheet {
 
 // The north room, with Asha, Bilal and Charu at desks 0, 1 and 2, each in its term 1.
 pub fn north() -> Ledger { small_center().opening_ledgers[0] }
+
+// A desk that's either spare or has a candidate, who needs a ramp if it has one.
+pub data Spot { room: Int, is_spare: Bool = false, has_ramp: Bool = false }
+
+// A ten-minute exam at desks that are too far apart to adjoin. The desks are D0, D1 and so on, each
+// on a circuit of its own, and the rooms are R0, R1 and so on.
+pub fn center_of(spots: [Spot]) -> Plan {
+  room_count = (spots.map(spot => spot.room).max() else 0) + 1
+  var desks = List.filled(room_count, List<Text>()), candidates = List<Text>()
+  for number, spot in spots {
+    ramp = if spot.has_ramp { `["ramp"]` } else { "[]" }
+    desks[spot.room].push(
+      `{"name": "D#", "row": 1, "column": #1, "circuit": "D#", "access": %}`
+        .replace("#1", "{2 * number + 1}")
+        .replace("#", "{number}")
+        .replace("%", ramp)
+    )
+
+    if spot.is_spare { continue }
+    candidates.push(
+      `{"name": "C#", "desk": "D#", "variant": "A", "needs": %}`
+        .replace("#", "{number}")
+        .replace("%", ramp)
+    )
+  }
+
+  rooms = List.filled_by(room_count, room => {
+    `{"name": "R#", "desks": [%]}`.replace("#", "{room}").replace("%", desks[room].join(","))
+  })
+
+  Plan.read(
+    `{"minutes": 10, "sections": [{"name": "A", "questions": 4}], "rooms": [#], "candidates": [%]}`
+      .replace("#", rooms.join(","))
+      .replace("%", candidates.join(","))
+  )
+}

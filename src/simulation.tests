@@ -1,6 +1,6 @@
 // Every run here is also watched by the observer, which fails it if a rule is broken.
 import ./drill { Conditions, Fault, Kind }
-import ./fixtures { small_center, small_plan }
+import ./fixtures { Spot, center_of, small_center, small_plan }
 import ./ledger { Ledger }
 import ./observer { BrokenRule }
 
@@ -104,6 +104,44 @@ test "with no suitable desk, a candidate waits with the clock stopped" {
   expect stranded.routes() == ["Charu N3 nowhere"]
   expect stranded.finishers() == [true, true, false, true]
   expect 97_800 <= stranded.outcomes[2].kept.used <= 100_000
+}
+
+// The candidates who resumed after a move, in the order that they did.
+fn Run.resumers(self) -> List<Int> {
+  @moves
+    .filter_map(move => move.resumed.map(resumed => (resumed.at, move.candidate)))
+    .sorted()
+    .map(((_, candidate)) => candidate)
+}
+
+test "another room's spare goes to whoever has waited longest" {
+  center = center_of(List.filled(3, Spot { room: 0 }) + [Spot { room: 1, is_spare: true }])
+  faults: List<Fault> = [
+    fault(100, :desk_crash, "D0"),
+    fault(200, :desk_crash, "D1"),
+    fault(300, :desk_crash, "D2"),
+    fault(0, :desk_crash, "D3", lasts: 600),
+  ]
+
+  expect run(center, Drill { faults }, each(1..=5)).resumers() == [0, 1, 2]
+}
+
+test "another room's spare goes to the candidate who needs its ramp, on a poor network too" {
+  ramp = Spot { room: 0, has_ramp: true }
+  center =
+    center_of([Spot { room: 0 }, Spot { room: 0 }, ramp, Spot { ..ramp, room: 1, is_spare: true }])
+  faults = ["D0", "D1", "D2"].map(desk => fault(100, :desk_crash, desk))
+    + [fault(0, :desk_crash, "D3", lasts: 600)]
+  network = Conditions { loss_percent: 30, max_delay_ms: 2000 }
+  expect run(center, Drill { network, faults }, each(1..=8)).resumers().first() == 2
+}
+
+test "a room with one spare can strand only the one candidate who moved to it" {
+  rooms = each([0, 0, 0], [0, 1, 2])
+  center = center_of(rooms.map(room => Spot { room }) + [Spot { room: 3, is_spare: true }])
+  faults = ["D0", "D1", "D2"].map(desk => fault(100, :desk_crash, desk, lasts: 300))
+    + [fault(300, :server_crash, "R3")]
+  expect run(center, Drill { faults }, 1).finishers().count(has_finished => has_finished) == 2
 }
 
 test "a network that loses everything ends the run with nobody charged" {
