@@ -168,6 +168,78 @@ fn World.run_until(edit self, end: Millis) {
   }
 }
 
+// Candidates in rooms 0 to 2 lose their desks for good, and spares start up in rooms 3 and 4.
+data Loss { room: LosingRoom, needs_ramp: Bool, at: LossSecond }
+data Spare { room: SpareRoom, has_ramp: Bool, starts_at: SpareSecond }
+type LosingRoom = Int where 0 <= it <= 2
+type SpareRoom = Int where 3 <= it <= 4
+type LossSecond = Int where 0 <= it <= 300
+type SpareSecond = Int where 0 <= it <= 600
+
+// The network is good enough that a working desk is never given up.
+data Shortage { losses: [Loss; 6], spares: [Spare; 3], is_lossy: Bool, is_slow: Bool }
+
+fn Shortage.center(self) -> Plan {
+  center_of(
+    @losses.map(loss => Spot { room: loss.room, has_ramp: loss.needs_ramp })
+      + @spares.map(spare => Spot { room: spare.room, is_spare: true, has_ramp: spare.has_ramp })
+  )
+}
+
+fn Shortage.drill(self) -> Drill {
+  var faults = List<Fault>()
+  for loss in @losses { faults.push(fault(loss.at, :desk_crash, "D{faults.size}")) }
+  for spare in @spares {
+    faults.push(fault(0, :desk_crash, "D{faults.size}", spare.starts_at))
+  }
+
+  network = Conditions {
+    loss_percent: if @is_lossy { 10 } else { 0 },
+    repeat_percent: if @is_lossy { 30 } else { 0 },
+    max_delay_ms: if @is_slow { 2000 } else { 20 },
+  }
+
+  Drill { network, faults }
+}
+
+test "an exam leaves its room only for a desk that's there for it" (shortage: Shortage, seed: Int) {
+  set_time_limit(120s)
+  var world = World(shortage.center(), shortage.drill(), seed)
+  var seconds_waited_away = List.filled(shortage.losses.size, 0)
+  for second in 1..=1500 {
+    world.run_until(second * 1000)
+    for machine in world.servers[3..] {
+      for (id, _) in machine.node.ledger.queue() { seconds_waited_away[id] += 1 }
+    }
+  }
+
+  expect seconds_waited_away.all(seconds => seconds <= 30)
+}
+
+test "nobody is sent to a desk that someone ahead of them is left waiting for" (
+  shortage: Shortage,
+  seed: Int,
+) {
+  set_time_limit(120s)
+  center = shortage.center()
+  moves = run(center, shortage.drill(), seed).moves
+  for move in moves {
+    (some(desk), some(resumed)) = (move.to, move.resumed) else continue
+    needs_ramp = shortage.losses[move.candidate].needs_ramp
+    for rival in moves {
+      rival_needs_ramp = shortage.losses[rival.candidate].needs_ramp
+      is_ahead = if rival_needs_ramp == needs_ramp { rival.at < move.at } else { rival_needs_ramp }
+      is_suited = not rival_needs_ramp or center.place(desk).access.has("ramp")
+
+      // The walk takes 2 minutes, and the other room may have gone by a letter that's a minute old.
+      was_waiting = rival.at < resumed.at - 120_000 - 90_000
+      if rival.from.room == move.from.room and is_ahead and is_suited and was_waiting {
+        expect rival.resumed is some(theirs) and theirs.at <= resumed.at + 60_000
+      }
+    }
+  }
+}
+
 test "a run is failed if the auditor doesn't bear out its credits" {
   var world = World(small_center(), Drill { faults: [fault(50, :desk_crash, "N1")] }, 1)
   world.run_until(200_000)
