@@ -26,7 +26,9 @@ SPEC.md is a brief, so these were decided without the owner.
 - The report rounds time used down, time left up, and credits to the nearest second.
 - A desk that restarts before its server gives it up reloads the exam in place. That's reported as a restart, and isn't counted as a move. If the candidate hadn't yet resumed from an earlier move or restart, it's part of that one.
 - A candidate whose desk is given up leaves it to wait, and one who finishes leaves the room. Neither counts as anyone's neighbor, and their desks become spares.
-- Those waiting are seated by the number of their access needs, and then by who came first. Nobody who is working is moved to make room.
+- Those waiting in a room are seated by the number of their access needs, and then by who came first, whichever room the desk is in. Nobody who is working is moved to make room.
+- A room serves its own queue first, and then other rooms in the order that their letters come.
+- A desk that's offered to another room's candidate is kept for them until they take it or decline it, or for 20 seconds after they last asked. If it's lost to them after their exam has left, they wait in the new room's queue.
 - Walking takes 30 seconds within a room, and 2 minutes to another.
 - Variants are compared without regard to case or outer spaces. Needs, circuits and names have to match exactly.
 - Circuits with the same name in different rooms are one circuit.

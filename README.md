@@ -53,8 +53,10 @@ Both are JSON, and a `?` marks a field that can be left out.
 - **The new desk** ([seating.stet](src/seating.stet)) is chosen from the working ones that suit. It's
   the one with the least access equipment to spare, then one on a circuit that hasn't failed, and then
   the nearest.
-- **If no desk suits,** the server asks the other rooms. It gives the exam up to the first that has a
-  vacancy, and repeats the handover until it's acknowledged ([protocol.stet](src/protocol.stet)).
+- **If no desk suits,** the server sends its queue to the other rooms. Each offers the desks that it has,
+  from the front of that queue, and keeps them for those candidates ([offers.stet](src/offers.stet)). The
+  server gives an exam up to the first room that makes an offer, and repeats the handover until it's
+  acknowledged ([protocol.stet](src/protocol.stet)).
 - **The clock** resumes from the last save when the candidate signs in at the new desk. All the time in
   between is credited. No node relies on another's time of day.
 
@@ -113,10 +115,10 @@ rule out a panic, and don't say that anyone is ever seated again or finishes.
   its end if a move's credit or a candidate's total differs by a millisecond.
 
 **Only tested:** that everyone finishes once the faults end, which suitable desk is chosen, the order of
-the queue, the reading of the files, the simulation itself, and the report. The tests put hundreds of
-random drills past the observer and the auditor, and make sure that they do fail a run that goes wrong.
-They also compare the credits with a second-by-second count, over random series of moves, restarts and
-pauses.
+the queue, that an exam changes rooms only for a desk that's kept for it, the reading of the files, the
+simulation itself, and the report. The tests put hundreds of random drills past the observer and the
+auditor, and make sure that they do fail a run that goes wrong. They also compare the credits with a
+second-by-second count, over random series of moves, restarts and pauses.
 
 The proofs and the simulation take it that clocks run at the same rate, that a desk is woken on time and
 keeps its boot count, that a server's disk survives a crash, and that the invigilator acts on a server's

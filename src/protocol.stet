@@ -26,11 +26,13 @@ pub data Reply { boot: Int, term: Int, sent_at: Millis, exam: Exam? }
 // The exam that belongs on a desk, as it is on the server's disk.
 pub data Exam { candidate: Int, sheet: Sheet }
 
-// From one room server to another. A `vacancy` promises nothing, so losing one leaves nothing to
-// undo. A room takes any `handover`, and if the desk has gone by then, it seeks another itself.
+// From one room server to another. A `vacancy` that gets no answer lapses, so losing one leaves
+// nothing to undo. A room takes any `handover`, and if the desk has gone by then, it seeks another
+// itself.
 pub type Letter =
-  | seeking(Candidate)
+  | seeking(queue: List<Candidate>)
   | vacancy(candidate: Int)
+  | declined(candidate: Int)
   | handover(Transfer)
   | received(candidate: Int, hops: Int)
 

@@ -56,6 +56,10 @@ fn Place.steps_to(self, other: Place) -> Int {
   max((@row - other.row).abs(), (@column - other.column).abs())
 }
 
+pub fn Seating.adjoins(self, one: Int, other: Int) -> Bool {
+  @places[one].steps_to(@places[other]) <= 1
+}
+
 pub fn Seating.new(take places: List<Place>) -> Seating {
   claim result.places == old places
   claim every occupant in result.occupants { occupant is none }
@@ -77,7 +81,7 @@ pub fn Seating.objection(self, desk: Int, candidate: Candidate) -> Objection? {
 
   for other, occupant in @occupants {
     neighbor = occupant else continue
-    if place.steps_to(@places[other]) <= 1 and neighbor.variant == candidate.variant {
+    if @adjoins(desk, other) and neighbor.variant == candidate.variant {
       return :same_variant_at(other)
     }
   }

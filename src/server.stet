@@ -1,6 +1,7 @@
 // The rules that a room server follows. Its ledger is on disk before anything that a step puts in
 // the outbox is sent. All else is forgotten in a crash.
 import ./ledger { Custody, Grant, Ledger, Record, fences, freezes_handovers, keeps_work }
+import ./offers { Offers }
 import ./protocol { Letter, Reply, Report, Transfer, lease, report_interval, silence_limit }
 import ./seating { Candidate, Health }
 import ./sheet { Millis }
@@ -43,6 +44,7 @@ pub type Server {
   pub readonly contacts: List<Contact?>,
   failed_circuits: Set<Text> = Set(),
   gathering_ends: Millis? = none,
+  offers: Offers = Offers(),
 }
   claim @contacts.size == @ledger.grants.size
   claim every method {
@@ -85,6 +87,11 @@ pub fn Server.handle(edit self, now: Millis, input: Input) -> Outbox {
   claim every desk, was in old @contacts {
     @contacts[desk] == was
       or (input is :report(sender, _) and sender == desk and @contacts[desk]?.heard_at == now)
+  }
+
+  // Only a desk itself can say that it has restarted.
+  claim every desk, grant in (old @ledger).grants {
+    @ledger.grants[desk].boot == grant.boot or (input is :report(sender, _) and sender == desk)
   }
 
   // While its lease may be running, only the desk itself can end its term.
@@ -164,11 +171,12 @@ pub fn Server.handle(edit self, now: Millis, input: Input) -> Outbox {
   var outbox = Outbox {}
   match input {
     :report(desk, report) => @take_report(now, desk, report, edit outbox)
-    :letter(room, letter) => if @take_letter(now, letter, room) is some(answer) {
-      outbox.messages.push(:letter(room, answer))
+    :letter(room, letter) => {
+      outbox.messages = @take_letter(now, letter, room).map(answer => Message.letter(room, answer))
     }
     :timer => {
       outbox.messages = @unconfirmed_handovers()
+      @offers.expire(now)
       @give_up_silent_desks(now, edit outbox)
       @seat_queue(now, edit outbox)
     }
@@ -208,7 +216,7 @@ spec fn Server.may_send(self, room: Int, letter: Letter, input: Input) -> Bool {
     :received(id, hops) => input is :letter(_, :handover(transfer))
       and transfer.candidate.id == id
       and transfer.hops == hops
-    :seeking(_) | :vacancy(_) => true
+    :seeking(_) | :vacancy(_) | :declined(_) => true
   }
 }
 
@@ -347,47 +355,63 @@ fn Server.seat_queue(edit self, now: Millis, edit outbox: Outbox) {
   @gathering_ends = none
 
   health = @health(now)
+  var unseated = List<Candidate>()
   for (id, wait) in @ledger.queue() {
     candidate = @ledger.records[id].candidate
-    if @ledger.seating.choose(candidate, wait.from, health) is some(desk) {
+    if @offers.choose(@ledger.seating, candidate, wait.from, health) is some(desk) {
       @ledger.seat(id, desk)
+      @offers.withdraw(id)
       outbox.notices.push(:seated(id, desk))
     } else {
-      outbox.messages.push(:to_other_rooms(:seeking(candidate)))
+      unseated.push(candidate)
     }
   }
+
+  // One letter has the whole queue, so that the network can't change its order.
+  if not unseated.is_empty() { outbox.messages.push(:to_other_rooms(:seeking(unseated))) }
 }
 
 fn Server.has_desk_for(self, now: Millis, candidate: Candidate) -> Bool {
-  @ledger.seating.choose(candidate, none, @health(now)) is not none
+  @offers.choose(@ledger.seating, candidate, none, @health(now)) is not none
 }
 
-// Returns the answer to send to that room, if there is one.
-fn Server.take_letter(edit self, now: Millis, letter: Letter, room: Int) -> Letter? {
+// Returns the answers to send to that room.
+fn Server.take_letter(edit self, now: Millis, letter: Letter, room: Int) -> List<Letter> {
   // A handover is acknowledged only once it's on the disk.
-  claim if result is some(:received(id, hops)) {
-    @ledger.records.get(id) is some(record) and record.hops >= hops
+  claim every answer in result {
+    if answer is :received(id, hops) {
+      @ledger.records.get(id) is some(record) and record.hops >= hops
+    }
   }
 
   // An exam is sent as it was saved, and only by a room that has given it up.
-  claim if result is some(:handover(transfer)) { @ledger.is_handing_over(room, transfer) }
+  claim every answer in result {
+    if answer is :handover(transfer) { @ledger.is_handing_over(room, transfer) }
+  }
 
   match letter {
-    :seeking(candidate) => if @has_desk_for(now, candidate) { return :vacancy(candidate.id) }
-    :vacancy(id) => {
-      record = try @ledger.records.get(id)
-      if record.custody is not :waiting(_) or @has_desk_for(now, record.candidate) { return none }
-      @ledger.hand_over(id, room)
-      return :handover(@ledger.records[id].as_transfer())
+    :seeking(queue) => {
+      return @offers.make(now, queue, @ledger, @health(now)).map(id => Letter.vacancy(id))
     }
+    :vacancy(id) => {
+      record = @ledger.records.get(id) else return []
+      if record.custody == :leaving(room) { return [] }
+      if record.custody is not :waiting(_) or @has_desk_for(now, record.candidate) {
+        return [:declined(id)]
+      }
+
+      @ledger.hand_over(id, room)
+      return [:handover(@ledger.records[id].as_transfer())]
+    }
+    :declined(id) => @offers.withdraw(id)
     :handover(transfer) => {
       if @ledger.enroll(transfer) { @gather(now) }
-      return :received(transfer.candidate.id, transfer.hops)
+      return [:received(transfer.candidate.id, transfer.hops)]
     }
     :received(id, hops) => @ledger.confirm_handover(id, hops)
   }
 
-  none
+  []
 }
 
 fn Server.unconfirmed_handovers(self) -> List<Message> {

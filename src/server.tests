@@ -79,19 +79,20 @@ fn north_with_charu_waiting() -> Server {
   sheet = worked_on(server.ledger.records[2].sheet, :d)
   _ = server.handle(0, :report(2, Report { boot: 0, term: 1, sent_at: 0, sheet }))
   messages = server.run(0, 30, [0, 1, 8]).messages
-  expect messages.has(:to_other_rooms(:seeking(server.ledger.records[2].candidate)))
+  expect messages.has(:to_other_rooms(:seeking([server.ledger.records[2].candidate])))
   server
 }
 
 test "an exam goes to one other room, once, through lost letters and a restart" {
   var first = north_with_charu_waiting(), second = Server(small_center().opening_ledgers[1])
   charu = first.ledger.records[2]
-  expect second.ask(0, 0, :seeking(charu.candidate)) is none
+  expect second.ask(0, 0, :seeking([charu.candidate])) is none
 
   _ = second.run(0, 30, [0, 1])
-  expect second.ask(30, 0, :seeking(charu.candidate)) == :vacancy(2)
+  expect second.ask(30, 0, :seeking([charu.candidate])) == :vacancy(2)
   handover = first.ask(30, 1, :vacancy(2)) else panic("the first vacancy is taken")
-  expect first.ask(30, 5, :vacancy(2)) is none
+  expect first.ask(30, 1, :vacancy(2)) is none
+  expect first.ask(30, 5, :vacancy(2)) == :declined(2)
 
   // Her own desk is back, but the other room may have her exam by now.
   first = Server(first.ledger)
@@ -104,6 +105,17 @@ test "an exam goes to one other room, once, through lost letters and a restart" 
 
   expect first.ask(5, 1, :received(2, 1)) is none
   expect first.run(5, 9, [0, 1, 2]) == Outbox {}
+}
+
+test "a desk that's offered is kept from others until the offer is declined" {
+  var south = Server(small_center().opening_ledgers[1])
+  _ = south.run(0, 30, [0, 1])
+  entrants = small_center().entrants
+  (asha, charu) = (entrants[0].candidate, entrants[2].candidate)
+  expect south.ask(30, 0, :seeking([charu, asha])) == :vacancy(2)
+  expect south.ask(30, 5, :seeking([asha])) is none
+  expect south.ask(30, 0, :declined(2)) is none
+  expect south.ask(30, 5, :seeking([asha])) == :vacancy(0)
 }
 
 test "an exam can come back, and the letters of its first trip then change nothing" {

@@ -202,8 +202,7 @@ fn Shortage.drill(self) -> Drill {
   Drill { network, faults }
 }
 
-test "an exam leaves its room only for a desk that's there for it" (shortage: Shortage, seed: Int) {
-  set_time_limit(120s)
+fn expect_no_wait_away(shortage: Shortage, seed: Int) {
   var world = World(shortage.center(), shortage.drill(), seed)
   var seconds_waited_away = List.filled(shortage.losses.size, 0)
   for second in 1..=1500 {
@@ -216,11 +215,7 @@ test "an exam leaves its room only for a desk that's there for it" (shortage: Sh
   expect seconds_waited_away.all(seconds => seconds <= 30)
 }
 
-test "nobody is sent to a desk that someone ahead of them is left waiting for" (
-  shortage: Shortage,
-  seed: Int,
-) {
-  set_time_limit(120s)
+fn expect_no_overtaking(shortage: Shortage, seed: Int) {
   center = shortage.center()
   moves = run(center, shortage.drill(), seed).moves
   for move in moves {
@@ -238,6 +233,39 @@ test "nobody is sent to a desk that someone ahead of them is left waiting for" (
       }
     }
   }
+}
+
+test "an exam leaves its room only for a desk that's there for it" (shortage: Shortage, seed: Int) {
+  set_time_limit(120s)
+  expect_no_wait_away(shortage, seed)
+}
+
+test "nobody is sent to a desk that someone ahead of them is left waiting for" (
+  shortage: Shortage,
+  seed: Int,
+) {
+  set_time_limit(120s)
+  expect_no_overtaking(shortage, seed)
+}
+
+fn loss(room: LosingRoom, at: LossSecond, needs_ramp: Bool = false) -> Loss {
+  Loss { room, needs_ramp, at }
+}
+
+fn spare(room: SpareRoom, starts_at: SpareSecond, has_ramp: Bool = false) -> Spare {
+  Spare { room, has_ramp, starts_at }
+}
+
+test "a ramp that was offered to one candidate isn't taken by another whose own spare goes quiet" {
+  losses = [loss(0, 1), loss(0, 1), loss(0, 29), loss(0, 29), loss(1, 3, true), loss(0, 2)]
+  spares = [spare(3, 1), spare(4, 3), spare(3, 2, true)]
+  expect_no_wait_away(Shortage { losses, spares, is_lossy: true, is_slow: true }, 1)
+}
+
+test "those who are offered desks together don't take each other's" {
+  losses = [loss(1, 109), loss(0, 107), loss(1, 1), loss(0, 108), loss(0, 1), loss(0, 0, true)]
+  spares = [spare(3, 193, true), spare(3, 193, true), spare(3, 192)]
+  expect_no_overtaking(Shortage { losses, spares, is_lossy: false, is_slow: true }, 3)
 }
 
 test "a run is failed if the auditor doesn't bear out its credits" {

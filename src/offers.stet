@@ -1,0 +1,88 @@
+// The desks that a room has offered to candidates in other rooms. It keeps those for them, so that
+// it isn't handed more exams than it can seat. No exam's safety rests on this, and a crash forgets
+// it.
+import ./ledger { Ledger }
+import ./seating { Candidate, Health, Seating }
+import ./sheet { Millis }
+
+// An offer has to outlast a handover that's lost and repeated. If it's the refusal that was lost,
+// the next in line waits this much longer.
+const offer_lifetime = 20_000
+
+data Offer { desk: Int, variant: Text, made_at: Millis }
+
+pub type Offers { by_candidate: Map<Int, Offer> = Map() }
+
+pub fn Offers.new() -> Offers { Offers {} }
+
+// Picks a desk as `Seating.choose` does, but none that would spoil an offer to someone else.
+pub fn Offers.choose(
+  self,
+  seating: Seating,
+  candidate: Candidate,
+  from: Int?,
+  health: Health,
+) -> Int? {
+  claim if result is some(desk) { seating.suits(desk, candidate) }
+
+  if @by_candidate.is_empty() { return seating.choose(candidate, from, health) }
+  var usable = copy health
+  for id, offer in @by_candidate {
+    if id == candidate.id { continue }
+    usable.is_working[offer.desk] = false
+    if offer.variant != candidate.variant { continue }
+    for desk in 0..seating.places.size {
+      if seating.adjoins(desk, offer.desk) { usable.is_working[desk] = false }
+    }
+  }
+
+  seating.choose(candidate, from, usable)
+}
+
+// Goes down another room's queue, and returns those who are offered a desk. This room's own queue
+// comes first.
+pub fn Offers.make(
+  edit self,
+  now: Millis,
+  seekers: [Candidate],
+  ledger: Ledger,
+  health: Health,
+) -> List<Int> {
+  var trial = copy self
+  for (id, wait) in ledger.queue() {
+    _ = trial.book(now, ledger.seating, ledger.records[id].candidate, wait.from, health)
+  }
+
+  var offered = List<Int>()
+  for seeker in seekers {
+    // A late letter can name someone who has come here since.
+    if ledger.records.get(seeker.id) is some(record) and record.custody.is_held() { continue }
+    if trial.book(now, ledger.seating, seeker, none, health) {
+      @by_candidate[seeker.id] = trial.by_candidate[seeker.id]
+      offered.push(seeker.id)
+    }
+  }
+
+  offered
+}
+
+// Returns false if no desk is left that suits.
+fn Offers.book(
+  edit self,
+  now: Millis,
+  seating: Seating,
+  candidate: Candidate,
+  from: Int?,
+  health: Health,
+) -> Bool {
+  desk = @choose(seating, candidate, from, health) else return false
+  @by_candidate[candidate.id] = Offer { desk, variant: candidate.variant, made_at: now }
+  true
+}
+
+// The candidate has been seated, or isn't coming.
+pub fn Offers.withdraw(edit self, candidate: Int) { _ = @by_candidate.swap_remove(candidate) }
+
+pub fn Offers.expire(edit self, now: Millis) {
+  @by_candidate.retain((_, offer) => now - offer.made_at < offer_lifetime)
+}
