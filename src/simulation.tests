@@ -136,6 +136,19 @@ test "another room's spare goes to the candidate who needs its ramp, on a poor n
   expect run(center, Drill { network, faults }, each(1..=8)).resumers().first() == 2
 }
 
+test "a need that's written twice doesn't put a candidate ahead of one who came first" {
+  written = small_plan
+    .replace(`"circuit": "front"}`, `"circuit": "front", "access": ["wheelchair"]}`)
+    .replace(`"desk": "N1"`, `"desk": "N1", "needs": ["wheelchair", "wheelchair"]`)
+  faults: List<Fault> = [
+    fault(50, :desk_crash, "N3"),
+    fault(150, :desk_crash, "N1"),
+    fault(0, :desk_crash, "S2", lasts: 200),
+  ]
+
+  expect run(Plan.read(written), Drill { faults }, 1).resumers() == [2, 0]
+}
+
 test "a room with one spare can strand only the one candidate who moved to it" {
   rooms = each([0, 0, 0], [0, 1, 2])
   center = center_of(rooms.map(room => Spot { room }) + [Spot { room: 3, is_spare: true }])
