@@ -45,3 +45,17 @@ test "an exam has some time and some questions" {
     message: "the exam has no sections",
   }
 }
+
+type Word = ramp | lamp | scribe
+
+fn plan_listing(words: [Word]) -> Plan {
+  listed = words.map(word => "\"{word.name}\"").join(",")
+  Plan.read(small_plan.replace(`["wheelchair"]`, "[{listed}]"))
+}
+
+test "each need, and each thing that a desk offers, counts once" (words: List<Word>) {
+  center = plan_listing(words)
+  distinct = Word.all.count(word => words.has(word))
+  expect center.opening_ledgers[0].records[2].candidate.needs.size == distinct
+  expect center.opening_ledgers[0].seating.places[2].access.size == distinct
+}
