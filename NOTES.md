@@ -31,6 +31,7 @@ SPEC.md is a brief, so these were decided without the owner.
 - A desk that's offered to another room's candidate is kept for them until they take it or decline it, or for 20 seconds after they last asked. If it's lost to them after their exam has left, they wait in the new room's queue.
 - Walking takes 30 seconds within a room, and 2 minutes to another.
 - Variants are compared without regard to case or outer spaces. Needs, circuits and names have to match exactly.
+- A need, or a thing that a desk offers, counts once however often it's listed.
 - Circuits with the same name in different rooms are one circuit.
 - A network so slow or lossy that hardly a report is answered within 15 seconds is a fault that never ends, and can leave people unfinished.
 - A run ends when everyone has finished, or when the drill is over and nobody has been able to work for 10 minutes. `run` exits with 0 even if someone is left unfinished.

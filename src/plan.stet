@@ -50,11 +50,12 @@ pub type Plan {
 pub data Mistake { message: Text }
 
 pub fn Plan.read(contents: [u8]) -> Plan {
-  file = json.decode_strict<PlanFile>(contents) catch e { fail Mistake { message: "{e}" } }
+  var file = json.decode_strict<PlanFile>(contents) catch e { fail Mistake { message: "{e}" } }
   if file.sections.is_empty() { fail Mistake { message: "the exam has no sections" } }
   check_distinct("rooms", file.rooms.map(room => room.name))
   check_distinct("candidates", file.candidates.map(entry => entry.name))
   desk_ids = index_desks(file.rooms)
+  file.drop_repeated_words()
 
   var entrants = List<Entrant>()
   for id, entry in file.candidates {
@@ -74,6 +75,14 @@ pub fn Plan.read(contents: [u8]) -> Plan {
 pub fn Plan.find_desk(self, name: Str) -> DeskId? { @desk_ids.get(name) }
 
 pub fn Plan.place(self, id: DeskId) -> read Place { @rooms[id.room].desks[id.desk] }
+
+// The queue and the choice of a desk go by how many needs and features there are.
+fn PlanFile.drop_repeated_words(edit self) {
+  for edit entry in @candidates { entry.needs = Set.of(entry.needs).keys() }
+  for edit room in @rooms {
+    for edit place in room.desks { place.access = Set.of(place.access).keys() }
+  }
+}
 
 fn check_distinct(what: Str, names: [Text]) {
   var seen = Set<Text>()
