@@ -165,6 +165,16 @@ pub fn Server.handle(edit self, now: Millis, input: Input) -> Outbox {
         and occupant is some(candidate)
         and now - ((old @contacts)[desk]?.heard_at else 0) >= silence_limit {
       result.notices.has(:interrupted(candidate.id))
+        and @ledger.grants[desk].term > (old @ledger).grants[desk].term
+    }
+  }
+
+  // The invigilator is only told to take someone from a desk whose lease and term are both over.
+  claim every notice in result.notices {
+    if notice is :interrupted(id) {
+      (old @ledger).records.get(id)?.custody is some(:seated(desk))
+        and now - ((old @contacts)[desk]?.heard_at else 0) > lease
+        and @ledger.grants[desk].term > (old @ledger).grants[desk].term
     }
   }
 
@@ -307,12 +317,16 @@ fn Server.give_up_silent_desks(edit self, now: Millis, edit outbox: Outbox) {
   claim only_reseats(old @ledger, @ledger)
   claim outbox.messages == old outbox.messages
   claim every notice in outbox.notices {
-    notice is :interrupted(_) or (old outbox).notices.has(notice)
+    (notice is :interrupted(id)
+        and (old @ledger).records.get(id)?.custody is some(:seated(desk))
+        and (old self).silence(now, desk) > lease
+        and @ledger.grants[desk].term > (old @ledger).grants[desk].term)
+      or (old outbox).notices.has(notice)
   }
 
   claim every desk, occupant in (old @ledger).seating.occupants {
     if occupant is some(candidate) and (old self).silence(now, desk) >= silence_limit {
-      outbox.notices.has(:interrupted(candidate.id))
+      outbox.notices.has(:interrupted(candidate.id)) and @ledger.seating.occupants[desk] is none
     }
   }
 
