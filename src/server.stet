@@ -83,10 +83,13 @@ pub fn Server.handle(edit self, now: Millis, input: Input) -> Outbox {
     }
   }
 
-  // That record stands until the desk is heard again.
+  // That record stands until the desk's next new report, and then says just what was heard.
   claim every desk, was in old @contacts {
-    @contacts[desk] == was
-      or (input is :report(sender, _) and sender == desk and @contacts[desk]?.heard_at == now)
+    if input is :report(sender, report) and sender == desk and (old self).is_news(desk, report) {
+      @contacts[desk] == (Contact { heard_at: now, sent_at: report.sent_at })
+    } else {
+      @contacts[desk] == was
+    }
   }
 
   // Only a desk itself can say that it has restarted.
