@@ -5,8 +5,12 @@ SPEC.md is a brief, so these were decided without the owner.
 
 - **Do diagonal desks adjoin?** Here they do, so a desk has up to eight neighbors, and a full room needs four variants.
 - **May the starting plan break the seating rules?** SPEC.md only asks them of a replacement desk. Here such a plan is refused, as it's most likely a slip.
-- **Who pays for the seconds between the last save and a failure?** Here the center does. The work of those seconds is lost, so they're given back, though the candidate could read the paper during them.
-- **What if a room server never comes back?** Its disk survives a crash, but no other room has a copy. Its candidates wait with their clocks stopped, and are reported as unfinished. So does a candidate who was being handed to that room.
+- **Who pays for the seconds between the last save and a failure?** Here the center does. The work of those seconds is lost, so they're given back, though the candidate could read the paper during them. That's up to 15 seconds for each failure, with no cap on the sum.
+- **What if a room server never comes back?** Its disk survives a crash, but no other room has a copy. Its candidates wait with their clocks stopped, and are reported as unfinished. So does a candidate who had taken up that room's offer of a desk.
+- **Should access desks be kept back?** Here they aren't. Someone with no needs gets one if it's their room's only spare, even when another room has a plain one. A wheelchair user who loses their desk seconds later can then wait until someone finishes. On a lossy network, that can happen within one dead row, as its desks aren't all given up together.
+- **Should a room's queue be seated as a whole?** Here each candidate gets their own best desk in turn. That desk can adjoin all the other spares, and leave someone with the same variant waiting, though both could have been seated.
+- **Should there be one queue for the whole center?** Here each room has its own, and serves it first. So its access desk can go to someone with no needs while a wheelchair user waits in another room.
+- **Should a very poor network move people?** Here any 20 seconds of silence do. With 80% loss, the example's one-hour exam takes about 8 hours and 3,000 moves, and with 90% some never finish. The alternative is to leave a paused candidate where they are for longer.
 - **Are sections timed separately?** Here they aren't. They're taken in order under one allowance, and the candidate closes each to open the next.
 
 ## Rules that must always hold

@@ -31,9 +31,9 @@ Both are JSON, and a `?` marks a field that can be left out.
 |-|-|
 | `minutes` | The allowance, from 1 to 1,440 |
 | `sections` | Each has a `name`, and from 1 to 1,000 `questions` |
-| `rooms` | Each has a `name`, `desks` and a `server_circuit`?. A server with no circuit has a battery |
+| `rooms` | Each has a `name` that no other room has, `desks` and a `server_circuit`?. A server with no circuit has a battery |
 | a desk | A `name` that no other desk has, a `row` and a `column` from 1 to a million, a `circuit`, and `access`?, which lists what it offers in your own words. Skip a column to make an aisle |
-| `candidates` | Each has a `name`, a `variant`, a starting `desk`, `needs`? in the same words as `access`, and up to 1,440 `extra_minutes`? |
+| `candidates` | Each has a `name` that no other candidate has, a `variant`, a starting `desk`, `needs`? in the same words as `access`, and up to 1,440 `extra_minutes`? |
 
 **The drill** ([example](examples/bad-day.json))
 
@@ -51,8 +51,8 @@ Both are JSON, and a `?` marks a field that can be left out.
   after 20 seconds of silence, by when that desk has paused. The desk gets a new *term*, so nothing
   that it sends about the old exam counts when it returns.
 - **The new desk** ([seating.stet](src/seating.stet)) is chosen from the working ones that suit. It's
-  the one with the least access equipment to spare, then one on a circuit that hasn't failed, and then
-  the nearest.
+  the one with the least access equipment to spare, then one on a circuit where the server hasn't seen
+  a desk fail, and then the nearest.
 - **If no desk suits,** the server sends its queue to the other rooms. Each offers the desks that it has,
   from the front of that queue, and keeps them for those candidates ([offers.stet](src/offers.stet)). The
   server gives an exam up to the first room that makes an offer, and repeats the handover until it's
@@ -66,7 +66,7 @@ Both are JSON, and a `?` marks a field that can be left out.
 **Proved of each node,** for any messages in any order:
 - In a room's seating, every desk meets its candidate's needs, no two neighbors have the same variant,
   and nobody has two desks. The invigilator is only sent to the desk that the seating has. The chooser
-  finds a desk whenever one that it's told is working would suit.
+  finds a desk whenever one that it's allowed to use would suit.
 - A desk that loads an exam starts with exactly the answers, closed sections and clock that the server
   sent, and only that exam's candidate can sign in. After that, only keys pressed while it's working
   change the answers or close a section, and the clock runs just while it's working.
@@ -76,9 +76,10 @@ Both are JSON, and a `?` marks a field that can be left out.
 - A lease counts from the sending of the report that was answered. A desk whose lease has run out takes
   no answers and charges no time.
 - A server answers every new report, puts it on record as heard, and replies only with the sheet that's
-  on its disk. A save from an old term or an old boot changes nothing on the disk.
+  on its disk. A save from an old term or an old boot changes no sheet.
 - A server takes nobody from a desk that it has on record as heard within a lease's time, unless they've
-  finished. It does take them at its first tick once the desk's silence reaches its limit.
+  finished. Once the desk's silence reaches its limit, the next tick ends its term and tells the
+  invigilator, who is never told to interrupt someone whose lease may still be running.
 - A server never drops a sheet or sets it back. Closed sections stay closed with their answers, the
   time used never falls, the allowance, needs and variant never change, and an answer is replaced only
   by a later version. For an exam that returns from another room, this is checked as it arrives.
