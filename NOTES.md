@@ -1,17 +1,7 @@
 # Notes
 
 ## Open questions
-SPEC.md is a brief, so these were decided without the owner.
-
-- **Do diagonal desks adjoin?** Here they do, so a desk has up to eight neighbors, and a full room needs four variants.
-- **May the starting plan break the seating rules?** SPEC.md only asks them of a replacement desk. Here such a plan is refused, as it's most likely a slip.
-- **Who pays for the seconds between the last save and a failure?** Here the center does. The work of those seconds is lost, so they're given back, though the candidate could read the paper during them. That's up to 15 seconds for each failure, with no cap on the sum.
 - **What if a room server never comes back?** Its disk survives a crash, but no other room has a copy. Its candidates wait with their clocks stopped, and are reported as unfinished. So does a candidate who had taken up that room's offer of a desk.
-- **Should access desks be kept back?** Here they aren't. Someone with no needs gets one if it's their room's only spare, even when another room has a plain one. A wheelchair user who loses their desk seconds later can then wait until someone finishes. On a lossy network, that can happen within one dead row, as its desks aren't all given up together.
-- **Should a room's queue be seated as a whole?** Here each candidate gets their own best desk in turn. That desk can adjoin all the other spares, and leave someone with the same variant waiting, though both could have been seated.
-- **Should there be one queue for the whole center?** Here each room has its own, and serves it first. So its access desk can go to someone with no needs while a wheelchair user waits in another room.
-- **Should a very poor network move people?** Here any 20 seconds of silence do. With 80% loss, the example's one-hour exam takes about 8 hours and 3,000 moves, and with 90% some never finish. The alternative is to leave a paused candidate where they are for longer.
-- **Are sections timed separately?** Here they aren't. They're taken in order under one allowance, and the candidate closes each to open the next.
 
 ## Rules that must always hold
 1. An answer that I was shown as saved is still there after a move, unless I changed it myself.
@@ -21,8 +11,19 @@ SPEC.md is a brief, so these were decided without the owner.
 5. My desk meets my access needs, and never adjoins someone with my paper variant.
 6. My exam runs on one desk at a time. A machine that comes back can't overwrite it.
 7. If the faults end, I get to finish.
+8. If I have no needs, I'm not sent to an access desk within 60 seconds of my desk being given up.
+9. If I need a desk's equipment, and its room knows that I'm waiting, it doesn't go to someone with no needs while it would suit me.
 
 ## Other rules
+- An *access desk* offers something that a candidate in the plan needs. Any other desk is *plain*, whatever it offers.
+- For the first 60 seconds after their desk is given up, a candidate with no needs is neither given nor offered an access desk, in any room. They take a plain desk that suits them at once, in their own room if it has one, and else in another. Candidates with needs are never held back.
+- After those 60 seconds they may have an access desk too, even if their room is the only one or is cut off. A room that has both kinds still gives them a plain one. A server's restart starts the 60 seconds again, but an exam that changes rooms takes its count with it.
+- A room knows that someone with needs is waiting in another room for 20 seconds after each letter that says so, unless its server restarts. Meanwhile it keeps every desk that suits them from those with no needs, even if they've declined its offer.
+- Diagonal desks adjoin, so a desk has up to eight neighbors. A starting plan that breaks the seating rules is refused.
+- The center pays for the seconds between the last save and a failure. That's up to 15 seconds for each failure, with no cap on the sum.
+- Sections are taken in order under one allowance, and the candidate closes each to open the next.
+- Any 20 seconds of silence move a candidate, however poor the network.
+- Candidates' names must differ.
 - Questions have one choice from A to D, and an answer can be changed or cleared while its section is open.
 - A closed section is shown as closed, and the next one opens, only once the close is saved. The clock stops meanwhile.
 - A close, or an exam's end, that wasn't yet saved when the desk failed is undone like any other unsaved work.
@@ -30,9 +31,10 @@ SPEC.md is a brief, so these were decided without the owner.
 - The report rounds time used down, time left up, and credits to the nearest second.
 - A desk that restarts before its server gives it up reloads the exam in place. That's reported as a restart, and isn't counted as a move. If the candidate hadn't yet resumed from an earlier move or restart, it's part of that one.
 - A candidate whose desk is given up leaves it to wait, and one who finishes leaves the room. Neither counts as anyone's neighbor, and their desks become spares.
-- Those waiting in a room are seated by the number of their access needs, and then by who came first, whichever room the desk is in. Nobody who is working is moved to make room.
-- A room serves its own queue first, and then other rooms in the order that their letters come.
-- A desk that's offered to another room's candidate is kept for them until they take it or decline it, or for 20 seconds after they last asked. If it's lost to them after their exam has left, they wait in the new room's queue.
+- Those waiting in a room are seated by the number of their access needs, and then by who came first, whichever room the desk is in. Nobody who is working, or has already been sent to a desk, is moved to make room.
+- A queue is seated one candidate at a time, each at their own best desk, even if that leaves someone with the same variant waiting.
+- Apart from rule 9, a room serves its own queue first, and then other rooms in the order that their letters come.
+- A desk that's offered to another room's candidate is kept for them until they take it or decline it, or for 20 seconds after they last asked. But an offer to someone with no needs gives way to anyone with needs whom that desk suits. If it's lost to them after their exam has left, they wait in the new room's queue.
 - Walking takes 30 seconds within a room, and 2 minutes to another.
 - Variants are compared without regard to case or outer spaces. Needs, circuits and names have to match exactly.
 - A need, or a thing that a desk offers, counts once however often it's listed.
