@@ -93,8 +93,8 @@ pub spec fn fences(before: Ledger, after: Ledger) -> Bool {
   }
 }
 
-pub fn Ledger.new(places: [Place]) -> Ledger {
-  Ledger { seating: Seating(copy places), grants: List.filled(places.size, Grant {}) }
+pub fn Ledger.new(places: [Place], needed: Set<Text>) -> Ledger {
+  Ledger { seating: Seating(copy places, needed), grants: List.filled(places.size, Grant {}) }
 }
 
 // Queues a candidate who starts here or is handed over. Returns false for a repeated handover.

@@ -112,7 +112,8 @@ fn index_desks(rooms: [Room]) -> Map<Text, DeskId> {
 
 fn seat_entrants(file: PlanFile, entrants: [Entrant]) -> List<Ledger> {
   questions = file.sections.map(section => Size(section.questions))
-  var ledgers = file.rooms.map(room => Ledger(room.desks))
+  needed = Set.of(entrants.flat_map(entrant => entrant.candidate.needs))
+  var ledgers = file.rooms.map(room => Ledger(room.desks, needed))
   for entrant in entrants {
     edit ledger = ledgers[entrant.start.room]
     id = entrant.candidate.id

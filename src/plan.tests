@@ -59,3 +59,11 @@ test "each need, and each thing that a desk offers, counts once" (words: List<Wo
   expect center.opening_ledgers[0].records[2].candidate.needs.size == distinct
   expect center.opening_ledgers[0].seating.places[2].access.size == distinct
 }
+
+test "an access desk is one that offers what someone needs, even if they start in another room" {
+  south = Plan.read(small_plan).opening_ledgers[1].seating
+  expect south.is_access(1) and not south.is_access(0)
+
+  no_needs = Plan.read(small_plan.replace(`"needs": ["wheelchair"], `, ""))
+  expect not no_needs.opening_ledgers[1].seating.is_access(1)
+}

@@ -8,7 +8,7 @@ fn charu_waiting() -> Relay {
   sheet = worked_on(ledger.records[2].sheet, :d)
   _ = ledger.save(2, Report { boot: 0, term: 1, sent_at: 0, sheet })
   ledger.interrupt(2)
-  Relay([ledger, Ledger([]), Ledger([])], 2, 0)
+  Relay([ledger, Ledger([], Set()), Ledger([], Set())], 2, 0)
 }
 
 fn Relay.holders(self) -> List<Int> {

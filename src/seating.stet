@@ -16,8 +16,13 @@ pub data Candidate { id: Int, variant: Text, needs: List<Text> = [] }
 
 pub type Objection = taken | lacks(need: Text) | same_variant_at(desk: Int)
 
-// A desk is known by its position in `places`.
-pub type Seating { pub readonly places: List<Place>, pub readonly occupants: List<Candidate?> }
+// A desk is known by its position in `places`. `needed` has the needs of everyone in the plan,
+// whichever room they're in.
+pub type Seating {
+  pub readonly places: List<Place>,
+  pub readonly needed: Set<Text>,
+  pub readonly occupants: List<Candidate?>,
+}
   claim @occupants.size == @places.size
   // Everyone's desk meets their needs.
   claim every desk, occupant in @occupants {
@@ -60,12 +65,17 @@ pub fn Seating.adjoins(self, one: Int, other: Int) -> Bool {
   @places[one].steps_to(@places[other]) <= 1
 }
 
-pub fn Seating.new(take places: List<Place>) -> Seating {
+// An access desk offers something that a candidate needs. Any other is plain, whatever it offers.
+pub fn Seating.is_access(self, desk: Int) -> Bool {
+  @places[desk].access.any(feature => @needed.has(feature))
+}
+
+pub fn Seating.new(take places: List<Place>, take needed: Set<Text>) -> Seating {
   claim result.places == old places
   claim every occupant in result.occupants { occupant is none }
 
   occupants = List<Candidate?>.filled(places.size, none)
-  Seating { places, occupants }
+  Seating { places, needed, occupants }
 }
 
 // Says why the candidate can't have this desk, if they can't.
@@ -139,9 +149,9 @@ fn Seating.drawbacks(
   candidate: Candidate,
   from: Int?,
   health: Health,
-) -> (Int, Bool, Int) {
+) -> (Bool, Int, Bool, Int) {
   place = @places[desk]
   unneeded = place.access.count(feature => not candidate.needs.has(feature))
   walk = if from is some(lost) { place.steps_to(@places[lost]) } else { 0 }
-  (unneeded, health.failed_circuits.has(place.circuit), walk)
+  (@is_access(desk), unneeded, health.failed_circuits.has(place.circuit), walk)
 }

@@ -1,13 +1,15 @@
 // Desks 0 to 3 are the front row, 4 to 7 the middle and 8 to 11 the back, each on its own circuit.
 // Desk 11 takes a wheelchair.
 fn three_rows() -> Seating {
-  Seating(List.filled_by(12, desk => Place {
+  places = List.filled_by(12, desk => Place {
     name: "D{desk}",
     row: desk / 4 + 1,
     column: desk % 4 + 1,
     circuit: "row {desk / 4 + 1}",
     access: if desk == 11 { ["wheelchair"] } else { [] },
-  }))
+  })
+
+  Seating(places, Set.of(["wheelchair"]))
 }
 
 fn working(desks: [Int], failed_circuits: [Text] = []) -> Health {
@@ -50,4 +52,11 @@ test "the choice spares access desks, then avoids failed circuits, then keeps th
   expect room.choose(asha, 7, working([11])) == 11
   expect room.choose(asha, none, working([3, 8])) == 3
   expect room.choose(asha, 7, working([])) is none
+}
+
+test "a plain desk is chosen before an access desk, however much it offers that nobody needs" {
+  var places = copy three_rows().places
+  places[0].access = ["lamp", "footrest"]
+  expect Seating(places, Set.of(["wheelchair"])).choose(asha, 7, working([0, 11])) == 0
+  expect Seating(places, Set()).choose(asha, 7, working([0, 11])) == 11
 }
