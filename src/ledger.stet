@@ -1,7 +1,7 @@
 // What a room server keeps on its disk: each candidate's sheet, and which desk may write to it.
 import ./protocol { Exam, Report, Transfer }
 import ./seating { Candidate, Place, Seating }
-import ./sheet { Sheet, carries_on }
+import ./sheet { Millis, Sheet, carries_on }
 
 // `turn` orders the queue, and `from` is the desk that the candidate lost in this room.
 pub data Wait { turn: Int, from: Int? }
@@ -22,7 +22,14 @@ pub fn Custody.is_held(self) -> Bool {
   }
 }
 
-pub data Record { candidate: Candidate, sheet: Sheet, custody: Custody, hops: Int = 0 }
+// `hops` and `waited` are those of the exam's latest handover.
+pub data Record {
+  candidate: Candidate,
+  sheet: Sheet,
+  custody: Custody,
+  hops: Int = 0,
+  waited: Millis = 0,
+}
 
 // The only boot and term of a desk whose saves count.
 pub data Grant { boot: Int = 0, term: Int = 0 }
@@ -70,7 +77,9 @@ pub spec fn freezes_handovers(before: Ledger, after: Ledger) -> Bool {
     if not was.custody.is_held()
         and after.records.get(id) is some(record)
         and record.hops == was.hops {
-      record.sheet == was.sheet and (record.custody == was.custody or record.custody == :gone)
+      record.sheet == was.sheet
+        and record.waited == was.waited
+        and (record.custody == was.custody or record.custody == :gone)
     }
   }
 }
@@ -109,7 +118,7 @@ pub fn Ledger.enroll(edit self, transfer: Transfer) -> Bool {
 
   claim @seating == old @seating and @grants == old @grants
 
-  Transfer { candidate, sheet, hops } = transfer
+  Transfer { candidate, sheet, hops, waited } = transfer
   if @records.get(candidate.id) is some(was) {
     if was.hops >= hops { return false }
     if was.custody.is_held() { panic("an exam can only return to a room that it left") }
@@ -118,7 +127,7 @@ pub fn Ledger.enroll(edit self, transfer: Transfer) -> Bool {
   }
 
   custody = Custody.waiting(Wait { turn: @next_turn, from: none })
-  @records[candidate.id] = Record { candidate, sheet, custody, hops }
+  @records[candidate.id] = Record { candidate, sheet, custody, hops, waited }
   @next_turn += 1
   true
 }
@@ -126,12 +135,15 @@ pub fn Ledger.enroll(edit self, transfer: Transfer) -> Bool {
 pub fn Record.as_transfer(self) -> Transfer {
   claim @matches(result)
 
-  Transfer { candidate: @candidate, sheet: @sheet, hops: @hops }
+  Transfer { candidate: @candidate, sheet: @sheet, hops: @hops, waited: @waited }
 }
 
-// The candidate, with their needs and variant, and their sheet and its count of handovers.
+// The candidate, with their needs and variant, their sheet, its count of handovers and their wait.
 pub spec fn Record.matches(self, transfer: Transfer) -> Bool {
-  transfer.candidate == @candidate and transfer.sheet == @sheet and transfer.hops == @hops
+  transfer.candidate == @candidate
+    and transfer.sheet == @sheet
+    and transfer.hops == @hops
+    and transfer.waited == @waited
 }
 
 // This room has given the exam up to that one, and the transfer has all of it as it's on the disk.
@@ -141,12 +153,13 @@ pub spec fn Ledger.is_handing_over(self, room: Int, transfer: Transfer) -> Bool 
     and record.matches(transfer)
 }
 
-pub fn Ledger.hand_over(edit self, id: Int, room: Int) {
+pub fn Ledger.hand_over(edit self, id: Int, room: Int, waited: Millis) {
   require @records.get(id) is some(record) and record.custody is :waiting(_)
   claim @records[id].sheet == (old @records)[id].sheet and @records[id].custody == :leaving(room)
 
   @records[id].custody = :leaving(room)
   @records[id].hops += 1
+  @records[id].waited = waited
 }
 
 // The record stays, so that a late copy of an earlier handover is still known to be old.

@@ -1,7 +1,7 @@
 const desk = DeskId { room: 0, desk: 4 }
 const report = Packet.report(desk, Report { boot: 0, term: 0, sent_at: 0, sheet: none })
 const reply = Packet.reply(desk, Reply { boot: 0, term: 0, sent_at: 0, exam: none })
-const letter = Packet.letter(0, 1, :vacancy(3))
+const letter = Packet.letter(0, 1, :vacancy(3, false))
 
 fn passing_without(part: Part) -> List<Packet> {
   var network = Network(Conditions {}, random.new(1))

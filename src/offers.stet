@@ -2,8 +2,10 @@
 // it isn't handed more exams than it can seat. No exam's safety rests on this, and a crash forgets
 // it.
 import ./ledger { Ledger }
+import ./protocol { Seeker }
 import ./seating { Candidate, Health, Seating }
 import ./sheet { Millis }
+import ./waits { Waits, kept_from }
 
 // An offer has to outlast a handover that's lost and repeated. If it's the refusal that was lost,
 // the next in line waits this much longer.
@@ -15,18 +17,21 @@ pub type Offers { by_candidate: Map<Int, Offer> = Map() }
 
 pub fn Offers.new() -> Offers { Offers {} }
 
-// Picks a desk as `Seating.choose` does, but none that would spoil an offer to someone else.
+// Picks a desk as `Seating.choose` does, but none that's `kept`, or that would spoil an offer to
+// someone else.
 pub fn Offers.choose(
   self,
   seating: Seating,
   candidate: Candidate,
   from: Int?,
   health: Health,
+  kept: [Int] = [],
 ) -> Int? {
   claim if result is some(desk) { seating.suits(desk, candidate) }
 
-  if @by_candidate.is_empty() { return seating.choose(candidate, from, health) }
+  if @by_candidate.is_empty() and kept.is_empty() { return seating.choose(candidate, from, health) }
   var usable = copy health
+  for desk in kept { usable.is_working[desk] = false }
   for id, offer in @by_candidate {
     if id == candidate.id { continue }
     usable.is_working[offer.desk] = false
@@ -44,22 +49,27 @@ pub fn Offers.choose(
 pub fn Offers.make(
   edit self,
   now: Millis,
-  seekers: [Candidate],
+  seekers: [Seeker],
   ledger: Ledger,
+  waiting: Waits,
   health: Health,
 ) -> List<Int> {
   var trial = copy self
   for (id, wait) in ledger.queue() {
-    _ = trial.book(now, ledger.seating, ledger.records[id].candidate, wait.from, health)
+    candidate = ledger.records[id].candidate
+    kept = kept_from(waiting.seeker(now, candidate), ledger)
+    _ = trial.book(now, ledger.seating, candidate, wait.from, health, kept)
   }
 
   var offered = List<Int>()
   for seeker in seekers {
+    id = seeker.candidate.id
+
     // A late letter can name someone who has come here since.
-    if ledger.records.get(seeker.id) is some(record) and record.custody.is_held() { continue }
-    if trial.book(now, ledger.seating, seeker, none, health) {
-      @by_candidate[seeker.id] = trial.by_candidate[seeker.id]
-      offered.push(seeker.id)
+    if ledger.records.get(id) is some(record) and record.custody.is_held() { continue }
+    if trial.book(now, ledger.seating, seeker.candidate, none, health, kept_from(seeker, ledger)) {
+      @by_candidate[id] = trial.by_candidate[id]
+      offered.push(id)
     }
   }
 
@@ -74,11 +84,14 @@ fn Offers.book(
   candidate: Candidate,
   from: Int?,
   health: Health,
+  kept: [Int],
 ) -> Bool {
-  desk = @choose(seating, candidate, from, health) else return false
+  desk = @choose(seating, candidate, from, health, kept) else return false
   @by_candidate[candidate.id] = Offer { desk, variant: candidate.variant, made_at: now }
   true
 }
+
+pub fn Offers.desk_for(self, candidate: Int) -> Int { @by_candidate[candidate].desk }
 
 // The candidate has been seated, or isn't coming.
 pub fn Offers.withdraw(edit self, candidate: Int) { _ = @by_candidate.swap_remove(candidate) }

@@ -30,11 +30,15 @@ pub data Exam { candidate: Int, sheet: Sheet }
 // nothing to undo. A room takes any `handover`, and if the desk has gone by then, it seeks another
 // itself.
 pub type Letter =
-  | seeking(queue: List<Candidate>)
-  | vacancy(candidate: Int)
+  | seeking(queue: List<Seeker>)
+  | vacancy(candidate: Int, is_access: Bool)
   | declined(candidate: Int)
   | handover(Transfer)
   | received(candidate: Int, hops: Int)
 
-// `hops` counts this exam's handovers, which tells a repeated one from a new one.
-pub data Transfer { candidate: Candidate, sheet: Sheet, hops: Int }
+// A candidate who is waiting. At least `waited` has passed since their desk was given up.
+pub data Seeker { candidate: Candidate, waited: Millis }
+
+// `hops` counts this exam's handovers, which tells a repeated one from a new one. `waited` is as in
+// a Seeker.
+pub data Transfer { candidate: Candidate, sheet: Sheet, hops: Int, waited: Millis = 0 }

@@ -29,7 +29,7 @@ test "an exam goes round three rooms and back, though every old letter comes aga
   var relay = charu_waiting()
   start = copy relay.newest
   for (from, to) in [(0, 1), (1, 2), (2, 0)] {
-    relay.use_server(from, 0, :letter(to, :vacancy(2)))
+    relay.use_server(from, 0, :letter(to, :vacancy(2, true)))
     expect relay.holders().is_empty()
     relay.restart(from)
     relay.flush()
@@ -47,7 +47,9 @@ test "whatever the rooms do at once, one of them ends up with the exam" (steps: 
   start = copy relay.newest
   for step in steps {
     match step {
-      :offer(from, to) => if from != to { relay.use_server(to, 0, :letter(from, :vacancy(2))) }
+      :offer(from, to) => if from != to {
+        relay.use_server(to, 0, :letter(from, :vacancy(2, true)))
+      }
       :tick(room) => relay.use_server(room, 0, :timer)
       :restart(room) => relay.restart(room)
       :deliver(pick) => if not relay.sent.is_empty() {

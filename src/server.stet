@@ -2,9 +2,10 @@
 // the outbox is sent. All else is forgotten in a crash.
 import ./ledger { Custody, Grant, Ledger, Record, fences, freezes_handovers, keeps_work }
 import ./offers { Offers }
-import ./protocol { Letter, Reply, Report, Transfer, lease, report_interval, silence_limit }
-import ./seating { Candidate, Health }
+import ./protocol { Letter, Reply, Report, Seeker, Transfer, lease, report_interval, silence_limit }
+import ./seating { Health }
 import ./sheet { Millis }
+import ./waits { Waits, is_held_back, kept_from }
 
 // How often the server needs a `:timer`.
 pub const tick_interval = 1_000
@@ -45,6 +46,7 @@ pub type Server {
   failed_circuits: Set<Text> = Set(),
   gathering_ends: Millis? = none,
   offers: Offers = Offers(),
+  waits: Waits = Waits(),
 }
   claim @contacts.size == @ledger.grants.size
   claim every method {
@@ -142,7 +144,8 @@ pub fn Server.handle(edit self, now: Millis, input: Input) -> Outbox {
       or ((old @ledger).records.get(id) is some(was)
         and (stays_put(was, record)
           or (input is :letter(room, letter)
-            and letter == :vacancy(id)
+            and letter is :vacancy(offered, _)
+            and offered == id
             and leaves_for(room, was, record))))
   }
 
@@ -229,7 +232,7 @@ spec fn Server.may_send(self, room: Int, letter: Letter, input: Input) -> Bool {
     :received(id, hops) => input is :letter(_, :handover(transfer))
       and transfer.candidate.id == id
       and transfer.hops == hops
-    :seeking(_) | :vacancy(_) | :declined(_) => true
+    :seeking(_) | :vacancy(_, _) | :declined(_) => true
   }
 }
 
@@ -337,6 +340,7 @@ fn Server.give_up_silent_desks(edit self, now: Millis, edit outbox: Outbox) {
     id = @ledger.seating.occupants[desk]?.id else continue
     if @silence(now, desk) < silence_limit { continue }
     @ledger.interrupt(desk)
+    @waits.begin(id, now)
     @distrust_circuit(desk)
     @gather(now)
     outbox.notices.push(:interrupted(id))
@@ -372,15 +376,15 @@ fn Server.seat_queue(edit self, now: Millis, edit outbox: Outbox) {
   @gathering_ends = none
 
   health = @health(now)
-  var unseated = List<Candidate>()
+  var unseated = List<Seeker>()
   for (id, wait) in @ledger.queue() {
-    candidate = @ledger.records[id].candidate
-    if @offers.choose(@ledger.seating, candidate, wait.from, health) is some(desk) {
+    seeker = @waits.seeker(now, @ledger.records[id].candidate)
+    if @choose(seeker, wait.from, health) is some(desk) {
       @ledger.seat(id, desk)
       @offers.withdraw(id)
       outbox.notices.push(:seated(id, desk))
     } else {
-      unseated.push(candidate)
+      unseated.push(seeker)
     }
   }
 
@@ -388,8 +392,13 @@ fn Server.seat_queue(edit self, now: Millis, edit outbox: Outbox) {
   if not unseated.is_empty() { outbox.messages.push(:to_other_rooms(:seeking(unseated))) }
 }
 
-fn Server.has_desk_for(self, now: Millis, candidate: Candidate) -> Bool {
-  @offers.choose(@ledger.seating, candidate, none, @health(now)) is not none
+fn Server.choose(self, seeker: Seeker, from: Int?, health: Health) -> Int? {
+  @offers.choose(@ledger.seating, seeker.candidate, from, health, kept_from(seeker, @ledger))
+}
+
+// An offer of an access desk can be a late copy, from the last time that the candidate waited.
+fn Server.wants_vacancy(self, now: Millis, seeker: Seeker, is_access: Bool) -> Bool {
+  not (is_access and is_held_back(seeker)) and @choose(seeker, none, @health(now)) is none
 }
 
 // Returns the answers to send to that room.
@@ -408,21 +417,27 @@ fn Server.take_letter(edit self, now: Millis, letter: Letter, room: Int) -> List
 
   match letter {
     :seeking(queue) => {
-      return @offers.make(now, queue, @ledger, @health(now)).map(id => Letter.vacancy(id))
+      offered = @offers.make(now, queue, @ledger, @waits, @health(now))
+      return offered.map(id => Letter.vacancy(id, @ledger.seating.is_access(@offers.desk_for(id))))
     }
-    :vacancy(id) => {
+    :vacancy(id, is_access) => {
       record = @ledger.records.get(id) else return []
       if record.custody == :leaving(room) { return [] }
-      if record.custody is not :waiting(_) or @has_desk_for(now, record.candidate) {
+      seeker = @waits.seeker(now, record.candidate)
+      if record.custody is not :waiting(_) or not @wants_vacancy(now, seeker, is_access) {
         return [:declined(id)]
       }
 
-      @ledger.hand_over(id, room)
+      @ledger.hand_over(id, room, seeker.waited)
       return [:handover(@ledger.records[id].as_transfer())]
     }
     :declined(id) => @offers.withdraw(id)
     :handover(transfer) => {
-      if @ledger.enroll(transfer) { @gather(now) }
+      if @ledger.enroll(transfer) {
+        @waits.begin(transfer.candidate.id, now - transfer.waited)
+        @gather(now)
+      }
+
       return [:received(transfer.candidate.id, transfer.hops)]
     }
     :received(id, hops) => @ledger.confirm_handover(id, hops)

@@ -73,26 +73,31 @@ fn Server.ask(edit self, second: Int, room: Int, letter: Letter) -> Letter? {
   answer
 }
 
+// By default, they've waited long enough to have any desk.
+fn seeking(ids: [Int], waited: Millis = 60_000) -> Letter {
+  :seeking(ids.map(id => Seeker { candidate: small_center().entrants[id].candidate, waited }))
+}
+
 // The north room's server, at second 30, with Charu waiting after some work.
 fn north_with_charu_waiting() -> Server {
   var server = Server(north())
   sheet = worked_on(server.ledger.records[2].sheet, :d)
   _ = server.handle(0, :report(2, Report { boot: 0, term: 1, sent_at: 0, sheet }))
   messages = server.run(0, 30, [0, 1, 8]).messages
-  expect messages.has(:to_other_rooms(:seeking([server.ledger.records[2].candidate])))
+  expect messages.has(:to_other_rooms(seeking([2], waited: 10_000)))
   server
 }
 
 test "an exam goes to one other room, once, through lost letters and a restart" {
   var first = north_with_charu_waiting(), second = Server(small_center().opening_ledgers[1])
   charu = first.ledger.records[2]
-  expect second.ask(0, 0, :seeking([charu.candidate])) is none
+  expect second.ask(0, 0, seeking([2])) is none
 
   _ = second.run(0, 30, [0, 1])
-  expect second.ask(30, 0, :seeking([charu.candidate])) == :vacancy(2)
-  handover = first.ask(30, 1, :vacancy(2)) else panic("the first vacancy is taken")
-  expect first.ask(30, 1, :vacancy(2)) is none
-  expect first.ask(30, 5, :vacancy(2)) == :declined(2)
+  expect second.ask(30, 0, seeking([2])) == :vacancy(2, true)
+  handover = first.ask(30, 1, :vacancy(2, true)) else panic("the first vacancy is taken")
+  expect first.ask(30, 1, :vacancy(2, true)) is none
+  expect first.ask(30, 5, :vacancy(2, true)) == :declined(2)
 
   // Her own desk is back, but the other room may have her exam by now.
   first = Server(first.ledger)
@@ -110,19 +115,18 @@ test "an exam goes to one other room, once, through lost letters and a restart" 
 test "a desk that's offered is kept from others until the offer is declined" {
   var south = Server(small_center().opening_ledgers[1])
   _ = south.run(0, 30, [0, 1])
-  entrants = small_center().entrants
-  (asha, charu) = (entrants[0].candidate, entrants[2].candidate)
-  expect south.ask(30, 0, :seeking([charu, asha])) == :vacancy(2)
-  expect south.ask(30, 5, :seeking([asha])) is none
+  (asha, charu) = (0, 2)
+  expect south.ask(30, 0, seeking([charu, asha])) == :vacancy(2, true)
+  expect south.ask(30, 5, seeking([asha])) is none
   expect south.ask(30, 0, :declined(2)) is none
-  expect south.ask(30, 5, :seeking([asha])) == :vacancy(0)
+  expect south.ask(30, 5, seeking([asha])) == :vacancy(0, true)
 }
 
 test "an exam can come back, and the letters of its first trip then change nothing" {
   var first = north_with_charu_waiting(), second = Server(small_center().opening_ledgers[1])
-  there = first.ask(30, 1, :vacancy(2)) else panic("Charu is waiting")
+  there = first.ask(30, 1, :vacancy(2, true)) else panic("Charu is waiting")
   receipt = second.ask(0, 0, there) else panic("a handover is acknowledged")
-  back = second.ask(0, 0, :vacancy(2)) else panic("no desk there is working")
+  back = second.ask(0, 0, :vacancy(2, true)) else panic("no desk there is working")
   expect first.ask(30, 1, back) == :received(2, 2)
 
   _ = first.ask(30, 1, receipt)
@@ -131,7 +135,56 @@ test "an exam can come back, and the letters of its first trip then change nothi
   expect second.ledger.records[2].custody == :leaving(0)
 
   // Nor does the old receipt end a second trip.
-  _ = first.ask(30, 1, :vacancy(2))
+  _ = first.ask(30, 1, :vacancy(2, true))
   _ = first.ask(30, 1, receipt)
   expect first.ledger.records[2].custody == :leaving(1)
+}
+
+// Asha's and Charu's desks were given up at second 20. Charu's exam has left, and her desk, which
+// takes a wheelchair, is the only spare from second 21.
+fn north_with_asha_waiting() -> Server {
+  var server = Server(north())
+  expect server.run(0, 20, [1]).notices == [:interrupted(0), :interrupted(2)]
+  expect server.ask(20, 1, :vacancy(2, true)) is some(:handover(_))
+  server
+}
+
+test "someone with no needs is given an access desk after 60 seconds, and no sooner" {
+  var server = north_with_asha_waiting()
+  expect server.run(21, 79, [1, 2]).notices.is_empty()
+  expect server.run(80, 80, [1, 2]).notices == [:seated(0, 2)]
+
+  // Her next wait is counted afresh.
+  expect server.run(81, 100, [1]).notices == [:interrupted(0)]
+  expect server.run(101, 159, [1, 2]).notices.is_empty()
+  expect server.run(160, 160, [1, 2]).notices == [:seated(0, 2)]
+}
+
+test "a server's restart starts the 60 seconds again" {
+  var server = Server(north_with_asha_waiting().ledger)
+  expect server.run(0, 59, [1, 2]).notices.is_empty()
+  expect server.run(60, 60, [1, 2]).notices == [:seated(0, 2)]
+}
+
+test "another room offers its access desk to someone with no needs only after 60 seconds" {
+  var south = Server(small_center().opening_ledgers[1])
+  _ = south.run(0, 90, [0, 1])
+  expect south.ask(90, 0, seeking([0], waited: 59_999)) is none
+  expect south.ask(90, 0, seeking([0], waited: 60_000)) == :vacancy(0, true)
+}
+
+test "within the 60 seconds, an offer of an access desk is declined, and a plain one is taken" {
+  var server = north_with_asha_waiting()
+  _ = server.run(21, 79, [1, 2])
+  expect server.ask(79, 1, :vacancy(0, true)) == :declined(0)
+  expect server.ask(79, 1, :vacancy(0, false)) is some(:handover(_))
+}
+
+test "an exam that changes rooms takes its count of the 60 seconds with it" {
+  var first = north_with_asha_waiting(), second = Server(small_center().opening_ledgers[1])
+  handover = first.ask(45, 1, :vacancy(0, false)) else panic("a plain desk is taken at once")
+  _ = second.run(0, 100, [0, 1])
+  _ = second.ask(100, 0, handover)
+  expect second.run(101, 134, [0, 1]).notices.is_empty()
+  expect second.run(135, 135, [0, 1]).notices == [:seated(0, 1)]
 }
