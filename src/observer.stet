@@ -7,6 +7,9 @@ import ./server { Notice }
 import ./sheet { Millis }
 import ./witness { Breach, Witness }
 
+// From NOTES.md. It isn't the servers' own constant, so that a shorter one shows up as a breach.
+const min_wait_for_access = 60_000
+
 // A rule was broken, which means that the nodes have a bug.
 pub data BrokenRule { at: Millis, candidate: Int, breach: Breach }
 
@@ -89,7 +92,7 @@ pub fn Observer.see_go_dark(edit self, now: Millis, desk: DeskId) {
 
 pub fn Observer.hear(edit self, center: Plan, now: Millis, room: Int, notice: Notice) {
   candidate = notice.candidate()
-  if @objection(center, room, notice) is some(breach) {
+  if @objection(center, now, room, notice) is some(breach) {
     fail BrokenRule { at: now, candidate, breach }
   }
 
@@ -115,7 +118,7 @@ pub fn Observer.hear(edit self, center: Plan, now: Millis, room: Int, notice: No
 }
 
 // The seating rules are worked out again here, from the plan and the notices alone.
-fn Observer.objection(self, center: Plan, room: Int, notice: Notice) -> Breach? {
+fn Observer.objection(self, center: Plan, now: Millis, room: Int, notice: Notice) -> Breach? {
   if @followed[notice.candidate()].witness.is_working { return :second_desk }
   :seated(id, desk) = notice else return none
   if @followed[id].desk is not none { return :second_desk }
@@ -123,6 +126,13 @@ fn Observer.objection(self, center: Plan, room: Int, notice: Notice) -> Breach? 
   candidate = center.entrants[id].candidate
   place = center.rooms[room].desks[desk]
   if candidate.needs.any(need => not place.access.has(need)) { return :needs_unmet }
+  if candidate.needs.is_empty()
+      and @followed[id].open_move is some(move)
+      and now - @moves[move].at < min_wait_for_access
+      and center.entrants.any(other => other.candidate.needs.any(need => place.access.has(need))) {
+    return :access_too_soon
+  }
+
   for other, followed in @followed {
     theirs = followed.desk else continue
     if theirs.room != room { continue }

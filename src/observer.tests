@@ -54,6 +54,20 @@ test "a bad seating is a breach" {
   expect breach_of([:seated(0, 6)]) == :second_desk
 }
 
+test "an access desk is a breach within 60 seconds, for someone with no needs" {
+  center = small_center()
+  var observer = Observer(center)
+  observer.hear(center, 5000, 0, :interrupted(0))
+  observer.hear(center, 5000, 0, :interrupted(2))
+  expect observer.hear(center, 64_999, 1, :seated(0, 1)) fails BrokenRule {
+    breach: :access_too_soon,
+    ..,
+  }
+
+  expect observer.hear(center, 5000, 0, :seated(2, 2)) succeeds
+  expect observer.hear(center, 65_000, 1, :seated(0, 1)) succeeds
+}
+
 test "an exam has to end up with exactly one room" {
   center = small_center()
   observer = Observer(center)

@@ -321,3 +321,11 @@ test "a run is stopped if a server has forgotten someone's needs" {
   world.swap_disk(Plan.read(small_plan.replace(`"needs": ["wheelchair"], `, "")).opening_ledgers[0])
   expect world.run_until(60_000) fails BrokenRule { candidate: 2, breach: :needs_unmet, .. }
 }
+
+test "a run is stopped if a server takes an access desk for a plain one" {
+  faults: List<Fault> = [fault(10, :desk_crash, "S1")]
+  var world = World(small_center(), Drill { faults }, 1)
+  disk = Plan.read(small_plan.replace(`"needs": ["wheelchair"], `, "")).opening_ledgers[1]
+  world.servers[1] = ServerMachine { node: Server(disk) }
+  expect world.run_until(60_000) fails BrokenRule { candidate: 3, breach: :access_too_soon, .. }
+}
