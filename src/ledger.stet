@@ -132,6 +132,10 @@ pub fn Ledger.enroll(edit self, transfer: Transfer) -> Bool {
   true
 }
 
+pub fn Ledger.holds(self, id: Int) -> Bool {
+  @records.get(id) is some(record) and record.custody.is_held()
+}
+
 pub fn Record.as_transfer(self) -> Transfer {
   claim @matches(result)
 

@@ -5,13 +5,21 @@ import ./ledger { Ledger }
 import ./protocol { Seeker }
 import ./seating { Candidate, Health, Seating }
 import ./sheet { Millis }
-import ./waits { Waits, kept_from }
+import ./waits { Waits }
 
 // An offer has to outlast a handover that's lost and repeated. If it's the refusal that was lost,
 // the next in line waits this much longer.
 const offer_lifetime = 20_000
 
-data Offer { desk: Int, variant: Text, made_at: Millis }
+data Offer { desk: Int, candidate: Candidate, made_at: Millis }
+
+// Someone with no needs hasn't been sent to the desk yet, so it goes to anyone with needs whom it
+// suits. Once it has, the offer is no reason to keep the desks beside it.
+fn Offer.gives_way_to(self, other: Candidate, seating: Seating) -> Bool {
+  @candidate.needs.is_empty()
+    and not other.needs.is_empty()
+    and seating.objection(@desk, other) is none | some(:taken)
+}
 
 pub type Offers { by_candidate: Map<Int, Offer> = Map() }
 
@@ -33,9 +41,9 @@ pub fn Offers.choose(
   var usable = copy health
   for desk in kept { usable.is_working[desk] = false }
   for id, offer in @by_candidate {
-    if id == candidate.id { continue }
+    if id == candidate.id or offer.gives_way_to(candidate, seating) { continue }
     usable.is_working[offer.desk] = false
-    if offer.variant != candidate.variant { continue }
+    if offer.candidate.variant != candidate.variant { continue }
     for desk in 0..seating.places.size {
       if seating.adjoins(desk, offer.desk) { usable.is_working[desk] = false }
     }
@@ -45,7 +53,7 @@ pub fn Offers.choose(
 }
 
 // Goes down another room's queue, and returns those who are offered a desk. This room's own queue
-// comes first.
+// comes first, except for the desks that are kept from it.
 pub fn Offers.make(
   edit self,
   now: Millis,
@@ -57,7 +65,7 @@ pub fn Offers.make(
   var trial = copy self
   for (id, wait) in ledger.queue() {
     candidate = ledger.records[id].candidate
-    kept = kept_from(waiting.seeker(now, candidate), ledger)
+    kept = waiting.kept_from(now, waiting.seeker(now, candidate), ledger)
     _ = trial.book(now, ledger.seating, candidate, wait.from, health, kept)
   }
 
@@ -66,8 +74,9 @@ pub fn Offers.make(
     id = seeker.candidate.id
 
     // A late letter can name someone who has come here since.
-    if ledger.records.get(id) is some(record) and record.custody.is_held() { continue }
-    if trial.book(now, ledger.seating, seeker.candidate, none, health, kept_from(seeker, ledger)) {
+    if ledger.holds(id) { continue }
+    kept = waiting.kept_from(now, seeker, ledger)
+    if trial.book(now, ledger.seating, seeker.candidate, none, health, kept) {
       @by_candidate[id] = trial.by_candidate[id]
       offered.push(id)
     }
@@ -87,7 +96,7 @@ fn Offers.book(
   kept: [Int],
 ) -> Bool {
   desk = @choose(seating, candidate, from, health, kept) else return false
-  @by_candidate[candidate.id] = Offer { desk, variant: candidate.variant, made_at: now }
+  @by_candidate[candidate.id] = Offer { desk, candidate, made_at: now }
   true
 }
 

@@ -52,3 +52,17 @@ test "an offer stands until it's withdrawn, or 20 seconds after it was last made
   offers.withdraw(11)
   expect offers.make(25_000, seekers([12]), north(), Waits(), one_desk) == [12]
 }
+
+test "an offer that has given way keeps nobody with needs from the desks beside it" {
+  var places = copy north().seating.places
+  for desk in [6, 7] { places[desk].access = ["ramp"] }
+  var ledger = Ledger(places, Set.of(["ramp"])), offers = Offers()
+  patient = Seeker { ..seekers([10])[0], waited: 60_000 }
+  expect offers.make(0, [patient], ledger, Waits(), working([6])) == [10]
+
+  first = Candidate { id: 11, variant: "D", needs: ["ramp"] }
+  expect offers.choose(ledger.seating, first, none, working([6, 7])) == 6
+  var room = copy ledger.seating
+  room.seat(6, first)
+  expect offers.choose(room, Candidate { ..first, id: 12, variant: "C" }, none, working([7])) == 7
+}

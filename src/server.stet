@@ -5,7 +5,7 @@ import ./offers { Offers }
 import ./protocol { Letter, Reply, Report, Seeker, Transfer, lease, report_interval, silence_limit }
 import ./seating { Health }
 import ./sheet { Millis }
-import ./waits { Waits, is_held_back, kept_from }
+import ./waits { Waits, is_held_back }
 
 // How often the server needs a `:timer`.
 pub const tick_interval = 1_000
@@ -379,7 +379,7 @@ fn Server.seat_queue(edit self, now: Millis, edit outbox: Outbox) {
   var unseated = List<Seeker>()
   for (id, wait) in @ledger.queue() {
     seeker = @waits.seeker(now, @ledger.records[id].candidate)
-    if @choose(seeker, wait.from, health) is some(desk) {
+    if @choose(now, seeker, wait.from, health) is some(desk) {
       @ledger.seat(id, desk)
       @offers.withdraw(id)
       outbox.notices.push(:seated(id, desk))
@@ -392,13 +392,14 @@ fn Server.seat_queue(edit self, now: Millis, edit outbox: Outbox) {
   if not unseated.is_empty() { outbox.messages.push(:to_other_rooms(:seeking(unseated))) }
 }
 
-fn Server.choose(self, seeker: Seeker, from: Int?, health: Health) -> Int? {
-  @offers.choose(@ledger.seating, seeker.candidate, from, health, kept_from(seeker, @ledger))
+fn Server.choose(self, now: Millis, seeker: Seeker, from: Int?, health: Health) -> Int? {
+  kept = @waits.kept_from(now, seeker, @ledger)
+  @offers.choose(@ledger.seating, seeker.candidate, from, health, kept)
 }
 
 // An offer of an access desk can be a late copy, from the last time that the candidate waited.
 fn Server.wants_vacancy(self, now: Millis, seeker: Seeker, is_access: Bool) -> Bool {
-  not (is_access and is_held_back(seeker)) and @choose(seeker, none, @health(now)) is none
+  not (is_access and is_held_back(seeker)) and @choose(now, seeker, none, @health(now)) is none
 }
 
 // Returns the answers to send to that room.
@@ -417,6 +418,7 @@ fn Server.take_letter(edit self, now: Millis, letter: Letter, room: Int) -> List
 
   match letter {
     :seeking(queue) => {
+      @waits.hear(now, queue)
       offered = @offers.make(now, queue, @ledger, @waits, @health(now))
       return offered.map(id => Letter.vacancy(id, @ledger.seating.is_access(@offers.desk_for(id))))
     }

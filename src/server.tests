@@ -118,8 +118,9 @@ test "a desk that's offered is kept from others until the offer is declined" {
   (asha, charu) = (0, 2)
   expect south.ask(30, 0, seeking([charu, asha])) == :vacancy(2, true)
   expect south.ask(30, 5, seeking([asha])) is none
+  expect south.ask(30, 5, esha_seeks()) is none
   expect south.ask(30, 0, :declined(2)) is none
-  expect south.ask(30, 5, seeking([asha])) == :vacancy(0, true)
+  expect south.ask(30, 5, esha_seeks()) == :vacancy(9, true)
 }
 
 test "an exam can come back, and the letters of its first trip then change nothing" {
@@ -187,4 +188,49 @@ test "an exam that changes rooms takes its count of the 60 seconds with it" {
   _ = second.ask(100, 0, handover)
   expect second.run(101, 134, [0, 1]).notices.is_empty()
   expect second.run(135, 135, [0, 1]).notices == [:seated(0, 1)]
+}
+
+// Someone from another room, who needs a wheelchair desk.
+fn esha_seeks(variant: Str = "c") -> Letter {
+  :seeking([
+    Seeker { candidate: seating.Candidate { id: 9, variant, needs: ["wheelchair"] }, waited: 0 },
+  ])
+}
+
+test "an access desk that comes back is kept for 20 seconds after word of someone who needs it" {
+  var server = north_with_asha_waiting()
+  _ = server.run(21, 100, [1])
+  expect server.ask(100, 1, esha_seeks()) is none
+
+  // Neither an old letter without her nor a refusal shows that she has a desk.
+  _ = server.ask(100, 1, each(seeking([3]), Letter.declined(9)))
+  expect server.run(101, 119, [1, 2]).notices.is_empty()
+  expect server.run(120, 120, [1, 2]).notices == [:seated(0, 2)]
+}
+
+test "a desk is offered to someone with needs before the room's own queue, but only if it suits" {
+  var server = north_with_asha_waiting()
+  _ = server.run(21, 79, [1, 2])
+
+  // Bilal is at the next desk, with variant B.
+  suits = each(true, false)
+  expect (server.ask(80, 1, esha_seeks(if suits { "c" } else { "b" })) is not none) == suits
+  expect server.run(80, 80, [1, 2]).notices.is_empty() == suits
+}
+
+test "an offer to someone with no needs gives way to someone with needs, and isn't made again" {
+  var south = Server(small_center().opening_ledgers[1])
+  _ = south.run(0, 30, [0, 1])
+  expect south.ask(30, 0, seeking([0])) == :vacancy(0, true)
+  expect south.ask(30, 5, esha_seeks()) == :vacancy(9, true)
+  expect south.ask(30, 0, seeking([0])) is none
+}
+
+test "someone with needs who is handed over goes before one with none who came for the desk" {
+  var first = north_with_asha_waiting(), south = Server(small_center().opening_ledgers[1])
+  _ = south.run(0, 90, [0, 1])
+  expect south.ask(90, 0, seeking([0])) == :vacancy(0, true)
+  _ = south.ask(90, 0, first.ask(90, 1, :vacancy(0, true)) else panic("Asha has waited enough"))
+  _ = south.ask(90, 0, :handover(first.ledger.records[2].as_transfer()))
+  expect south.run(91, 120, [0, 1]).notices == [:seated(2, 1)]
 }

@@ -8,8 +8,16 @@ import ./sheet { Millis }
 // for them, or someone with needs loses theirs in the same failure.
 const hold_time = 60_000
 
-// `since` has when each candidate's desk was last given up, by this server's clock.
-pub type Waits { since: Map<Int, Millis> = Map() }
+// How long a letter shows that someone is still waiting. Nothing cuts that short, since a letter
+// that leaves them out may be an old one, and they may decline an offer and then lose the other
+// desk.
+const memory_time = 20_000
+
+data Mention { candidate: Candidate, heard_at: Millis }
+
+// `since` has when each candidate's desk was last given up, by this server's clock. `heard` has
+// those with needs whom other rooms have named in their queues.
+pub type Waits { since: Map<Int, Millis> = Map(), heard: Map<Int, Mention> = Map() }
 
 pub fn Waits.new() -> Waits { Waits {} }
 
@@ -24,13 +32,37 @@ pub fn is_held_back(seeker: Seeker) -> Bool {
   seeker.candidate.needs.is_empty() and seeker.waited < hold_time
 }
 
+// Takes note of another room's queue.
+pub fn Waits.hear(edit self, now: Millis, queue: [Seeker]) {
+  for seeker in queue {
+    if seeker.candidate.needs.is_empty() { continue }
+    @heard[seeker.candidate.id] = Mention { candidate: seeker.candidate, heard_at: now }
+  }
+}
+
 // The free desks in this room that the seeker can be neither given nor offered.
-pub fn kept_from(seeker: Seeker, ledger: Ledger) -> List<Int> {
+pub fn Waits.kept_from(self, now: Millis, seeker: Seeker, ledger: Ledger) -> List<Int> {
   var kept = List<Int>()
-  if not is_held_back(seeker) { return kept }
+  if not seeker.candidate.needs.is_empty() { return kept }
   for desk, occupant in ledger.seating.occupants {
-    if occupant is none and ledger.seating.is_access(desk) { kept.push(desk) }
+    if occupant is not none or not ledger.seating.is_access(desk) { continue }
+    if is_held_back(seeker) or @is_wanted(now, desk, ledger) { kept.push(desk) }
   }
 
   kept
+}
+
+// Whether the desk suits someone with needs who is waiting, in this room or another.
+fn Waits.is_wanted(self, now: Millis, desk: Int, ledger: Ledger) -> Bool {
+  for _, record in ledger.records {
+    if record.custody is not :waiting(_) or record.candidate.needs.is_empty() { continue }
+    if ledger.seating.objection(desk, record.candidate) is none { return true }
+  }
+
+  for id, mention in @heard {
+    if now - mention.heard_at >= memory_time or ledger.holds(id) { continue }
+    if ledger.seating.objection(desk, mention.candidate) is none { return true }
+  }
+
+  false
 }
