@@ -1,4 +1,5 @@
 // A small center that the tests share.
+import ./drill { Fault, Kind }
 import ./ledger { Ledger }
 import ./plan { Plan }
 import ./sheet { Choice, Sheet }
@@ -48,6 +49,10 @@ pub fn worked_on(take sheet: Sheet, choice: Choice) -> Sheet {
 
 // The north room, with Asha, Bilal and Charu at desks 0, 1 and 2, each in its term 1.
 pub fn north() -> Ledger { small_center().opening_ledgers[0] }
+
+pub fn fault(at: Int, kind: Kind, target: Str, lasts: Int? = none) -> Fault {
+  Fault { at, kind, target, lasts: lasts.map(seconds => drill.Seconds(seconds)) }
+}
 
 // A desk that's either spare or has a candidate, who needs a ramp if it has one.
 pub data Spot { room: Int, is_spare: Bool = false, has_ramp: Bool = false }

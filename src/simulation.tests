@@ -1,12 +1,8 @@
 // Every run here is also watched by the observer, which fails it if a rule is broken.
-import ./drill { Conditions, Fault, Kind }
-import ./fixtures { Spot, center_of, small_center, small_plan }
+import ./drill { Conditions, Fault }
+import ./fixtures { Spot, center_of, fault, small_center, small_plan }
 import ./ledger { Ledger }
 import ./observer { BrokenRule }
-
-fn fault(at: Int, kind: Kind, target: Str, lasts: Int? = none) -> Fault {
-  Fault { at, kind, target, lasts: lasts.map(seconds => drill.Seconds(seconds)) }
-}
 
 fn run_faults(faults: [Fault], seed: Int = 1) -> Run {
   run(small_center(), Drill { faults: copy faults }, seed)

@@ -1,0 +1,122 @@
+// Whole exams, in which Asha needs a ramp and Ben needs nothing.
+import ./drill { Conditions, Drill }
+import ./fixtures { fault }
+import ./plan { Plan }
+import ./report
+import ./simulation
+
+const h1 = `{"name": "H1", "row": 1, "column": 1, "circuit": "front", "access": ["ramp"]}`
+const h2 = `{"name": "H2", "row": 1, "column": 3, "circuit": "front"}`
+const h3 = `{"name": "H3", "row": 3, "column": 1, "circuit": "back", "access": ["ramp"]}`
+const l1 = `{"name": "L1", "row": 1, "column": 1, "circuit": "lab"}`
+const l2 = `{"name": "L2", "row": 1, "column": 3, "circuit": "lab-2", "access": ["ramp"]}`
+const n1 = `{"name": "N1", "row": 1, "column": 1, "circuit": "annex"}`
+
+// The rooms are Hall, Lab and Annex, in that order. Asha starts at H1.
+fn center(rooms: [List<Text>], ben_at: Str = "H2", asha_needs: Str = `["ramp"]`) -> Plan {
+  written = List.filled_by(rooms.size, room => {
+    `{"name": "#", "desks": [%]}`
+      .replace("#", ["Hall", "Lab", "Annex"][room])
+      .replace("%", rooms[room].join(","))
+  })
+
+  Plan.read(
+    `{"minutes": 60, "sections": [{"name": "Maths", "questions": 10}], "rooms": [`
+      + written.join(",")
+      + `], "candidates": [`
+      + `{"name": "Asha", "variant": "A", "desk": "H1", "needs": #},`.replace("#", asha_needs)
+      + `{"name": "Ben", "variant": "B", "desk": "#"}]}`.replace("#", ben_at)
+  )
+}
+
+fn hall_and_lab() -> Plan { center([[h1, h2, h3], [l1]]) }
+
+// Each move as "Ben H2 L1 7:26", which ends with when they resumed. Everyone has to finish.
+fn moves(exam: Plan, script: Drill, seed: Int = 1) -> List<Text> {
+  run = simulation.run(exam, script, seed)
+  expect run.outcomes.all(outcome => outcome.is_finished)
+  run.moves.map(move => {
+    (some(to), some(resumed)) = (move.to, move.resumed) else panic("everyone resumes")
+    route = "{exam.place(move.from).name} {exam.place(to).name}"
+    second = resumed.at / 1000
+    "{exam.entrants[move.candidate].name} {route} {second / 60}:{(second % 60).zero_pad(2)}"
+  })
+}
+
+test "Ben takes another room's plain desk, and leaves the ramp for when Asha needs it" {
+  script = Drill { faults: [fault(300, :desk_crash, "H2"), fault(900, :desk_crash, "H1")] }
+  expect moves(hall_and_lab(), script) == ["Ben H2 L1 7:26", "Asha H1 H3 15:54"]
+}
+
+test "Asha gets the only spare when her desk dies ten seconds after Ben's" {
+  script = Drill { faults: [fault(300, :desk_crash, "H2", 600), fault(310, :desk_crash, "H1")] }
+  expect moves(center([[h1, h2, h3]]), script) == ["Ben H2 H2 15:35", "Asha H1 H3 6:04"]
+}
+
+test "Asha gets the ramp when both lose power on a lossy network" {
+  script = Drill {
+    network: Conditions { loss_percent: 30 },
+    faults: [fault(300, :power_cut, "front")],
+  }
+
+  expect moves(hall_and_lab(), script, 3) == ["Ben H2 L1 7:24", "Asha H1 H3 5:54"]
+  expect moves(hall_and_lab(), script, each(1..=20)).any(move => move.starts_with("Asha H1 H3"))
+}
+
+test "a ramp desk that comes back in Ben's room goes to Asha, who waits in another" {
+  script = Drill {
+    faults: [
+      fault(200, :desk_crash, "L2", 400),
+      fault(300, :desk_crash, "H1"),
+      fault(400, :desk_crash, "L1", 800),
+    ],
+  }
+
+  expect moves(center([[h1], [l1, l2]], ben_at: "L1"), script)
+    == ["Asha H1 L2 12:05", "Ben L1 L1 20:35"]
+}
+
+test "Ben isn't offered another room's ramp desk while a plain one is briefly out of reach" {
+  script = Drill { faults: [fault(290, :room_cut_off, "Annex", 50), fault(300, :desk_crash, "H2")] }
+  expect moves(center([[h1, h2], [l2], [n1]]), script) == ["Ben H2 N1 7:44"]
+}
+
+test "Asha isn't held back" {
+  expect moves(hall_and_lab(), Drill { faults: [fault(300, :desk_crash, "H1")] })
+    == ["Asha H1 H3 5:52"]
+}
+
+test "Ben gets a ramp desk after 60 seconds, if his room is the only one or is cut off" {
+  dead = fault(300, :desk_crash, "H2")
+  expect moves(center([[h1, h2, h3]]), Drill { faults: [dead] }) == ["Ben H2 H3 6:50"]
+  expect moves(hall_and_lab(), Drill { faults: [dead, fault(0, :room_cut_off, "Hall")] })
+    == ["Ben H2 H3 6:50"]
+}
+
+test "Ben gets another room's ramp desk after 60 seconds, and doesn't wait them out again there" {
+  expect moves(center([[h1, h2], [l2]]), Drill { faults: [fault(300, :desk_crash, "H2")] })
+    == ["Ben H2 L2 8:24"]
+}
+
+test "if nobody has needs, no desk is kept back" {
+  exam = center([[h1, h2, h3], [l1]], asha_needs: "[]")
+  script = Drill { faults: [fault(300, :desk_crash, "H2")] }
+  expect report.describe(exam, script, simulation.run(exam, script, 1)) == """
+    Faults
+      0:05:00  desk crash: H2, for good
+
+    Moves
+      0:05:19  Ben: Hall H2 -> Hall H3
+               resumed at 0:05:52 with 0:04:58 used and 0:55:02 left, 53 s credited
+               2 answers recovered: Maths C......A..
+
+    Candidates
+      Name  Desk  Moves  Answers  Closed     Used     Left  Allowed  Credited  Status
+      Asha  H1        0    10/10     1/1  0:55:46  0:04:14  1:00:00       0 s  submitted
+      Ben   H3        1    10/10     1/1  0:48:05  0:11:55  1:00:00      53 s  submitted
+
+    Messages: 10376 sent, 0 lost, 0 repeated, 0 stopped by a fault.
+    2 of 2 finished by 0:55:46. No rule was broken.
+
+    """
+}
