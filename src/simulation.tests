@@ -211,17 +211,85 @@ fn Shortage.drill(self) -> Drill {
   Drill { network, faults }
 }
 
-fn expect_no_wait_away(shortage: Shortage, seed: Int) {
+// Each candidate who is in a queue, and that queue's room.
+fn World.queued(self) -> List<(Int, Int)> {
+  var queued = List<(Int, Int)>()
+  for room, machine in @servers {
+    for (id, _) in machine.node.ledger.queue() { queued.push((id, room)) }
+  }
+
+  queued
+}
+
+// A letter can come 62 seconds late, and a ramp is then kept for 20 more.
+const last_word_of_a_wait = 62 + 20
+
+// A candidate's seconds in the queues of the rooms with spares. They're `giving_way` if they have
+// no needs, and came to a room with a ramp while it was wanted.
+data WaitAway { giving_way: Int = 0, otherwise: Int = 0 }
+
+fn waits_away(shortage: Shortage, seed: Int) -> List<WaitAway> {
   var world = World(shortage.center(), shortage.drill(), seed)
-  var seconds_waited_away = List.filled(shortage.losses.size, 0)
+  var waits = List.filled(shortage.losses.size, WaitAway {})
+  var ramps_wanted_until = 0, gave_way = Set<(Int, Int)>()
   for second in 1..=1500 {
     world.run_until(second * 1000)
-    for machine in world.servers[3..] {
-      for (id, _) in machine.node.ledger.queue() { seconds_waited_away[id] += 1 }
+    queued = world.queued()
+    if queued.any(((id, _)) => shortage.losses[id].needs_ramp) {
+      ramps_wanted_until = second + last_word_of_a_wait
+    }
+
+    for (id, room) in queued {
+      if room < 3 { continue }
+      has_ramp = shortage.spares.any(spare => spare.room == room and spare.has_ramp)
+      if has_ramp and second <= ramps_wanted_until and not shortage.losses[id].needs_ramp {
+        gave_way.add((id, room))
+      }
+
+      if gave_way.has((id, room)) { waits[id].giving_way += 1 } else { waits[id].otherwise += 1 }
     }
   }
 
-  expect seconds_waited_away.all(seconds => seconds <= 30)
+  waits
+}
+
+fn expect_no_wait_away(shortage: Shortage, seed: Int) {
+  expect waits_away(shortage, seed).all(wait => wait.otherwise <= 30)
+}
+
+// Nobody with no needs is given a ramp while someone who needs one has been waiting for long enough
+// to be heard. But once nobody does, no ramp stands empty for long while anyone waits.
+fn expect_ramps_well_used(shortage: Shortage, seed: Int) {
+  center = shortage.center()
+  var world = World(center, shortage.drill(), seed)
+  var waited = List.filled(shortage.losses.size, 0), ramps_wanted_until = 0
+  var holders = List<Int?>.filled(shortage.spares.size, none), idle = List.filled(holders.size, 0)
+  for second in 1..=1500 {
+    world.run_until(second * 1000)
+    queued = world.queued().map(((id, _)) => id)
+    for id, edit seconds in waited {
+      seconds = if queued.has(id) { seconds + 1 } else { 0 }
+    }
+
+    needy = queued.filter(id => shortage.losses[id].needs_ramp)
+    if not needy.is_empty() { ramps_wanted_until = second + last_word_of_a_wait }
+
+    for number, spare in shortage.spares {
+      if not spare.has_ramp or second < spare.starts_at { continue }
+      desk = center.find_desk("D{shortage.losses.size + number}") else panic("each spare is a desk")
+      holder = world.servers[desk.room].node.ledger.seating.occupants[desk.desk]?.id
+      if holder != holders[number] and holder is some(id) and not shortage.losses[id].needs_ramp {
+        expect needy.all(other => waited[other] <= 15)
+      }
+
+      holders[number] = holder
+      is_idle = holder is none and second > ramps_wanted_until and waited.any(wait => wait > 60)
+      idle[number] = if is_idle { idle[number] + 1 } else { 0 }
+
+      // A late letter can also bring an offer to someone who has gone, which then has to lapse.
+      expect idle[number] <= last_word_of_a_wait + 15
+    }
+  }
 }
 
 fn expect_no_overtaking(shortage: Shortage, seed: Int) {
@@ -238,7 +306,9 @@ fn expect_no_overtaking(shortage: Shortage, seed: Int) {
       // The walk takes 2 minutes, and the other room may have gone by a letter that's a minute old.
       was_waiting = rival.at < resumed.at - 120_000 - 90_000
       if rival.from.room == move.from.room and is_ahead and is_suited and was_waiting {
-        expect rival.resumed is some(theirs) and theirs.at <= resumed.at + 60_000
+        // Someone who had to give way after their exam had left is in another room's queue.
+        expect (rival.resumed is some(theirs) and theirs.at <= resumed.at + 60_000)
+          or waits_away(shortage, seed)[rival.candidate].giving_way > 30
       }
     }
   }
@@ -255,6 +325,11 @@ test "nobody is sent to a desk that someone ahead of them is left waiting for" (
 ) {
   set_time_limit(120s)
   expect_no_overtaking(shortage, seed)
+}
+
+test "a ramp goes to someone who needs it, and else to anyone" (shortage: Shortage, seed: Int) {
+  set_time_limit(120s)
+  expect_ramps_well_used(shortage, seed)
 }
 
 fn loss(room: LosingRoom, at: LossSecond, needs_ramp: Bool = false) -> Loss {
@@ -275,6 +350,30 @@ test "those who are offered desks together don't take each other's" {
   losses = [loss(1, 109), loss(0, 107), loss(1, 1), loss(0, 108), loss(0, 1), loss(0, 0, true)]
   spares = [spare(3, 193, true), spare(3, 193, true), spare(3, 192)]
   expect_no_overtaking(Shortage { losses, spares, is_lossy: false, is_slow: true }, 3)
+}
+
+test "a late letter keeps a ramp for a while from someone who came for it, but not for good" {
+  losses = [
+    loss(1, 0),
+    loss(1, 0, true),
+    loss(0, 295),
+    loss(0, 0, true),
+    loss(1, 0),
+    loss(1, 0, true),
+  ]
+  spares = [spare(3, 0, true), spare(3, 0), spare(4, 1, true)]
+  shortage = Shortage { losses, spares, is_lossy: true, is_slow: false }
+  expect waits_away(shortage, 0)[4] == WaitAway { giving_way: 42 }
+  expect_ramps_well_used(shortage, 0)
+}
+
+test "someone who loses an offered ramp to a candidate who needs it waits in that room's queue" {
+  losses = [loss(0, 0), loss(0, 0), loss(0, 84, true), loss(2, 7), loss(2, 20), loss(1, 0, true)]
+  spares = [spare(4, 50, true), spare(3, 30, true), spare(3, 256)]
+  shortage = Shortage { losses, spares, is_lossy: true, is_slow: true }
+  expect run(shortage.center(), shortage.drill(), 0).resumers() == [5, 2, 4, 3, 0, 1]
+  expect waits_away(shortage, 0)[3].giving_way > 600
+  expect_no_overtaking(shortage, 0)
 }
 
 test "a run is failed if the auditor doesn't bear out its credits" {

@@ -1,5 +1,5 @@
 import json
-import ./fixtures { small_center }
+import ./fixtures { Spot, center_of, small_center }
 
 // Three rooms of three desks, with one spare between them, so that exams race for it and are passed
 // from room to room.
@@ -30,6 +30,18 @@ test "invented drills break no rule, and reach every kind of move" {
   set_time_limit(120s)
   totals = search(each(small_center(), crowded_center()), 300, 1)
   expect totals.moves > 60 and totals.between_rooms > 10 and totals.restarts > 10
+}
+
+// Every spare has a ramp, and three of the six candidates need one.
+fn ramps_center() -> Plan {
+  seated = List.filled_by(6, number => Spot { room: number / 2, has_ramp: number % 2 == 0 })
+  center_of(seated + [0, 3].map(room => Spot { room, is_spare: true, has_ramp: true }))
+}
+
+test "everyone finishes, though access desks are kept back" {
+  set_time_limit(120s)
+  totals = search(ramps_center(), 300, 1)
+  expect totals.moves > 60 and totals.between_rooms > 10
 }
 
 test "a drill that leaves someone unfinished is a finding" {
