@@ -35,11 +35,10 @@ pub fn Offers.choose(
   health: Health,
   kept: [Int] = [],
 ) -> Int? {
-  claim if result is some(desk) { seating.suits(desk, candidate) }
+  claim if result is some(desk) { seating.suits(desk, candidate) and not kept.has(desk) }
 
   if @by_candidate.is_empty() and kept.is_empty() { return seating.choose(candidate, from, health) }
   var usable = copy health
-  for desk in kept { usable.is_working[desk] = false }
   for id, offer in @by_candidate {
     if id == candidate.id or offer.gives_way_to(candidate, seating) { continue }
     usable.is_working[offer.desk] = false
@@ -47,6 +46,12 @@ pub fn Offers.choose(
     for desk in 0..seating.places.size {
       if seating.adjoins(desk, offer.desk) { usable.is_working[desk] = false }
     }
+  }
+
+  for at, desk in kept {
+    invariant every done in kept[..at] { usable.is_working.get(done) == false }
+
+    usable.is_working[desk] = false
   }
 
   seating.choose(candidate, from, usable)

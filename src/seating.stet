@@ -56,6 +56,21 @@ pub spec fn Seating.suits(self, desk: Int, candidate: Candidate) -> Bool {
     }
 }
 
+// The desk would suit the candidate if whoever has it weren't there.
+pub spec fn Seating.would_suit(self, desk: Int, candidate: Candidate) -> Bool {
+  0 <= desk < @places.size
+    and serves(@places[desk], candidate)
+    and every other, occupant in @occupants {
+      if other != desk and occupant is some(neighbor) {
+        not (neighbor.variant == candidate.variant and touches(@places[desk], @places[other]))
+      }
+    }
+}
+
+pub spec fn Seating.offers_a_need(self, desk: Int) -> Bool {
+  0 <= desk < @places.size and any feature in @places[desk].access { @needed.has(feature) }
+}
+
 // Counts a diagonal step as one, so adjoining desks are one step apart.
 fn Place.steps_to(self, other: Place) -> Int {
   max((@row - other.row).abs(), (@column - other.column).abs())
@@ -67,6 +82,8 @@ pub fn Seating.adjoins(self, one: Int, other: Int) -> Bool {
 
 // An access desk offers something that a candidate needs. Any other is plain, whatever it offers.
 pub fn Seating.is_access(self, desk: Int) -> Bool {
+  claim result == @offers_a_need(desk)
+
   @places[desk].access.any(feature => @needed.has(feature))
 }
 

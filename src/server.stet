@@ -184,6 +184,39 @@ pub fn Server.handle(edit self, now: Millis, input: Input) -> Outbox {
     }
   }
 
+  // Someone with no needs is sent to an access desk only when their wait is 60 seconds old, and if
+  // the desk wouldn't suit anyone with needs who is known to be waiting.
+  claim every notice in result.notices {
+    if notice is :seated(id, desk) { @is_fair(now, id, desk) }
+  }
+
+  // A wait begins when the invigilator is told of it, or as long ago as its handover says.
+  claim every id, record in @ledger.records {
+    if result.notices.has(:interrupted(id)) {
+      @waits.began(id) == now
+    } else if input is :letter(_, :handover(transfer))
+        and transfer.candidate.id == id
+        and (old @ledger).records.get(id)?.hops != record.hops {
+      @waits.began(id) == now - transfer.waited
+    } else {
+      @waits.began(id) == (old @waits).began(id)
+    }
+  }
+
+  // And a handover says just how long that was.
+  claim every id, was in (old @ledger).records {
+    if was.custody.is_held() and not @ledger.records[id].custody.is_held() {
+      @ledger.records[id].waited == now - @waits.began(id)
+    }
+  }
+
+  // The room knows of everyone with needs in each queue that it's sent, and forgets none of them.
+  claim if input is :letter(_, :seeking(queue)) {
+    @waits.has_heard(old @waits, now, queue)
+  } else {
+    identical(@waits.heard, (old @waits).heard)
+  }
+
   var outbox = Outbox {}
   match input {
     :report(desk, report) => @take_report(now, desk, report, edit outbox)
@@ -242,6 +275,11 @@ spec fn is_on_record(ledger: Ledger, notice: Notice) -> Bool {
     :finished(id) => ledger.records.get(id)?.custody == Custody.finished
     :interrupted(_) | :reloaded(_) => true
   }
+}
+
+spec fn Server.is_fair(self, now: Millis, id: Int, desk: Int) -> Bool {
+  @ledger.records.get(id) is some(record)
+    and @waits.allows(now, @ledger, record.candidate, now - @waits.began(id), desk)
 }
 
 spec fn stays_put(was: Record, record: Record) -> Bool {
@@ -336,6 +374,15 @@ fn Server.give_up_silent_desks(edit self, now: Millis, edit outbox: Outbox) {
     }
   }
 
+  claim identical(@waits.heard, (old @waits).heard)
+  claim every notice in (old outbox).notices { outbox.notices.has(notice) }
+  claim if (old outbox).notices.is_empty() {
+    every id: Int {
+      @waits.began(id)
+        == if outbox.notices.has(:interrupted(id)) { now } else { (old @waits).began(id) }
+    }
+  }
+
   for desk in 0..@contacts.size {
     id = @ledger.seating.occupants[desk]?.id else continue
     if @silence(now, desk) < silence_limit { continue }
@@ -367,7 +414,8 @@ fn Server.seat_queue(edit self, now: Millis, edit outbox: Outbox) {
   claim every message in (old outbox).messages { outbox.messages.has(message) }
   claim every notice in (old outbox).notices { outbox.notices.has(notice) }
   claim every notice in outbox.notices {
-    (notice is :seated(_, _) and is_on_record(@ledger, notice)) or (old outbox).notices.has(notice)
+    (notice is :seated(id, desk) and is_on_record(@ledger, notice) and @is_fair(now, id, desk))
+      or (old outbox).notices.has(notice)
   }
 
   claim only_reseats(old @ledger, @ledger)
@@ -378,6 +426,13 @@ fn Server.seat_queue(edit self, now: Millis, edit outbox: Outbox) {
   health = @health(now)
   var unseated = List<Seeker>()
   for (id, wait) in @ledger.queue() {
+    invariant every notice in outbox.notices {
+      (notice is :seated(seated, desk)
+          and is_on_record(@ledger, notice)
+          and @is_fair(now, seated, desk))
+        or (old outbox).notices.has(notice)
+    }
+
     seeker = @waits.seeker(now, @ledger.records[id].candidate)
     if @choose(now, seeker, wait.from, health) is some(desk) {
       @ledger.seat(id, desk)
@@ -393,6 +448,11 @@ fn Server.seat_queue(edit self, now: Millis, edit outbox: Outbox) {
 }
 
 fn Server.choose(self, now: Millis, seeker: Seeker, from: Int?, health: Health) -> Int? {
+  claim if result is some(desk) {
+    @ledger.seating.suits(desk, seeker.candidate)
+      and @waits.allows(now, @ledger, seeker.candidate, seeker.waited, desk)
+  }
+
   kept = @waits.kept_from(now, seeker, @ledger)
   @offers.choose(@ledger.seating, seeker.candidate, from, health, kept)
 }

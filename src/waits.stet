@@ -13,11 +13,14 @@ const hold_time = 60_000
 // desk.
 const memory_time = 20_000
 
-data Mention { candidate: Candidate, heard_at: Millis }
+pub data Mention { candidate: Candidate, heard_at: Millis }
 
 // `since` has when each candidate's desk was last given up, by this server's clock. `heard` has
 // those with needs whom other rooms have named in their queues.
-pub type Waits { since: Map<Int, Millis> = Map(), heard: Map<Int, Mention> = Map() }
+pub type Waits {
+  pub readonly since: Map<Int, Millis> = Map(),
+  pub readonly heard: Map<Int, Mention> = Map(),
+}
 
 pub fn Waits.new() -> Waits { Waits {} }
 
@@ -34,6 +37,8 @@ pub fn is_held_back(seeker: Seeker) -> Bool {
 
 // Takes note of another room's queue.
 pub fn Waits.hear(edit self, now: Millis, queue: [Seeker]) {
+  claim @has_heard(old self, now, queue)
+
   for seeker in queue {
     if seeker.candidate.needs.is_empty() { continue }
     @heard[seeker.candidate.id] = Mention { candidate: seeker.candidate, heard_at: now }
@@ -42,6 +47,11 @@ pub fn Waits.hear(edit self, now: Millis, queue: [Seeker]) {
 
 // The free desks in this room that the seeker can be neither given nor offered.
 pub fn Waits.kept_from(self, now: Millis, seeker: Seeker, ledger: Ledger) -> List<Int> {
+  claim every desk, occupant in ledger.seating.occupants {
+    result.has(desk)
+      == (occupant is none and not @allows(now, ledger, seeker.candidate, seeker.waited, desk))
+  }
+
   var kept = List<Int>()
   if not seeker.candidate.needs.is_empty() { return kept }
   for desk, occupant in ledger.seating.occupants {
@@ -54,6 +64,9 @@ pub fn Waits.kept_from(self, now: Millis, seeker: Seeker, ledger: Ledger) -> Lis
 
 // Whether the desk suits someone with needs who is waiting, in this room or another.
 fn Waits.is_wanted(self, now: Millis, desk: Int, ledger: Ledger) -> Bool {
+  require ledger.seating.occupants[desk] is none
+  claim result == not @is_unwanted(now, ledger, desk)
+
   for _, record in ledger.records {
     if record.custody is not :waiting(_) or record.candidate.needs.is_empty() { continue }
     if ledger.seating.objection(desk, record.candidate) is none { return true }
@@ -65,4 +78,47 @@ fn Waits.is_wanted(self, now: Millis, desk: Int, ledger: Ledger) -> Bool {
   }
 
   false
+}
+
+// Rules 8 and 9 of NOTES.md. The times are from there, and aren't this module's constants.
+pub spec fn Waits.allows(
+  self,
+  now: Millis,
+  ledger: Ledger,
+  candidate: Candidate,
+  waited: Int,
+  desk: Int,
+) -> Bool {
+  candidate.needs.size > 0
+    or not ledger.seating.offers_a_need(desk)
+    or (waited >= 60_000 and @is_unwanted(now, ledger, desk))
+}
+
+pub spec fn Waits.is_unwanted(self, now: Millis, ledger: Ledger, desk: Int) -> Bool {
+  (every _, record in ledger.records {
+    if record.custody is :waiting(_) and record.candidate.needs.size > 0 {
+      not ledger.seating.would_suit(desk, record.candidate)
+    }
+  })
+    and every id, mention in @heard {
+      if now - mention.heard_at < 20_000 and not ledger.holds(id) {
+        not ledger.seating.would_suit(desk, mention.candidate)
+      }
+    }
+}
+
+pub spec fn Waits.began(self, id: Int) -> Int { @since.get(id) else 0 }
+
+// Everyone with needs in the queue is on record as heard now, and no other record has changed.
+pub spec fn Waits.has_heard(self, before: Waits, now: Millis, queue: [Seeker]) -> Bool {
+  (every seeker in queue {
+    if seeker.candidate.needs.size > 0 { @heard.get(seeker.candidate.id)?.heard_at == now }
+  })
+    and (every id, _ in before.heard { @heard.has(id) })
+    and every id, mention in @heard {
+      before.heard.get(id) == mention
+        or (mention.heard_at == now
+          and mention.candidate.id == id
+          and any seeker in queue { seeker.candidate == mention.candidate })
+    }
 }
