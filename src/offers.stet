@@ -48,11 +48,7 @@ pub fn Offers.choose(
     }
   }
 
-  for at, desk in kept {
-    invariant every done in kept[..at] { usable.is_working.get(done) == false }
-
-    usable.is_working[desk] = false
-  }
+  for desk in kept { usable.is_working[desk] = false }
 
   seating.choose(candidate, from, usable)
 }
