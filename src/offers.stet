@@ -35,22 +35,38 @@ pub fn Offers.choose(
   health: Health,
   kept: [Int] = [],
 ) -> Int? {
-  claim if result is some(desk) { seating.suits(desk, candidate) and not kept.has(desk) }
+  claim if result is some(desk) {
+    seating.suits(desk, candidate) and health.is_working.get(desk) == true and not kept.has(desk)
+  }
 
   if @by_candidate.is_empty() and kept.is_empty() { return seating.choose(candidate, from, health) }
   var usable = copy health
   for id, offer in @by_candidate {
+    invariant is_no_wider(usable, health)
+
     if id == candidate.id or offer.gives_way_to(candidate, seating) { continue }
     usable.is_working[offer.desk] = false
     if offer.candidate.variant != candidate.variant { continue }
     for desk in 0..seating.places.size {
+      invariant is_no_wider(usable, health)
+
       if seating.adjoins(desk, offer.desk) { usable.is_working[desk] = false }
     }
   }
 
-  for desk in kept { usable.is_working[desk] = false }
+  for at, desk in kept {
+    invariant is_no_wider(usable, health)
+    invariant every done in kept[..at] { usable.is_working.get(done) == false }
+
+    usable.is_working[desk] = false
+  }
 
   seating.choose(candidate, from, usable)
+}
+
+spec fn is_no_wider(usable: Health, health: Health) -> Bool {
+  usable.is_working.size == health.is_working.size
+    and every desk, is_usable in usable.is_working { not is_usable or health.is_working[desk] }
 }
 
 // Goes down another room's queue, and returns those who are offered a desk. This room's own queue
@@ -66,7 +82,7 @@ pub fn Offers.make(
   var trial = copy self
   for (id, wait) in ledger.queue() {
     candidate = ledger.records[id].candidate
-    kept = waiting.kept_from(now, waiting.seeker(now, candidate), ledger)
+    kept = waiting.kept_from(now, waiting.seeker(now, candidate), ledger, health)
     _ = trial.book(now, ledger.seating, candidate, wait.from, health, kept)
   }
 
@@ -76,7 +92,7 @@ pub fn Offers.make(
 
     // A late letter can name someone who has come here since.
     if ledger.holds(id) { continue }
-    kept = waiting.kept_from(now, seeker, ledger)
+    kept = waiting.kept_from(now, seeker, ledger, health)
     if trial.book(now, ledger.seating, seeker.candidate, none, health, kept) {
       @by_candidate[id] = trial.by_candidate[id]
       offered.push(id)

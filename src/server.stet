@@ -453,7 +453,7 @@ fn Server.choose(self, now: Millis, seeker: Seeker, from: Int?, health: Health) 
       and @waits.allows(now, @ledger, seeker.candidate, seeker.waited, desk)
   }
 
-  kept = @waits.kept_from(now, seeker, @ledger)
+  kept = @waits.kept_from(now, seeker, @ledger, health)
   @offers.choose(@ledger.seating, seeker.candidate, from, health, kept)
 }
 

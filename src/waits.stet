@@ -1,7 +1,7 @@
 // Who is waiting for a desk, and which access desks are kept from them. A crash forgets it.
 import ./ledger { Ledger }
 import ./protocol { Seeker }
-import ./seating { Candidate }
+import ./seating { Candidate, Health }
 import ./sheet { Millis }
 
 // Someone with no needs leaves the access desks alone for this long, in case a plain desk turns up
@@ -45,17 +45,33 @@ pub fn Waits.hear(edit self, now: Millis, queue: [Seeker]) {
   }
 }
 
-// The free desks in this room that the seeker can be neither given nor offered.
-pub fn Waits.kept_from(self, now: Millis, seeker: Seeker, ledger: Ledger) -> List<Int> {
-  claim every desk, occupant in ledger.seating.occupants {
-    result.has(desk)
-      == (occupant is none and not @allows(now, ledger, seeker.candidate, seeker.waited, desk))
+// The working desks in this room that suit the seeker, but that they can't be given or offered.
+pub fn Waits.kept_from(
+  self,
+  now: Millis,
+  seeker: Seeker,
+  ledger: Ledger,
+  health: Health,
+) -> List<Int> {
+  claim every desk in 0..ledger.seating.places.size {
+    result.has(desk) == @keeps(now, seeker, ledger, health, desk)
   }
 
+  seating = ledger.seating
   var kept = List<Int>()
-  if not seeker.candidate.needs.is_empty() { return kept }
-  for desk, occupant in ledger.seating.occupants {
-    if occupant is not none or not ledger.seating.is_access(desk) { continue }
+  if not seeker.candidate.needs.is_empty() or seating.needed.is_empty() { return kept }
+  for desk, occupant in seating.occupants {
+    invariant every done in kept { done < desk and @keeps(now, seeker, ledger, health, done) }
+    invariant every done in 0..desk {
+      kept.has(done) or not @keeps(now, seeker, ledger, health, done)
+    }
+
+    if occupant is not none or not health.is_working[desk] or not seating.is_access(desk) {
+      continue
+    }
+
+    // In a crowded room most spares suit nobody, and `is_wanted` is slow to find that out.
+    if seating.objection(desk, seeker.candidate) is not none { continue }
     if is_held_back(seeker) or @is_wanted(now, desk, ledger) { kept.push(desk) }
   }
 
@@ -78,6 +94,19 @@ fn Waits.is_wanted(self, now: Millis, desk: Int, ledger: Ledger) -> Bool {
   }
 
   false
+}
+
+pub spec fn Waits.keeps(
+  self,
+  now: Millis,
+  seeker: Seeker,
+  ledger: Ledger,
+  health: Health,
+  desk: Int,
+) -> Bool {
+  health.is_working.get(desk) == true
+    and ledger.seating.suits(desk, seeker.candidate)
+    and not @allows(now, ledger, seeker.candidate, seeker.waited, desk)
 }
 
 // Rules 8 and 9 of NOTES.md. The times are from there, and aren't this module's constants.

@@ -40,6 +40,13 @@ cat > drill <<'END'
 END
 expect_ending '270 of 270'
 
+# The same with ramps at five desks in each row, which a fifth of the candidates need.
+plan 3 180 30 10 \
+  | sed -E 's/"column": [1-5],/& "access": ["ramp"],/; s/"desk": "[0-9]+-[0-9]+-[12]",/& "needs": ["ramp"],/g' \
+  > plan
+grep -q needs plan
+expect_ending '270 of 270'
+
 # The longest sections, in the longest exam and the shortest, with the longest fault.
 echo '{"faults": [{"at": 0, "kind": "server_crash", "target": "R1", "lasts": 604800}]}' > drill
 for minutes in 1440 1; do
