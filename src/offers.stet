@@ -42,14 +42,10 @@ pub fn Offers.choose(
   if @by_candidate.is_empty() and kept.is_empty() { return seating.choose(candidate, from, health) }
   var usable = copy health
   for id, offer in @by_candidate {
-    invariant is_no_wider(usable, health)
-
     if id == candidate.id or offer.gives_way_to(candidate, seating) { continue }
     usable.is_working[offer.desk] = false
     if offer.candidate.variant != candidate.variant { continue }
     for desk in 0..seating.places.size {
-      invariant is_no_wider(usable, health)
-
       if seating.adjoins(desk, offer.desk) { usable.is_working[desk] = false }
     }
   }

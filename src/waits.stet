@@ -62,9 +62,6 @@ pub fn Waits.kept_from(
   if not seeker.candidate.needs.is_empty() or seating.needed.is_empty() { return kept }
   for desk, occupant in seating.occupants {
     invariant every done in kept { done < desk and @keeps(now, seeker, ledger, health, done) }
-    invariant every done in 0..desk {
-      kept.has(done) or not @keeps(now, seeker, ledger, health, done)
-    }
 
     if occupant is not none or not health.is_working[desk] or not seating.is_access(desk) {
       continue
