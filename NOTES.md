@@ -18,7 +18,7 @@
 - An *access desk* offers something that a candidate in the plan needs. Any other desk is *plain*, whatever it offers.
 - For the first 60 seconds after their desk is given up, a candidate with no needs is neither given nor offered an access desk, in any room. They take a plain desk that suits them at once, in their own room if it has one, and else in another. Candidates with needs are never held back.
 - After those 60 seconds they may have an access desk too, even if their room is the only one or is cut off. A room that has both kinds still gives them a plain one. A server's restart starts the 60 seconds again, but an exam that changes rooms takes its count with it.
-- A room knows that someone with needs is waiting in another room for 20 seconds after each letter that says so, unless its server restarts. Meanwhile it keeps every desk that suits them from those with no needs, even if they've declined its offer. A late copy of a letter counts too, so the desk can stand empty for a minute or two after they've been seated.
+- A room knows that someone with needs is waiting in another room for 20 seconds after each letter that says so, unless its server restarts. Meanwhile it keeps every desk that suits them from those with no needs, even if they've declined its offer. A late copy of a letter counts too, so the desk can stand empty for a minute or two after they've been seated elsewhere.
 - Diagonal desks adjoin, so a desk has up to eight neighbors. A starting plan that breaks the seating rules is refused.
 - The center pays for the seconds between the last save and a failure. That's up to 15 seconds for each failure, with no cap on the sum.
 - Sections are taken in order under one allowance, and the candidate closes each to open the next.

@@ -51,8 +51,11 @@ Both are JSON, and a `?` marks a field that can be left out.
   after 20 seconds of silence, by when that desk has paused. The desk gets a new *term*, so nothing
   that it sends about the old exam counts when it returns.
 - **The new desk** ([seating.stet](src/seating.stet)) is chosen from the working ones that suit. It's
-  the one with the least access equipment to spare, then one on a circuit where the server hasn't seen
-  a desk fail, and then the nearest.
+  a plain one if possible, then the one with the least equipment to spare, then one on a circuit where
+  the server hasn't seen a desk fail, and then the nearest.
+- **An access desk** offers something that a candidate in the plan needs, and any other is *plain*.
+  Someone with no needs can have one only 60 seconds after their own desk was given up, and only if it
+  suits nobody with needs who is known to be waiting, in any room ([waits.stet](src/waits.stet)).
 - **If no desk suits,** the server sends its queue to the other rooms. Each offers the desks that it has,
   from the front of that queue, and keeps them for those candidates ([offers.stet](src/offers.stet)). The
   server gives an exam up to the first room that makes an offer, and repeats the handover until it's
@@ -67,6 +70,11 @@ Both are JSON, and a `?` marks a field that can be left out.
 - In a room's seating, every desk meets its candidate's needs, no two neighbors have the same variant,
   and nobody has two desks. The invigilator is only sent to the desk that the seating has. The chooser
   finds a desk whenever one that it's allowed to use would suit.
+- A server sends someone with no needs to an access desk only when their wait is 60 seconds old. It
+  counts from telling the invigilator, from its own restart, or on from the count in a handover, which
+  is the sending room's own.
+- Nor does it send them to one that would suit someone with needs who is left in its queue, or whom
+  another room's queue has named in the last 20 seconds and since the server started.
 - A desk that loads an exam starts with exactly the answers, closed sections and clock that the server
   sent, and only that exam's candidate can sign in. After that, only keys pressed while it's working
   change the answers or close a section, and the clock runs just while it's working.
@@ -109,17 +117,19 @@ rule out a panic, and don't say that anyone is ever seated again or finishes.
 
 **Checked in every run,** yours included, by code that shares none of the nodes' rules:
 - An observer ([observer.stet](src/observer.stet), [witness.stet](src/witness.stet)) starts from the
-  plan, and follows each screen with its own notebook and stopwatch. It checks rules 1 to 6, and stops
-  the run at the first breach. At the end, it checks that no exam is lost or in two rooms.
+  plan, and follows each screen with its own notebook and stopwatch. It checks rules 1 to 6 and 8, and
+  stops the run at the first breach. At the end, it checks that no exam is lost or in two rooms.
 - The observer also works out the seconds credited, which isn't proved. An auditor
   ([auditor.stet](src/auditor.stet)) works them out again from the desks' clocks, and fails the run at
   its end if a move's credit or a candidate's total differs by a millisecond.
 
 **Only tested:** that everyone finishes once the faults end, which suitable desk is chosen, the order of
-the queue, that an exam changes rooms only for a desk that's kept for it, the reading of the files, the
-simulation itself, and the report. The tests put hundreds of random drills past the observer and the
-auditor, and make sure that they do fail a run that goes wrong. They also compare the credits with a
-second-by-second count, over random series of moves, restarts and pauses.
+the queue, that an exam changes rooms only for a desk that's on offer to it, the reading of the files, the
+simulation itself, and the report. For access desks, so are gathering the plan's needs, telling the other
+rooms who is waiting, whom a desk is offered to, and that one isn't left empty for long while someone
+waits. The tests put hundreds of random drills past the observer and the auditor, and make sure that
+they do fail a run that goes wrong. They also compare the credits with a second-by-second count, over
+random series of moves, restarts and pauses.
 
 The proofs and the simulation take it that clocks run at the same rate, that a desk is woken on time and
 keeps its boot count, that a server's disk survives a crash, and that the invigilator acts on a server's
