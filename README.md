@@ -17,6 +17,9 @@ and brackets mark a closed section:
              resumed at 0:27:26 with 0:24:59 used and 0:45:01 left, 146 s credited
              10 answers recovered: Physics [CBDCCBADBB]  Chemistry ..........  Maths ..........
 
+To compare plans, `run --brief` prints only each room's servers in turn, each candidate's last desk and
+whether they finished, and a total.
+
 `stress PLAN` runs many exams with random faults. If one breaks a rule or leaves someone unfinished,
 it prints that drill and its seed. Both commands take `--seed N`, and a seed always gives the same
 result. The exit code is 1 for a broken rule or a failed stress run, 2 for a mistake in the input,

@@ -1,4 +1,4 @@
-// exam-desks run PLAN [DRILL] [--seed N]
+// exam-desks run PLAN [DRILL] [--brief] [--seed N]
 // exam-desks stress PLAN [--runs N] [--seed N]
 import cli
 import io
@@ -17,8 +17,12 @@ data Options {
 }
 
 type Command =
-  | run(plan: cli.File, drill: cli.File?)  // run one exam, and report every move
+  | run(plan: cli.File, drill: cli.File?, Run)  // run one exam, and report every move
   | stress(plan: cli.File, Stress)  // run many with random faults, and stop if a rule is broken
+
+data Run {
+  brief: Bool,  // print only each room's servers, and each candidate's desk
+}
 
 type Runs = Int where it >= 1
 
@@ -26,6 +30,7 @@ data Stress {
   runs: Runs = 100,  // how many exams to run
 }
 
+Run is cli.Cli
 Stress is cli.Cli
 Options is cli.Cli { command as "COMMAND" }
 
@@ -43,7 +48,7 @@ fn print(text: Str) {
   }
 }
 
-fn run_exam(plan_file: cli.File, drill_file: cli.File?, seed: Int) {
+fn run_exam(plan_file: cli.File, drill_file: cli.File?, seed: Int, is_brief: Bool) {
   center = load(plan_file, contents => Plan.read(contents))
   script = if drill_file is some(file) {
     load(file, contents => Drill.read(contents, center))
@@ -55,7 +60,13 @@ fn run_exam(plan_file: cli.File, drill_file: cli.File?, seed: Int) {
     fail Failure.broken_rule(report.describe_breach(center, broken))
   }
 
-  print(report.describe(center, script, run))
+  print(
+    if is_brief {
+      report.describe_briefly(center, run)
+    } else {
+      report.describe(center, script, run)
+    }
+  )
 }
 
 // If a drill finds a problem, it's printed, so that `run` can show that again.
@@ -72,7 +83,7 @@ fn stress_plan(plan_file: cli.File, runs: Runs, seed: Int) {
 fn main() -> u8 {
   options = cli.read<Options>("exam-desks") catch e { return cli.report(e) }
   match options.command {
-    :run(plan_file, drill_file) => run_exam(plan_file, drill_file, options.seed)
+    :run(plan_file, drill_file, how) => run_exam(plan_file, drill_file, options.seed, how.brief)
     :stress(plan_file, how) => stress_plan(plan_file, how.runs, options.seed)
   } catch failure {
     (code, message) = match failure {

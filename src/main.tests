@@ -18,10 +18,28 @@ test "run reports a drill, or a quiet day if there's none" with scenarios {
   })
 }
 
+test "--brief prints each room's server and each candidate's desk" with scenarios {
+  with_tool(() => {
+    write_file("row", row_dies.replace("]", `, {"at": 0, "kind": "desk_crash", "target": "S2"}]`))
+    write_file("plan", small_plan.replace(`"desk": "S1"`, `"desk": "N9"`))
+    expect run_command(each("run plan row --brief", "run --brief plan row")).stdout == """
+      North: served by North
+      South: served by South
+      Asha: N4, finished
+      Bilal: N7, finished
+      Charu: none, unfinished
+      Dev: N9, finished
+      3 of 4 finished. No rule was broken.
+
+      """
+  })
+}
+
 test "a name can't send control characters to the terminal" with scenarios {
   with_tool(() => {
     write_file("plan", small_plan.replace("Asha", `A\u001b[2J\nsha`))
     expect run_command("run plan row").stdout.count("A\u{fffd}[2J\u{fffd}sha") == 2
+    expect run_command("run plan --brief").stdout.contains("\nA\u{fffd}[2J\u{fffd}sha: N1, ")
   })
 }
 

@@ -12,17 +12,28 @@ import ./stress { Finding, Totals }
 pub fn describe(center: Plan, script: Drill, run: Run) -> Text {
   faults =
     script.faults.filter(fault => fault.starts() <= run.ended_at).sorted_by(fault => fault.at)
-  finished = run.outcomes.count(outcome => outcome.is_finished)
   traffic = run.traffic
   lines = titled("Faults", faults.map(fault => fault_line(fault)))
     + titled("Moves", run.moves.flat_map(move => move_lines(center, move)))
     + titled("Candidates", candidate_lines(center, run))
     + [
       "Messages: {traffic.sent} sent, {traffic.lost} lost, {traffic.repeated} repeated, {traffic.blocked} stopped by a fault.",
-      "{finished} of {run.outcomes.size} finished by {clock(run.ended_at)}. No rule was broken.",
+      "{finishers(run)} finished by {clock(run.ended_at)}. No rule was broken.",
     ]
 
-  lines.map(line => printf.replace_control_chars(line) + "\n").join("")
+  printable(lines)
+}
+
+// Leaves out all the times, so that two plans' runs can be compared line by line.
+pub fn describe_briefly(center: Plan, run: Run) -> Text {
+  var lines = center.rooms.map(room => "{room.name}: served by {room.name}")
+  for id, entrant in center.entrants {
+    status = if run.outcomes[id].is_finished { "finished" } else { "unfinished" }
+    lines.push("{entrant.name}: {last_desk(center, run, id)}, {status}")
+  }
+
+  lines.push("{finishers(run)} finished. No rule was broken.")
+  printable(lines)
 }
 
 pub fn describe_breach(center: Plan, broken: BrokenRule) -> Text {
@@ -48,6 +59,14 @@ pub fn describe_totals(totals: Totals) -> Text {
     Everyone finished, and no rule was broken.
 
     """
+}
+
+fn printable(lines: [Text]) -> Text {
+  lines.map(line => printf.replace_control_chars(line) + "\n").join("")
+}
+
+fn finishers(run: Run) -> Text {
+  "{run.outcomes.count(outcome => outcome.is_finished)} of {run.outcomes.size}"
 }
 
 fn titled(title: Str, lines: [Text]) -> List<Text> {
@@ -122,7 +141,6 @@ fn candidate_lines(center: Plan, run: Run) -> List<Text> {
     outcome = run.outcomes[id]
     kept = outcome.kept
     moves = run.moves.filter(move => move.candidate == id and not move.is_restart)
-    last_desk = if moves.last() is some(last) { last.to } else { entrant.start }
     (used, left) = clocks(kept)
     status = if not outcome.is_finished {
       "UNFINISHED"
@@ -134,7 +152,7 @@ fn candidate_lines(center: Plan, run: Run) -> List<Text> {
 
     rows.push([
       printf.replace_control_chars(entrant.name),
-      last_desk.map(desk => printf.replace_control_chars(center.place(desk).name)) else "none",
+      printf.replace_control_chars(last_desk(center, run, id)),
       "{moves.count(move => move.to is not none)}",
       "{answered(kept)}/{kept.answers.size}",
       "{kept.closed}/{center.sections.size}",
@@ -159,6 +177,12 @@ fn candidate_lines(center: Plan, run: Run) -> List<Text> {
     :left,
   ])
   table_text.lines().map(line => Text(line))
+}
+
+fn last_desk(center: Plan, run: Run, candidate: Int) -> Text {
+  last = run.moves.last_where(move => move.candidate == candidate and not move.is_restart)
+  id = if last is some(move) { move.to } else { center.entrants[candidate].start }
+  id.map(found => center.place(found).name) else "none"
 }
 
 fn desk_name(center: Plan, id: DeskId) -> Text {
