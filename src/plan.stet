@@ -13,7 +13,13 @@ type Questions = Int where 1 <= it <= 1000
 pub data Section { name: Text, questions: Questions }
 
 // A server with no circuit has a battery, and runs through any power cut.
-pub data Room { name: Text, server_circuit: Text? = none, desks: List<Place> }
+// `standby` names the room whose server keeps a copy of this one's exams.
+pub data Room {
+  name: Text,
+  server_circuit: Text? = none,
+  standby: Text? = none,
+  desks: List<Place>,
+}
 
 data Entry {
   name: Text,
@@ -41,6 +47,7 @@ pub data Entrant { name: Text, candidate: Candidate, allowance: Millis, start: D
 pub type Plan {
   pub readonly sections: List<Section>,
   pub readonly rooms: List<Room>,
+  pub readonly standbys: List<Int?>,  // The position of each room's standby.
   pub readonly entrants: List<Entrant>,
   pub readonly opening_ledgers: List<Ledger>,  // What each room's server starts with.
   desk_ids: Map<Text, DeskId>,
@@ -54,6 +61,7 @@ pub fn Plan.read(contents: [u8]) -> Plan {
   if file.sections.is_empty() { fail Mistake { message: "the exam has no sections" } }
   check_distinct("rooms", file.rooms.map(room => room.name))
   check_distinct("candidates", file.candidates.map(entry => entry.name))
+  standbys = file.rooms.map(room => find_standby(room, file.rooms))
   desk_ids = index_desks(file.rooms)
   file.drop_repeated_words()
 
@@ -69,7 +77,7 @@ pub fn Plan.read(contents: [u8]) -> Plan {
   }
 
   opening_ledgers = seat_entrants(file, entrants)
-  Plan { sections: file.sections, rooms: file.rooms, entrants, opening_ledgers, desk_ids }
+  Plan { sections: file.sections, rooms: file.rooms, standbys, entrants, opening_ledgers, desk_ids }
 }
 
 pub fn Plan.find_desk(self, name: Str) -> DeskId? { @desk_ids.get(name) }
@@ -90,6 +98,18 @@ fn check_distinct(what: Str, names: [Text]) {
     if seen.has(name) { fail Mistake { message: "two {what} are named {name}" } }
     seen.add(name)
   }
+}
+
+fn find_standby(room: Room, rooms: [Room]) -> Int? {
+  name = try room.standby
+  found = rooms.find_where(other => other.name == name)
+  if found is none or name == room.name {
+    fail Mistake {
+      message: "{room.name}'s standby has to be another room, and \"{name}\" isn't one",
+    }
+  }
+
+  found
 }
 
 fn index_desks(rooms: [Room]) -> Map<Text, DeskId> {

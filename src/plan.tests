@@ -34,6 +34,18 @@ test "names and spots are used once" {
     == "desks N1 and N4 stand in the same spot"
 }
 
+test "a standby is another room in the plan" {
+  expect small_center().standbys == [none, none]
+  mutual = small_plan
+    .replace(`"name": "North",`, `"standby": "South", "name": "North",`)
+    .replace(`"name": "South",`, `"standby": "North", "name": "South",`)
+  expect Plan.read(mutual).standbys == [1, 0]
+
+  name = each("Annex", "South", "north", "")
+  expect mistake_after(`"South",`, `"South", "standby": "#",`.replace("#", name))
+    == "South's standby has to be another room, and \"{name}\" isn't one"
+}
+
 test "a misspelled field is refused, so that no need is dropped" {
   expect mistake_after(`"needs"`, `"need"`).contains("need isn't allowed here")
 }
