@@ -1,0 +1,105 @@
+// The rules that each of a room's two servers follows, if the room has a standby.
+//
+// The serving one runs a Server, and sends snapshots of its disk to the other. It holds back all
+// that the Server says until the other has stored it, or the invigilator has the other down as out
+// of step. So to the desks and the other rooms, a takeover is no more than a restart.
+import ./duty { Duty, Side }
+import ./ledger { Ledger }
+import ./server { Message, Notice, Outbox, Server }
+import ./sheet { Millis }
+
+// The serving one carries on alone if no snapshot this recent has been stored. It's shorter than a
+// lease, so the desks work on meanwhile.
+const patience = 12_000
+
+// Steps are numbered on from one shift to the next. `sent_at` is by the serving one's clock.
+pub data Stamp { shift: Int = 0, step: Int = 0, sent_at: Millis = 0 }
+
+// Something that the Server said at that step.
+pub data Held<T> { step: Int, item: T }
+
+pub data Snapshot { stamp: Stamp, ledger: Ledger, untold: List<Held<Notice>> }
+
+// From one of the two to the other.
+pub type Sync = snapshot(Frozen<Snapshot>) | stored(Stamp)
+
+pub type Input = work(server.Input) | sync(Sync)
+
+pub data Output { released: Outbox = Outbox {}, to_other: List<Sync> = [] }
+
+// The disk has the stamp, the Server's ledger and the untold notices. A message can be lost, but
+// the invigilator has to hear each notice, even if it's from the next server.
+pub type Keeper {
+  pub readonly side: Side,
+  pub readonly server: Server,
+  pub readonly stamp: Stamp = Stamp {},
+  untold: List<Held<Notice>> = [],
+
+  pub readonly unsent: List<Held<Message>> = [],
+  pub readonly released: Int = 0,  // No later step has been made known.
+  heard_at: Millis = 0,            // When the other was last known to be running.
+}
+
+pub fn Keeper.new(side: Side, take ledger: Ledger) -> Keeper {
+  Keeper { side, server: Server(ledger) }
+}
+
+// `now` is counted from this machine's own start.
+pub fn Keeper.handle(edit self, now: Millis, input: Input, edit duty: Duty) -> Output {
+  var output = Output {}
+  if duty.serving == @side {
+    @serve(now, input, edit duty, edit output)
+  } else if input is :sync(:snapshot(snapshot)) and snapshot.stamp.shift == duty.shift {
+    @store(now, snapshot.value)
+    output.to_other.push(:stored(@stamp))
+  }
+
+  output
+}
+
+fn Keeper.store(edit self, now: Millis, snapshot: Snapshot) {
+  if snapshot.stamp.shift == @stamp.shift and snapshot.stamp.step <= @stamp.step { return }
+  @stamp = snapshot.stamp
+  @server = Server(copy snapshot.ledger)
+  @untold = snapshot.untold
+  @heard_at = now
+}
+
+fn Keeper.serve(edit self, now: Millis, input: Input, edit duty: Duty, edit output: Output) {
+  match input {
+    :work(work) => output.to_other = @work(now, work)
+    :sync(:stored(stamp)) => if stamp.shift == duty.shift {
+      @heard_at = max(@heard_at, stamp.sent_at)
+      if stamp.step >= @released { @release(stamp.step, true, edit duty, edit output.released) }
+    }
+    :sync(:snapshot(_)) => {}
+  }
+
+  if now - @heard_at >= patience {
+    @release(@stamp.step, false, edit duty, edit output.released)
+  }
+}
+
+// Takes one step of the Server, and returns the snapshots to send.
+fn Keeper.work(edit self, now: Millis, input: server.Input) -> List<Sync> {
+  Outbox { messages, notices } = take @server.handle(now, input)
+  step = @stamp.step + 1
+  @stamp = Stamp { shift: @stamp.shift, step, sent_at: now }
+  for item in take notices { @untold.push(Held { step, item }) }
+  for item in take messages { @unsent.push(Held { step, item }) }
+  if input is not :timer { return [] }
+  [:snapshot(Frozen.of(Snapshot { stamp: @stamp, ledger: @server.ledger, untold: @untold }))]
+}
+
+fn Keeper.release(edit self, step: Int, is_in_step: Bool, edit duty: Duty, edit outbox: Outbox) {
+  duty.note_release(step, is_in_step)
+  @released = step
+  take_up_to(step, edit @untold, edit outbox.notices)
+  take_up_to(step, edit @unsent, edit outbox.messages)
+}
+
+fn take_up_to<T: Owned>(step: Int, edit held: List<Held<T>>, edit taken: List<T>) {
+  for each in take replace(edit held, []) {
+    if each.step <= step { taken.push(take each.item) } else { held.push(each) }
+  }
+}
