@@ -12,6 +12,9 @@ import ./sheet { Millis }
 // lease, so the desks work on meanwhile.
 const patience = 12_000
 
+// The other takes the room over after this much silence.
+const takeover_silence = 60_000
+
 // Steps are numbered on from one shift to the next. `sent_at` is by the serving one's clock.
 pub data Stamp { shift: Int = 0, step: Int = 0, sent_at: Millis = 0 }
 
@@ -38,6 +41,7 @@ pub type Keeper {
   pub readonly unsent: List<Held<Message>> = [],
   pub readonly released: Int = 0,  // No later step has been made known.
   heard_at: Millis = 0,            // When the other was last known to be running.
+  shift_began: Millis = 0,         // The Server counts its time from here.
 }
 
 pub fn Keeper.new(side: Side, take ledger: Ledger) -> Keeper {
@@ -46,6 +50,12 @@ pub fn Keeper.new(side: Side, take ledger: Ledger) -> Keeper {
 
 // `now` is counted from this machine's own start.
 pub fn Keeper.handle(edit self, now: Millis, input: Input, edit duty: Duty) -> Output {
+  if input is :work(:timer)
+      and duty.serving != @side
+      and (@side == :own or now - @heard_at >= takeover_silence) {
+    @ask_for_shift(now, edit duty)
+  }
+
   var output = Output {}
   if duty.serving == @side {
     @serve(now, input, edit duty, edit output)
@@ -55,6 +65,25 @@ pub fn Keeper.handle(edit self, now: Millis, input: Input, edit duty: Duty) -> O
   }
 
   output
+}
+
+// The machine has started again, with only its disk.
+pub fn Keeper.restart(edit self, edit duty: Duty) {
+  @heard_at = 0
+  if duty.serving != @side { return }
+  @ask_for_shift(0, edit duty)
+  if not duty.is_in_step { @heard_at = -patience }
+}
+
+// A new Server waits out any lease that the last one may have granted.
+fn Keeper.ask_for_shift(edit self, now: Millis, edit duty: Duty) {
+  if not duty.begin_shift(@side) { return }
+  @stamp.shift = duty.shift
+  @server = Server(copy @server.ledger)
+  @shift_began = now
+  @untold.retain(held => held.step > duty.told)
+  @unsent = []
+  @released = @stamp.step
 }
 
 fn Keeper.store(edit self, now: Millis, snapshot: Snapshot) {
@@ -82,7 +111,7 @@ fn Keeper.serve(edit self, now: Millis, input: Input, edit duty: Duty, edit outp
 
 // Takes one step of the Server, and returns the snapshots to send.
 fn Keeper.work(edit self, now: Millis, input: server.Input) -> List<Sync> {
-  Outbox { messages, notices } = take @server.handle(now, input)
+  Outbox { messages, notices } = take @server.handle(now - @shift_began, input)
   step = @stamp.step + 1
   @stamp = Stamp { shift: @stamp.shift, step, sent_at: now }
   for item in take notices { @untold.push(Held { step, item }) }

@@ -90,3 +90,87 @@ test "the standby is in step again only when it has all that was answered withou
   expect room.tick(:own, 13).messages is [:reply(0, _)]
   expect room.duty.is_in_step and room.standby.has_the_save()
 }
+
+test "the standby takes over after 60 seconds of silence, which a late snapshot doesn't break" {
+  var room = Room()
+  late = room.step(:own, 500, :work(:timer)).to_other[0]
+  _ = room.step(:own, 1000, save(1))
+  _ = room.tick(:own, 2)
+  _ = room.step(:standby, 50_000, :sync(late))
+  _ = room.tick_alone(:standby, 61)
+  expect room.duty.serving == :own
+
+  _ = room.tick_alone(:standby, 62)
+  expect room.duty.serving == :standby and room.standby.has_the_save()
+  expect room.step(:standby, 63_000, save(63)).released.messages is [:reply(0, _)]
+
+  // It gives nobody up until it has itself heard nothing for 20 seconds.
+  expect room.tick_alone(:standby, 81).notices.is_empty()
+  expect room.tick_alone(:standby, 82).notices == [:interrupted(1), :interrupted(2)]
+}
+
+test "a server that's out of step never takes over, even if either restarts" {
+  var room = Room()
+  _ = room.tick_alone(:own, 12)
+  room.own.restart(edit room.duty)
+  room.standby.restart(edit room.duty)
+  _ = room.tick_alone(:standby, 9999)
+  expect room.duty.serving == :own
+  expect room.step(:own, 0, save(1)).released.messages is [:reply(0, _)]
+}
+
+test "a server that was only cut off says nothing once its room is taken over" {
+  var room = Room()
+  _ = room.step(:own, 1000, save(1))
+  snapshot = room.step(:own, 1000, :work(:timer)).to_other[0]
+  receipt = room.step(:standby, 1000, :sync(snapshot)).to_other[0]
+  _ = room.tick_alone(:standby, 61)
+  expect room.step(:own, 62_000, each(:sync(receipt), :work(:timer), save(62))) == Output {}
+  expect room.duty.serving == :standby
+}
+
+test "a room's own server takes it back once it has caught up, and the standby stays in step" {
+  var room = Room()
+  _ = room.tick_alone(:standby, 60)
+  _ = room.step(:standby, 61_000, save(61))
+  room.own.restart(edit room.duty)
+  _ = room.tick(:own, 62)
+  expect room.duty.serving == :standby
+
+  _ = room.tick(:standby, 62)
+  _ = room.tick_alone(:own, 63)
+  expect room.duty.serving == :own and room.own.has_the_save() and room.duty.is_in_step
+}
+
+const row_given_up: List<Notice> = [:interrupted(0), :interrupted(1), :interrupted(2)]
+
+test "the invigilator hears each notice once, from whichever server" {
+  var room = Room()
+  _ = room.tick(:own, 19)
+  snapshot = room.step(:own, 20_000, :work(:timer)).to_other[0]
+  receipt = room.step(:standby, 20_000, :sync(snapshot)).to_other[0]
+  var heard = List<Notice>()
+  if each(true, false) {
+    heard += room.step(:own, 20_000, :sync(receipt)).released.notices
+  }
+
+  if each(true, false) {
+    room.own.restart(edit room.duty)
+    heard += room.tick_alone(:own, 12).notices
+  } else {
+    heard += room.tick_alone(:standby, 80).notices
+  }
+
+  expect heard == row_given_up
+}
+
+test "a receipt from before a restart is no sign that the standby is running" {
+  var room = Room()
+  _ = room.tick(:own, 10)
+  snapshot = room.step(:own, 11_000, :work(:timer)).to_other[0]
+  receipt = room.step(:standby, 11_000, :sync(snapshot)).to_other[0]
+  room.own.restart(edit room.duty)
+  _ = room.step(:own, 1000, :sync(receipt))
+  _ = room.tick_alone(:own, 12)
+  expect not room.duty.is_in_step
+}
