@@ -40,6 +40,10 @@ pub const small_plan = """
 
 pub fn small_center() -> Plan { Plan.read(small_plan) }
 
+pub fn with_standby(plan: Str, room: Str, standby: Str) -> Text {
+  plan.replace("\"name\": \"{room}\",", "\"name\": \"{room}\", \"standby\": \"{standby}\",")
+}
+
 // The sheet after answering its first question and working for a second.
 pub fn worked_on(take sheet: Sheet, choice: Choice) -> Sheet {
   expect sheet.answer(0, choice)

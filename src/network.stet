@@ -1,6 +1,7 @@
 // The simulated network, which loses, delays and repeats packets, and knows which parts are broken.
 import random
 import ./drill { Conditions, Part }
+import ./keeper { Sync }
 import ./plan { DeskId }
 import ./protocol { Letter, Reply, Report }
 import ./sheet { Millis }
@@ -8,7 +9,14 @@ import ./sheet { Millis }
 // A repeat can come long after its sender has been given up, or has restarted.
 const max_repeat_delay = 60_000
 
-pub type Packet = report(DeskId, Report) | reply(DeskId, Reply) | letter(from: Int, to: Int, Letter)
+// The server that stands in the room `host`, as it acts for `room`. They differ for a standby.
+pub data Post { room: Int, host: Int }
+
+pub type Packet =
+  | report(DeskId, host: Int, Report)
+  | reply(host: Int, DeskId, Reply)
+  | letter(from: Post, to: Post, Letter)
+  | sync(from: Post, to: Post, Sync)
 
 // `lost` counts the packets dropped at random, and `blocked` those that a broken part stopped.
 pub data Traffic { sent: Int = 0, lost: Int = 0, repeated: Int = 0, blocked: Int = 0 }
@@ -55,12 +63,18 @@ pub fn Network.send(edit self, packet: Packet) -> List<Millis> {
 // have died in between.
 pub fn Network.lets_through(edit self, packet: Packet) -> Bool {
   is_blocked = match packet {
-    :report(id, _) => @is_broken(:cable(id)) or @is_broken(:server(id.room))
-    :reply(id, _) => @is_broken(:cable(id)) or @is_broken(:desk(id))
-    :letter(from, to, _) =>
-      @is_broken(:uplink(from)) or @is_broken(:uplink(to)) or @is_broken(:server(to))
+    :report(id, host, _) =>
+      @is_broken(:cable(id)) or @are_cut_apart(id.room, host) or @is_broken(:server(host))
+    :reply(host, id, _) =>
+      @is_broken(:cable(id)) or @are_cut_apart(host, id.room) or @is_broken(:desk(id))
+    :letter(from, to, _) | :sync(from, to, _) =>
+      @are_cut_apart(from.host, to.host) or @is_broken(:server(to.host))
   }
 
   if is_blocked { @traffic.blocked += 1 }
   not is_blocked
+}
+
+fn Network.are_cut_apart(self, one: Int, other: Int) -> Bool {
+  one != other and (@is_broken(:uplink(one)) or @is_broken(:uplink(other)))
 }

@@ -4,18 +4,30 @@ import ./agenda { Agenda }
 import ./auditor { Auditor }
 import ./desk { Desk }
 import ./drill { Drill, Part }
-import ./network { Network, Packet, Traffic }
+import ./duty { Duty, Side }
+import ./keeper { Keeper }
+import ./ledger { Ledger }
+import ./network { Network, Packet, Post, Traffic }
 import ./observer { Move, Observer, Outcome }
 import ./person { Person }
 import ./plan { DeskId, Plan }
-import ./protocol { report_interval }
-import ./server { Notice, Server, tick_interval }
+import ./protocol { Letter, report_interval }
+import ./server { Notice, Outbox, Server, tick_interval }
 import ./sheet { Millis }
 
 // Once the drill has nothing more to break or mend, a run ends if nobody can work for this long.
 const patience = 600_000
 
-pub data Run { ended_at: Millis, moves: List<Move>, outcomes: List<Outcome>, traffic: Traffic }
+// `by` is the room whose server it is.
+pub data Takeover { at: Millis, room: Int, by: Int }
+
+pub data Run {
+  ended_at: Millis,
+  takeovers: List<Takeover> = [],
+  moves: List<Move>,
+  outcomes: List<Outcome>,
+  traffic: Traffic,
+}
 
 type Event =
   | breaks(Part)
@@ -27,7 +39,9 @@ type Event =
 
 // A node is told the time since its own start, and never the simulation's.
 data DeskMachine { node: Desk, started_at: Millis = 0, wakes_at: Millis = 0 }
-data ServerMachine { node: Server, started_at: Millis = 0 }
+
+// A room with a standby has a keeper on each of two servers, in the order of Side's cases.
+type Service = single(Server) | paired(keepers: [Keeper; 2], Duty)
 
 type World {
   center: Plan,
@@ -36,7 +50,9 @@ type World {
   rng: random.Rng,
   network: Network,
   desks: List<List<DeskMachine>>,
-  servers: List<ServerMachine>,
+  services: List<Service>,
+  servers_started_at: List<Millis>,
+  takeovers: List<Takeover> = [],
   people: List<Person>,
   unfinished: Int,
   observer: Observer,
@@ -59,10 +75,30 @@ pub fn run(center: Plan, script: Drill, seed: Int) -> Run {
 }
 
 fn World.wind_up(self) -> Run {
-  ledgers = @servers.map(machine => machine.node.ledger)
+  ledgers = @services.map(service => copy service.ledger())
   outcomes = @center.entrants.map(entrant => @observer.outcome(@now, entrant.candidate.id, ledgers))
   @auditor.check(@now, @observer.moves, outcomes)
-  Run { ended_at: @now, moves: @observer.moves, outcomes, traffic: @network.traffic }
+  Run {
+    ended_at: @now,
+    takeovers: @takeovers,
+    moves: @observer.moves,
+    outcomes,
+    traffic: @network.traffic,
+  }
+}
+
+// The ledger that counts is the serving server's, even if that's dead.
+fn Service.ledger(self) -> read Ledger {
+  match self {
+    :single(node) => node.ledger
+    :paired(keepers, duty) => keepers[Int(duty.serving)].server.ledger
+  }
+}
+
+fn Service.new(center: Plan, room: Int) -> Service {
+  ledger = center.opening_ledgers[room]
+  if center.standbys[room] is none { return :single(Server(ledger)) }
+  :paired([Keeper(:own, ledger), Keeper(:standby, ledger)], Duty())
 }
 
 fn World.new(center: Plan, script: Drill, seed: Int) -> World {
@@ -91,7 +127,8 @@ fn World.new(center: Plan, script: Drill, seed: Int) -> World {
     rng: random.stream(seed, 0),
     network: Network(script.network, random.stream(seed, 1)),
     desks: center.rooms.map(room => List.filled(room.desks.size, DeskMachine { node: Desk(0) })),
-    servers: center.opening_ledgers.map(ledger => ServerMachine { node: Server(ledger) }),
+    services: List.filled_by(center.rooms.size, room => Service(center, room)),
+    servers_started_at: List.filled(center.rooms.size, 0),
     people,
     unfinished: center.entrants.size,
     observer: Observer(center),
@@ -109,7 +146,12 @@ fn World.handle(edit self, event: Event) {
     :arrives(packet) => if @network.lets_through(packet) { @deliver(packet) }
     :desk_wakes(id) => if @desks[id.room][id.desk].wakes_at == @now { @step_desk(id, :timer) }
     :servers_tick => {
-      for room in 0..@servers.size { @step_server(room, :timer) }
+      for room in 0..@services.size {
+        for side in Side.all {
+          if @post(room, side) is some(post) { @step_server(post, :timer) }
+        }
+      }
+
       @agenda.add(@now + tick_interval, :servers_tick)
     }
     :acts(candidate) => {
@@ -119,7 +161,7 @@ fn World.handle(edit self, event: Event) {
   }
 }
 
-// A desk keeps only its boot count, and a server only its ledger.
+// A desk keeps only its boot count, and a server only its disk.
 fn World.restart(edit self, part: Part) {
   match part {
     :desk(id) => {
@@ -128,14 +170,27 @@ fn World.restart(edit self, part: Part) {
       machine = DeskMachine { node: Desk(machine.node.boot + 1), started_at: @now, wakes_at }
       @agenda.add(wakes_at, :desk_wakes(id))
     }
-    :server(room) => {
-      @servers[room] = ServerMachine {
-        node: Server(copy @servers[room].node.ledger),
-        started_at: @now,
+    :server(host) => {
+      @servers_started_at[host] = @now
+      for room, edit service in @services {
+        if room != host and @center.standbys[room] != host { continue }
+        match edit service {
+          :single(node) => node = Server(copy node.ledger)
+          :paired(keepers, duty) => keepers[Int(side_of(Post { room, host }))].restart(edit duty)
+        }
       }
     }
     :cable(_) | :uplink(_) => {}
   }
+}
+
+// A room with no standby has only its own server.
+fn World.post(self, room: Int, side: Side) -> Post? {
+  Post { room, host: if side == :own { room } else { try @center.standbys[room] } }
+}
+
+fn side_of(post: Post) -> Side {
+  if post.host == post.room { :own } else { :standby }
 }
 
 fn World.send(edit self, packet: Packet) {
@@ -144,9 +199,11 @@ fn World.send(edit self, packet: Packet) {
 
 fn World.deliver(edit self, packet: Packet) {
   match packet {
-    :report(id, report) => @step_server(id.room, :report(id.desk, report))
-    :reply(id, reply) => @step_desk(id, :reply(reply))
-    :letter(from, to, letter) => @step_server(to, :letter(from, letter))
+    :report(id, host, report) =>
+      @step_server(Post { room: id.room, host }, :report(id.desk, report))
+    :reply(_, id, reply) => @step_desk(id, :reply(reply))
+    :letter(from, to, letter) => @step_server(to, :letter(from.room, letter))
+    :sync(_, to, sync) => @step_keeper(to, :sync(sync))
   }
 }
 
@@ -157,7 +214,11 @@ fn World.step_desk(edit self, id: DeskId, input: desk.Input) {
   screen = machine.node.screen()
   wakes_at = machine.started_at + machine.node.wake_at()
   if replace(edit machine.wakes_at, wakes_at) != wakes_at { @agenda.add(wakes_at, :desk_wakes(id)) }
-  if report is some(sent) { @send(:report(id, sent)) }
+  if report is some(sent) {
+    // Neither a desk nor another room knows which server is serving, so they write to both.
+    if @center.standbys[id.room] is some(host) { @send(:report(id, host, sent)) }
+    @send(:report(id, id.room, sent))
+  }
 
   shown = screen else return
   @observer.see(@now, id, shown)
@@ -167,19 +228,46 @@ fn World.step_desk(edit self, id: DeskId, input: desk.Input) {
   }
 }
 
-fn World.step_server(edit self, room: Int, input: server.Input) {
-  if @network.is_broken(:server(room)) { return }
-  edit machine = @servers[room]
-  outbox = machine.node.handle(@now - machine.started_at, input)
-  for notice in outbox.notices { @invigilate(room, notice) }
+fn World.step_server(edit self, post: Post, input: server.Input) {
+  if @network.is_broken(:server(post.host)) { return }
+  if edit @services[post.room] is :single(node) {
+    @make_known(post, node.handle(@now - @servers_started_at[post.host], input))
+  } else {
+    @step_keeper(post, :work(input))
+  }
+}
+
+fn World.step_keeper(edit self, post: Post, input: keeper.Input) {
+  :paired(keepers, duty) =
+    edit @services[post.room] else panic("only a room with a standby has keepers")
+  side = side_of(post)
+  was_serving = duty.serving
+  output = keepers[Int(side)].handle(@now - @servers_started_at[post.host], input, edit duty)
+  if duty.serving != was_serving {
+    @takeovers.push(Takeover { at: @now, room: post.room, by: post.host })
+  }
+
+  @make_known(post, output.released)
+  other = @post(post.room, side.other()) else panic("the room has a standby")
+  for sync in output.to_other { @send(:sync(post, other, sync)) }
+}
+
+fn World.make_known(edit self, from: Post, outbox: Outbox) {
+  for notice in outbox.notices { @invigilate(from.room, notice) }
   for message in outbox.messages {
     match message {
-      :reply(id, reply) => @send(:reply(DeskId { room, desk: id }, reply))
-      :letter(to, letter) => @send(:letter(room, to, letter))
-      :to_other_rooms(letter) => for to in 0..@servers.size {
-        if to != room { @send(:letter(room, to, copy letter)) }
+      :reply(id, reply) => @send(:reply(from.host, DeskId { room: from.room, desk: id }, reply))
+      :letter(to, letter) => @send_letter(from, to, letter)
+      :to_other_rooms(letter) => for to in 0..@services.size {
+        if to != from.room { @send_letter(from, to, letter) }
       }
     }
+  }
+}
+
+fn World.send_letter(edit self, from: Post, room: Int, letter: Letter) {
+  for side in Side.all {
+    if @post(room, side) is some(to) { @send(:letter(from, to, copy letter)) }
   }
 }
 

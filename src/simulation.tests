@@ -1,7 +1,6 @@
 // Every run here is also watched by the observer, which fails it if a rule is broken.
 import ./drill { Conditions, Fault }
-import ./fixtures { Spot, center_of, fault, small_center, small_plan }
-import ./ledger { Ledger }
+import ./fixtures { Spot, center_of, fault, small_center, small_plan, with_standby }
 import ./observer { BrokenRule }
 
 fn run_faults(faults: [Fault], seed: Int = 1) -> Run {
@@ -214,8 +213,8 @@ fn Shortage.drill(self) -> Drill {
 // Each candidate who is in a queue, and that queue's room.
 fn World.queued(self) -> List<(Int, Int)> {
   var queued = List<(Int, Int)>()
-  for room, machine in @servers {
-    for (id, _) in machine.node.ledger.queue() { queued.push((id, room)) }
+  for room, service in @services {
+    for (id, _) in service.ledger().queue() { queued.push((id, room)) }
   }
 
   queued
@@ -277,7 +276,7 @@ fn expect_ramps_well_used(shortage: Shortage, seed: Int) {
     for number, spare in shortage.spares {
       if not spare.has_ramp or second < spare.starts_at { continue }
       desk = center.find_desk("D{shortage.losses.size + number}") else panic("each spare is a desk")
-      holder = world.servers[desk.room].node.ledger.seating.occupants[desk.desk]?.id
+      holder = world.services[desk.room].ledger().seating.occupants[desk.desk]?.id
       if holder != holders[number] and holder is some(id) and not shortage.losses[id].needs_ramp {
         expect needy.all(other => waited[other] <= 15)
       }
@@ -387,7 +386,8 @@ test "a run is failed if the auditor doesn't bear out its credits" {
 
 // The north server loses its disk, and goes on from this one.
 fn World.swap_disk(edit self, disk: Ledger) {
-  @servers[0] = ServerMachine { node: Server(disk), started_at: @now }
+  @services[0] = :single(Server(disk))
+  @servers_started_at[0] = @now
 }
 
 test "a run is stopped if a move brings back an old sheet" {
@@ -401,8 +401,11 @@ test "a run is stopped if a move brings back an old sheet" {
 test "a run is stopped if a server takes someone from a desk that's still working" {
   var world = World(small_center(), Drill {}, 1)
   world.run_until(100_000)
-  world.servers[0].started_at -= 60_000
-  expect world.step_server(0, :timer) fails BrokenRule { breach: :second_desk, .. }
+  world.servers_started_at[0] -= 60_000
+  expect world.step_server(Post { room: 0, host: 0 }, :timer) fails BrokenRule {
+    breach: :second_desk,
+    ..,
+  }
 }
 
 test "a run is stopped if a server has an allowance that isn't the plan's" {
@@ -421,6 +424,30 @@ test "a run is stopped if a server takes an access desk for a plain one" {
   faults: List<Fault> = [fault(10, :desk_crash, "S1")]
   var world = World(small_center(), Drill { faults }, 1)
   disk = Plan.read(small_plan.replace(`"needs": ["wheelchair"], `, "")).opening_ledgers[1]
-  world.servers[1] = ServerMachine { node: Server(disk) }
+  world.services[1] = :single(Server(disk))
   expect world.run_until(60_000) fails BrokenRule { candidate: 3, breach: :access_too_soon, .. }
+}
+
+// Each takeover as (second, room, the room whose server took it).
+fn Run.turns(self) -> List<(Int, Int, Int)> {
+  @takeovers.map(takeover => (takeover.at / 1000, takeover.room, takeover.by))
+}
+
+fn run_with_standby(faults: [Fault], seed: Int = 1) -> Run {
+  run(Plan.read(with_standby(small_plan, "North", "South")), Drill { faults: copy faults }, seed)
+}
+
+test "when a server dies for good, its standby serves the same desks within 90 seconds" {
+  done = run_with_standby([fault(100, :server_crash, "North")], each(1..=5))
+  expect done.turns() == [(160, 0, 1)]
+  expect done.moves.is_empty() and done.all_finished()
+
+  // They work on for the rest of their lease, and their desks save that to the standby.
+  expect done.outcomes[..3].all(outcome => 45_000 <= outcome.credited <= 51_000)
+}
+
+test "those whose desks die with the server are moved, in their own room first" {
+  faults = [fault(100, :power_cut, "back"), fault(100, :power_cut, "front")]
+  done = run_with_standby(faults, each(1..=5))
+  expect done.routes() == ["Asha N1 N4", "Bilal N2 N5", "Charu N3 S2"] and done.all_finished()
 }
