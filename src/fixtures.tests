@@ -40,6 +40,34 @@ pub const small_plan = """
 
 pub fn small_center() -> Plan { Plan.read(small_plan) }
 
+// Hall:  H1 Asha (ramp)  H2 Ben       on the circuit "front", with the server
+//        H3 (ramp)       H4 Chitra    on the circuit "back"
+// Lab:   L1              L2 Dev       on the circuit "lab"
+pub const hall_and_lab = """
+  \{
+    "minutes": 60,
+    "sections": [\{"name": "Maths", "questions": 10}],
+    "rooms": [
+      \{"name": "Hall", "server_circuit": "front", "desks": [
+        \{"name": "H1", "row": 1, "column": 1, "circuit": "front", "access": ["ramp"]},
+        \{"name": "H2", "row": 1, "column": 3, "circuit": "front"},
+        \{"name": "H3", "row": 3, "column": 1, "circuit": "back", "access": ["ramp"]},
+        \{"name": "H4", "row": 3, "column": 3, "circuit": "back"}
+      ]},
+      \{"name": "Lab", "desks": [
+        \{"name": "L1", "row": 1, "column": 1, "circuit": "lab"},
+        \{"name": "L2", "row": 1, "column": 3, "circuit": "lab"}
+      ]}
+    ],
+    "candidates": [
+      \{"name": "Asha", "variant": "A", "desk": "H1", "needs": ["ramp"]},
+      \{"name": "Ben", "variant": "B", "desk": "H2"},
+      \{"name": "Chitra", "variant": "A", "desk": "H4"},
+      \{"name": "Dev", "variant": "A", "desk": "L2"}
+    ]
+  }
+  """
+
 pub fn with_standby(plan: Str, room: Str, standby: Str) -> Text {
   plan.replace("\"name\": \"{room}\",", "\"name\": \"{room}\", \"standby\": \"{standby}\",")
 }

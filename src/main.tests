@@ -1,6 +1,6 @@
 // These tests run the real main on a simulated machine.
 import server/scenarios { CommandResult, run_command, write_file }
-import ./fixtures { small_plan }
+import ./fixtures { hall_and_lab, small_plan, with_standby }
 
 const row_dies = `{"faults": [{"at": 400, "kind": "power_cut", "target": "front"}]}`
 
@@ -63,5 +63,144 @@ test "stress runs as many exams as it's asked to" with scenarios {
     stressed = run_command("stress plan --runs 3 --seed 9")
     expect stressed.exit_code == 0 and stressed.stdout.starts_with("Exams: 3\n")
     expect run_command("stress plan --runs 0").exit_code == 2
+  })
+}
+
+fn lab_stands_by() -> Text { with_standby(hall_and_lab, "Hall", "Lab") }
+
+fn run_plan(plan: Str, script: Str, options: Str = "--brief") -> CommandResult {
+  write_file("plan", plan)
+  write_file("drill", script)
+  run_command("run plan drill {options}")
+}
+
+fn drill_of(faults: [Str], network: Str = "") -> Text {
+  `{"network": {#}, "faults": [%]}`.replace("#", network).replace("%", faults.join(","))
+}
+
+fn printed(lines: [Str]) -> CommandResult { CommandResult { stdout: lines.join("\n") + "\n" } }
+
+const front_dies = `{"at": 300, "kind": "power_cut", "target": "front"}`
+
+const hall_is_stranded: List<Str> = [
+  "Hall: served by Hall",
+  "Lab: served by Lab",
+  "Asha: H1, unfinished",
+  "Ben: H2, unfinished",
+  "Chitra: H4, unfinished",
+  "Dev: L2, finished",
+  "1 of 4 finished. No rule was broken.",
+]
+
+fn all_finish(hall: Str, lab: Str, desks: [Str; 4]) -> CommandResult {
+  printed([
+    "Hall: served by {hall}",
+    "Lab: served by {lab}",
+    "Asha: {desks[0]}, finished",
+    "Ben: {desks[1]}, finished",
+    "Chitra: {desks[2]}, finished",
+    "Dev: {desks[3]}, finished",
+    "4 of 4 finished. No rule was broken.",
+  ])
+}
+
+test "a room whose server loses its power for good finishes only with a standby" with scenarios {
+  with_tool(() => {
+    expect run_plan(hall_and_lab, drill_of([front_dies])) == printed(hall_is_stranded)
+    expect run_plan(lab_stands_by(), drill_of([front_dies]))
+      == all_finish("Hall, then Lab", "Lab", ["H3", "L1", "H4", "L2"])
+  })
+}
+
+test "a short crash, or the standby's, brings no takeover" with scenarios {
+  script = drill_of([
+    `{"at": 300, "kind": "server_crash", "target": "Hall", "lasts": 40}`,
+    `{"at": 900, "kind": "server_crash", "target": "Lab", "lasts": 300}`,
+  ])
+
+  with_tool(() => {
+    expect run_plan(lab_stands_by(), script) == all_finish("Hall", "Lab", ["H1", "H2", "H4", "L2"])
+  })
+}
+
+test "a standby that was cut off catches up with the moves that it missed" with scenarios {
+  script = drill_of([
+    `{"at": 300, "kind": "room_cut_off", "target": "Hall", "lasts": 600}`,
+    `{"at": 400, "kind": "desk_crash", "target": "H1"}`,
+    `{"at": 1200, "kind": "server_crash", "target": "Hall"}`,
+  ])
+
+  with_tool(() => {
+    expect run_plan(lab_stands_by(), script)
+      == all_finish("Hall, then Lab", "Lab", ["H3", "H2", "H4", "L2"])
+  })
+}
+
+test "a standby that's out of step leaves the room waiting" with scenarios {
+  script = drill_of([
+    `{"at": 300, "kind": "server_crash", "target": "Lab", "lasts": 300}`,
+    `{"at": 500, "kind": "server_crash", "target": "Hall"}`,
+  ])
+
+  with_tool(() => {
+    expect run_plan(lab_stands_by(), script) == printed(hall_is_stranded)
+  })
+}
+
+test "rooms stand by for each other, and one that returns takes its room back" with scenarios {
+  plan = with_standby(lab_stands_by(), "Lab", "Hall")
+  script = drill_of([
+    `{"at": 300, "kind": "server_crash", "target": "Hall", "lasts": 600}`,
+    `{"at": 600, "kind": "desk_crash", "target": "H1"}`,
+    `{"at": 1200, "kind": "server_crash", "target": "Lab"}`,
+  ])
+
+  with_tool(() => {
+    expect run_plan(plan, script)
+      == all_finish("Hall, then Lab, then Hall", "Lab, then Hall", ["H3", "H2", "H4", "L2"])
+    expect run_plan(plan, script, "").stdout.contains("""
+      server crash: Lab, for good
+
+      Takeovers
+        0:06:00  Lab's server took over Hall
+        0:15:02  Hall's server took over Hall
+        0:21:00  Hall's server took over Lab
+
+      Moves
+      """)
+  })
+}
+
+test "a standby serves someone who had just come from its own room" with scenarios {
+  script = drill_of(
+    [
+      `{"at": 300, "kind": "power_cut", "target": "lab"}`,
+      `{"at": 420, "kind": "server_crash", "target": "Hall"}`,
+    ],
+    `"loss_percent": 10, "repeat_percent": 20, "max_delay_ms": 200`,
+  )
+
+  with_tool(() => {
+    expect run_plan(lab_stands_by(), script)
+      == all_finish("Hall, then Lab", "Lab", ["H1", "H2", "H4", "H3"])
+  })
+}
+
+test "a plan with a standby reports that there was no takeover, and can be stressed"
+    with scenarios {
+  with_tool(() => {
+    expect run_plan(lab_stands_by(), drill_of([]), "").stdout
+      .starts_with("Faults\n  none\n\nTakeovers\n  none\n\nMoves\n  none\n")
+    expect run_command("stress plan --runs 3").exit_code == 0
+  })
+}
+
+test "an unknown standby exits with 2, and is quoted" with scenarios {
+  with_tool(() => {
+    expect run_plan(with_standby(hall_and_lab, "Hall", "Annex"), drill_of([front_dies]))
+      == CommandResult {
+        exit_code: 2,
+        stderr: "exam-desks: plan: Hall's standby has to be another room, and \"Annex\" isn't one\n",
+      }
   })
 }

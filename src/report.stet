@@ -6,14 +6,21 @@ import ./drill { Drill, Fault }
 import ./observer { BrokenRule, Move, Resumption }
 import ./plan { DeskId, Plan }
 import ./sheet { Millis }
-import ./simulation { Run }
+import ./simulation { Run, Takeover }
 import ./stress { Finding, Totals }
 
 pub fn describe(center: Plan, script: Drill, run: Run) -> Text {
   faults =
     script.faults.filter(fault => fault.starts() <= run.ended_at).sorted_by(fault => fault.at)
+  takeovers = if center.standbys.any(standby => standby is not none) {
+    titled("Takeovers", run.takeovers.map(takeover => takeover_line(center, takeover)))
+  } else {
+    []
+  }
+
   traffic = run.traffic
   lines = titled("Faults", faults.map(fault => fault_line(fault)))
+    + takeovers
     + titled("Moves", run.moves.flat_map(move => move_lines(center, move)))
     + titled("Candidates", candidate_lines(center, run))
     + [
@@ -27,6 +34,10 @@ pub fn describe(center: Plan, script: Drill, run: Run) -> Text {
 // Leaves out all the times, so that two plans' runs can be compared line by line.
 pub fn describe_briefly(center: Plan, run: Run) -> Text {
   var lines = center.rooms.map(room => "{room.name}: served by {room.name}")
+  for takeover in run.takeovers {
+    lines[takeover.room].add(", then {center.rooms[takeover.by].name}")
+  }
+
   for id, entrant in center.entrants {
     status = if run.outcomes[id].is_finished { "finished" } else { "unfinished" }
     lines.push("{entrant.name}: {last_desk(center, run, id)}, {status}")
@@ -80,6 +91,11 @@ fn titled(title: Str, lines: [Text]) -> List<Text> {
 fn fault_line(fault: Fault) -> Text {
   end = fault.ends().map(at => "until {clock(at)}") else "for good"
   "{clock(fault.starts())}  {fault.kind.name.replace("_", " ")}: {fault.target}, {end}"
+}
+
+fn takeover_line(center: Plan, takeover: Takeover) -> Text {
+  Takeover { at, room, by } = takeover
+  "{clock(at)}  {center.rooms[by].name}'s server took over {center.rooms[room].name}"
 }
 
 fn move_lines(center: Plan, move: Move) -> List<Text> {
