@@ -95,6 +95,10 @@ fn Keeper.store(edit self, now: Millis, snapshot: Snapshot) {
 }
 
 fn Keeper.serve(edit self, now: Millis, input: Input, edit duty: Duty, edit output: Output) {
+  for held in @untold {
+    if held.item is :interrupted(id) { @server.postpone_wait(now - @shift_began, id) }
+  }
+
   match input {
     :work(work) => output.to_other = @work(now, work)
     :sync(:stored(stamp)) => if stamp.shift == duty.shift {

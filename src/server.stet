@@ -234,6 +234,13 @@ pub fn Server.handle(edit self, now: Millis, input: Input) -> Outbox {
   outbox
 }
 
+// The invigilator hasn't yet been told to take this candidate from their desk.
+pub fn Server.postpone_wait(edit self, now: Millis, id: Int) {
+  claim @waits.began(id) == now
+
+  @waits.begin(id, now)
+}
+
 spec fn Server.is_news(self, desk: Int, report: Report) -> Bool {
   0 <= desk < @contacts.size
     and (report.boot > @ledger.grants[desk].boot

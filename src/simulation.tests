@@ -451,3 +451,22 @@ test "those whose desks die with the server are moved, in their own room first" 
   done = run_with_standby(faults, each(1..=5))
   expect done.routes() == ["Asha N1 N4", "Bilal N2 N5", "Charu N3 S2"] and done.all_finished()
 }
+
+// Dev's desk dies, and the only other that he can reach is an access desk.
+fn dev_moves(faults: [Fault]) -> Move {
+  plan = with_standby(small_plan, "South", "North")
+  dead = ["S1", "N4", "N5", "N6", "N7", "N8", "N9"].map(desk => fault(100, :desk_crash, desk))
+  done = run(Plan.read(plan), Drill { faults: dead + faults }, 1)
+  [move] = done.moves else panic("only Dev moves")
+  move
+}
+
+test "the wait for an access desk counts from telling the invigilator, even if that's held back" {
+  move = dev_moves([fault(115, :room_cut_off, "South")])
+  expect move.at == 126_000 and move.resumed is some(resumed) and 216_000 <= resumed.at <= 219_000
+}
+
+test "a takeover starts the wait for an access desk again" {
+  move = dev_moves([fault(150, :server_crash, "South")])
+  expect move.resumed is some(resumed) and 300_000 <= resumed.at <= 303_000
+}
