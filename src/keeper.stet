@@ -115,13 +115,28 @@ fn Keeper.serve(edit self, now: Millis, input: Input, edit duty: Duty, edit outp
 
 // Takes one step of the Server, and returns the snapshots to send.
 fn Keeper.work(edit self, now: Millis, input: server.Input) -> List<Sync> {
+  // A close stops its candidate's clock until it's answered. So it doesn't wait for the next tick,
+  // and all is sent twice, to make up for the two more journeys on which it can be lost.
+  is_urgent = not @is_alone(now) and @is_close(input)
+  copies = if is_urgent { 2 } else { 1 }
+
   Outbox { messages, notices } = take @server.handle(now - @shift_began, input)
   step = @stamp.step + 1
   @stamp = Stamp { shift: @stamp.shift, step, sent_at: now }
   for item in take notices { @untold.push(Held { step, item }) }
-  for item in take messages { @unsent.push(Held { step, item }) }
-  if input is not :timer { return [] }
-  [:snapshot(Frozen.of(Snapshot { stamp: @stamp, ledger: @server.ledger, untold: @untold }))]
+  for item in take messages { @unsent.grow_by(copies, Held { step, item }) }
+  if not is_urgent and input is not :timer { return [] }
+  snapshot = Snapshot { stamp: @stamp, ledger: @server.ledger, untold: @untold }
+  List.filled(copies, Sync.snapshot(Frozen.of(snapshot)))
+}
+
+fn Keeper.is_alone(self, now: Millis) -> Bool { now - @heard_at >= patience }
+
+fn Keeper.is_close(self, input: server.Input) -> Bool {
+  input is :report(desk, report)
+    and report.sheet is some(sheet)
+    and @server.ledger.seating.occupants[desk] is some(candidate)
+    and sheet.closed > @server.ledger.records[candidate.id].sheet.closed
 }
 
 fn Keeper.release(edit self, step: Int, is_in_step: Bool, edit duty: Duty, edit outbox: Outbox) {

@@ -1,6 +1,6 @@
 // Every run here is also watched by the observer, which fails it if a rule is broken.
 import ./drill { Conditions, Fault }
-import ./fixtures { Spot, center_of, fault, small_center, small_plan, with_standby }
+import ./fixtures { Spot, center_of, fault, hall_and_lab, small_center, small_plan, with_standby }
 import ./observer { BrokenRule }
 
 fn run_faults(faults: [Fault], seed: Int = 1) -> Run {
@@ -469,4 +469,17 @@ test "the wait for an access desk counts from telling the invigilator, even if t
 test "a takeover starts the wait for an access desk again" {
   move = dev_moves([fault(150, :server_crash, "South")])
   expect move.resumed is some(resumed) and 300_000 <= resumed.at <= 303_000
+}
+
+test "with 20% loss, a standby costs nobody a minute in an hour, however many sections there are" {
+  sections = List.filled(each(1, 200), `{"name": "Maths", "questions": 1}`)
+  plan = hall_and_lab.replace(`{"name": "Maths", "questions": 10}`, sections.join(","))
+  script = Drill { network: Conditions { loss_percent: 20 } }
+  seed = each(1..=3)
+  without = run(Plan.read(plan), script, seed)
+  done = run(Plan.read(with_standby(plan, "Hall", "Lab")), script, seed)
+  expect done.takeovers.is_empty() and done.moves.is_empty() and done.all_finished()
+  for id in 0..3 {
+    expect done.outcomes[id].credited <= without.outcomes[id].credited + 60_000
+  }
 }
