@@ -91,7 +91,7 @@ pub data Spot { room: Int, is_spare: Bool = false, has_ramp: Bool = false }
 
 // A ten-minute exam at desks that are too far apart to adjoin. The desks are D0, D1 and so on, each
 // on a circuit of its own, and the rooms are R0, R1 and so on.
-pub fn center_of(spots: [Spot]) -> Plan {
+pub fn spots_plan(spots: [Spot]) -> Text {
   room_count = (spots.map(spot => spot.room).max() else 0) + 1
   var desks = List.filled(room_count, List<Text>()), candidates = List<Text>()
   for number, spot in spots {
@@ -115,9 +115,9 @@ pub fn center_of(spots: [Spot]) -> Plan {
     `{"name": "R#", "desks": [%]}`.replace("#", "{room}").replace("%", desks[room].join(","))
   })
 
-  Plan.read(
-    `{"minutes": 10, "sections": [{"name": "A", "questions": 4}], "rooms": [#], "candidates": [%]}`
-      .replace("#", rooms.join(","))
-      .replace("%", candidates.join(","))
-  )
+  `{"minutes": 10, "sections": [{"name": "A", "questions": 4}], "rooms": [#], "candidates": [%]}`
+    .replace("#", rooms.join(","))
+    .replace("%", candidates.join(","))
 }
+
+pub fn center_of(spots: [Spot]) -> Plan { Plan.read(spots_plan(spots)) }

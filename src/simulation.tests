@@ -1,6 +1,8 @@
 // Every run here is also watched by the observer, which fails it if a rule is broken.
-import ./drill { Conditions, Fault }
-import ./fixtures { Spot, center_of, fault, hall_and_lab, small_center, small_plan, with_standby }
+import ./drill { Conditions, Fault, Kind }
+import ./fixtures {
+  Spot, center_of, fault, hall_and_lab, small_center, small_plan, spots_plan, with_standby,
+}
 import ./observer { BrokenRule }
 
 fn run_faults(faults: [Fault], seed: Int = 1) -> Run {
@@ -482,4 +484,81 @@ test "with 20% loss, a standby costs nobody a minute in an hour, however many se
   for id in 0..3 {
     expect done.outcomes[id].credited <= without.outcomes[id].credited + 60_000
   }
+}
+
+// The longest time for which any of the north room's candidates is paused, up to that second.
+fn World.longest_pause(edit self, end: Int) -> Millis {
+  var worked_at = [@now; 3], longest = 0
+  while @now < end * 1000 {
+    @run_until(@now + 1)
+    for desk, edit at in worked_at {
+      if @desks[0][desk].node.screen()?.mode != :paused { at = @now }
+      longest = max(longest, @now - at)
+    }
+  }
+
+  longest
+}
+
+// Sections close every few seconds, since it's a close that has to wait for the other server.
+fn busy_world(faults: [Fault], seed: Int) -> World {
+  sections = List.filled(40, `{"name": "Maths", "questions": 1}`).join(",")
+  plan = small_plan.replace(`{"name": "Maths", "questions": 4}`, sections)
+  World(Plan.read(with_standby(plan, "North", "South")), Drill { faults: copy faults }, seed)
+}
+
+fn World.north_duty(self) -> Duty {
+  :paired(_, duty) = @services[0] else panic("the north room has a standby")
+  duty
+}
+
+test "losing the standby pauses nobody over 20 seconds, and it catches up when it's back" {
+  (kind, room) =
+    each((Kind.server_crash, "South"), (:room_cut_off, "South"), (:room_cut_off, "North"))
+  var world = busy_world([fault(200, kind, room, lasts: 100)], each(1..=3))
+  expect 5000 < world.longest_pause(299) <= 20_000 and not world.north_duty().is_in_step
+  expect world.longest_pause(360) < 1000 and world.north_duty().is_in_step
+  expect world.takeovers.is_empty() and world.observer.moves.all(move => move.candidate == 3)
+}
+
+test "taking a room back pauses nobody over 20 seconds, even if the standby dies in the middle" {
+  faults = [
+    fault(100, :server_crash, "North", lasts: 100),
+    fault(each(202..=204), :server_crash, "South"),
+  ]
+  var world = busy_world(faults, each(1..=3))
+  world.run_until(190_000)
+  expect world.north_duty().serving == :standby
+  expect world.longest_pause(260) <= 20_000 and world.north_duty().serving == :own
+  expect world.observer.moves.is_empty()
+}
+
+test "a standby that's cut off from the room that it serves sends its candidates elsewhere" {
+  faults = [fault(100, :server_crash, "North"), fault(200, :room_cut_off, each("North", "South"))]
+  done = run_with_standby(faults)
+  expect done.turns() == [(160, 0, 1)] and done.all_finished()
+  expect done.moves.size == 3 and done.moves.all(move => move.to?.room == 1)
+}
+
+test "a standby's crash stops it for both of its rooms, and it serves both when it's back" {
+  faults = [fault(100, :server_crash, "North"), fault(200, :server_crash, "South", lasts: 100)]
+  done = run_with_standby(faults)
+  expect done.turns() == [(160, 0, 1)] and done.moves.is_empty() and done.all_finished()
+  expect done.outcomes[0].credited > 130_000 and done.outcomes[3].credited > 85_000
+}
+
+test "the duty never passes to a third server" {
+  var plan = with_standby(spots_plan([0, 1, 2].map(room => Spot { room })), "R0", "R1")
+  plan = with_standby(plan, "R1", "R2")
+  faults = [fault(100, :server_crash, "R0"), fault(200, :server_crash, "R1")]
+  done = run(Plan.read(plan), Drill { faults }, 1)
+  expect done.turns() == [(160, 0, 1), (260, 1, 2)] and done.finishers() == [false, true, true]
+}
+
+test "an exam on its way between rooms carries on, whichever server dies at whatever second" {
+  set_time_limit(120s)
+  center = Plan.read(with_standby(with_standby(small_plan, "North", "South"), "South", "North"))
+  death = fault(each(115..=130), :server_crash, each("North", "South"))
+  done = run(center, Drill { faults: [fault(100, :desk_crash, "N3"), death] }, 1)
+  expect done.routes() == ["Charu N3 S2"] and done.all_finished()
 }
