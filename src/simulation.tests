@@ -562,3 +562,61 @@ test "an exam on its way between rooms carries on, whichever server dies at what
   done = run(center, Drill { faults: [fault(100, :desk_crash, "N3"), death] }, 1)
   expect done.routes() == ["Charu N3 S2"] and done.all_finished()
 }
+
+// Faults that strike close together, and all end. The server of `doomed` then dies for good.
+data Storm {
+  blows: [Blow; 6],
+  is_lossy: Bool,
+  is_slow: Bool,
+  doomed: StormRoom,
+  dies_at: StormSecond,
+}
+
+data Blow { at: StormSecond, kind: Kind, target: u8, lasts: StormSecond }
+type StormRoom = Int where 0 <= it <= 2
+type StormSecond = Int where 0 <= it <= 200
+
+// Each room has two candidates, one of whom needs a ramp, and the last has a spare ramp.
+fn ring_of_standbys() -> Plan {
+  seated = List.filled_by(6, number => Spot { room: number / 2, has_ramp: number % 2 == 0 })
+  var plan = spots_plan(seated + [Spot { room: 2, is_spare: true, has_ramp: true }])
+  for room in 0..3 { plan = with_standby(plan, "R{room}", "R{(room + 1) % 3}") }
+  Plan.read(plan)
+}
+
+fn Storm.drill(self) -> Drill {
+  faults = @blows.map(blow => {
+    number = Int(blow.target)
+    target = if blow.kind.target == "room" { "R{number % 3}" } else { "D{number % 7}" }
+    fault(blow.at, blow.kind, target, blow.lasts)
+  })
+
+  network = Conditions {
+    loss_percent: if @is_lossy { 30 } else { 0 },
+    repeat_percent: if @is_lossy { 30 } else { 0 },
+    max_delay_ms: if @is_slow { 3000 } else { 20 },
+  }
+
+  Drill { network, faults: copy faults }
+}
+
+fn World.has_only_good_copy(self, host: Int) -> Bool {
+  [0, 1, 2].any(room => {
+    @services[room] is :paired(_, duty)
+      and @post(room, duty.serving)?.host == host
+      and not duty.is_in_step
+  })
+}
+
+test "if a server dies for good while the other is in step, everyone finishes" (
+  storm: Storm,
+  seed: Int,
+) {
+  set_time_limit(120s)
+  var world = World(ring_of_standbys(), storm.drill(), seed)
+  world.run_until(storm.dies_at * 1000)
+  while world.has_only_good_copy(storm.doomed) { world.run_until(world.now + 1) }
+  world.handle(:breaks(:server(storm.doomed)))
+  while world.unfinished > 0 and world.now < 7_200_000 { world.run_until(world.now + 1) }
+  expect world.wind_up().all_finished()
+}

@@ -1,9 +1,9 @@
 import json
-import ./fixtures { Spot, center_of, small_center }
+import ./fixtures { Spot, center_of, small_center, small_plan, with_standby }
 
 // Three rooms of three desks, with one spare between them, so that exams race for it and are passed
 // from room to room.
-fn crowded_center() -> Plan {
+fn crowded_plan() -> Text {
   rooms = ["X", "Y", "Z"].map(room => {
     desks = [1, 2, 3].map(column => {
       `{"name": "#%", "row": 1, "column": %, "circuit": "#"}`.replace("%", "{column}")
@@ -16,20 +16,37 @@ fn crowded_center() -> Plan {
     `{"name": "#", "desk": "#", "variant": "%"}`.replace("#", desk).replace("%", desk[1..])
   })
 
-  Plan.read(
-    `{"minutes": 4, "sections": [{"name": "A", "questions": 20}, {"name": "B", "questions": 20}],`
-      + `"rooms": [`
-      + rooms.join(",")
-      + `], "candidates": [`
-      + candidates.join(",")
-      + "]}"
-  )
+  `{"minutes": 4, "sections": [{"name": "A", "questions": 20}, {"name": "B", "questions": 20}],`
+    + `"rooms": [`
+    + rooms.join(",")
+    + `], "candidates": [`
+    + candidates.join(",")
+    + "]}"
+}
+
+fn crowded_center() -> Plan { Plan.read(crowded_plan()) }
+
+// X and Y stand by for each other, and X for Z too.
+fn crowded_with_standbys() -> Plan {
+  mutual = with_standby(with_standby(crowded_plan(), "X", "Y"), "Y", "X")
+  Plan.read(with_standby(mutual, "Z", "X"))
 }
 
 test "invented drills break no rule, and reach every kind of move" {
   set_time_limit(120s)
   totals = search(each(small_center(), crowded_center()), 300, 1)
   expect totals.moves > 60 and totals.between_rooms > 10 and totals.restarts > 10
+}
+
+test "invented drills break no rule with standbys either, and reach takeovers" {
+  set_time_limit(120s)
+  center = each(Plan.read(with_standby(small_plan, "North", "South")), crowded_with_standbys())
+  var rng = random.new(1), takeovers = 0
+  for seed in 0..200 {
+    takeovers += try_drill(center, invent(center, edit rng), seed).takeovers.size
+  }
+
+  expect takeovers > 40
 }
 
 // Every spare has a ramp, and three of the six candidates need one.
@@ -72,7 +89,7 @@ test "no rule is broken even when nobody can finish" (
   seed: Int,
 ) {
   set_time_limit(120s)
-  center = crowded_center()
+  center = each(crowded_center(), crowded_with_standbys())
   faults = blows.map(blow => {
     names = targets(center, blow.kind)
     lasts = blow.lasts.map(seconds => drill.Seconds(seconds))
