@@ -6,7 +6,7 @@
 import ./duty { Duty, Side }
 import ./ledger { Ledger }
 import ./server { Message, Notice, Outbox, Server }
-import ./sheet { Millis }
+import ./sheet { Millis, carries_on }
 
 // The serving one carries on alone if no snapshot this recent has been stored. It's shorter than a
 // lease, so the desks work on meanwhile.
@@ -44,12 +44,73 @@ pub type Keeper {
   shift_began: Millis = 0,         // The Server counts its time from here.
 }
 
+// The disk bears the message out. It has the work that a reply called saved, or later work, and has
+// given the desk to nobody else in that term. It hasn't forgotten a handover, in or out.
+pub spec fn honors(ledger: Ledger, message: Message) -> Bool {
+  match message {
+    :reply(desk, reply) => ledger.grants.get(desk) is some(grant)
+      and grant.term >= reply.term
+      and if reply.exam is some(exam) {
+        ledger.records.get(exam.candidate) is some(record)
+          and carries_on(exam.sheet, record.sheet)
+          and (grant.term > reply.term or record.custody == :seated(desk))
+      }
+    :letter(_, :handover(transfer)) => ledger.records.get(transfer.candidate.id) is some(record)
+      and record.hops >= transfer.hops
+      and (record.hops > transfer.hops or not record.custody.is_held())
+    :letter(_, :received(id, hops)) =>
+      ledger.records.get(id) is some(record) and record.hops >= hops
+    else => true
+  }
+}
+
+pub spec fn Keeper.is_in_order(self) -> Bool {
+  @released <= @stamp.step and every held in @unsent {
+    held.step <= @stamp.step and honors(@server.ledger, held.item)
+  }
+}
+
+pub spec fn Keeper.is_copied_in(self, sync: Sync) -> Bool {
+  sync is :snapshot(snapshot)
+    and snapshot.stamp == @stamp
+    and identical(snapshot.ledger, @server.ledger)
+}
+
 pub fn Keeper.new(side: Side, take ledger: Ledger) -> Keeper {
   Keeper { side, server: Server(ledger) }
 }
 
 // `now` is counted from this machine's own start.
 pub fn Keeper.handle(edit self, now: Millis, input: Input, edit duty: Duty) -> Output {
+  // A server that isn't serving says nothing to a desk, another room or the invigilator.
+  claim duty.serving == @side or (result.released == Outbox {} and duty == old duty)
+
+  // It takes the room just when it's in step, and the room is its own or has gone silent.
+  claim (duty.serving != (old duty).serving)
+    == ((old duty).serving != @side
+      and (old duty).is_in_step
+      and input is :work(:timer)
+      and (@side == :own or now - old @heard_at >= 60_000))
+  claim if duty.serving == (old duty).serving {
+    duty.shift == (old duty).shift
+  } else {
+    @stamp.shift == duty.shift
+      and duty.shift == (old duty).shift + 1
+      and @is_in_order()
+      and (every held in @unsent { held.step == @stamp.step })
+      and (every sync in result.to_other { @is_copied_in(sync) })
+      and (every message in result.released.messages { honors(@server.ledger, message) })
+      and (result.released.messages.is_empty()
+        or (not duty.is_in_step and @released == @stamp.step))
+  }
+
+  // Only the serving one's snapshot can undo anything on a disk.
+  claim every message: Message {
+    if duty.serving == @side and honors((old @server).ledger, message) {
+      honors(@server.ledger, message)
+    }
+  }
+
   if input is :work(:timer)
       and duty.serving != @side
       and (@side == :own or now - @heard_at >= takeover_silence) {
@@ -115,6 +176,17 @@ fn Keeper.serve(edit self, now: Millis, input: Input, edit duty: Duty, edit outp
 
 // Takes one step of the Server, and returns the snapshots to send.
 fn Keeper.work(edit self, now: Millis, input: server.Input) -> List<Sync> {
+  claim every message: Message {
+    if honors((old @server).ledger, message) { honors(@server.ledger, message) }
+  }
+
+  claim @stamp.shift == (old @stamp).shift and @stamp.step == (old @stamp).step + 1
+  claim every held in @unsent {
+    (old @unsent).has(held) or (held.step == @stamp.step and honors(@server.ledger, held.item))
+  }
+
+  claim every sync in result { @is_copied_in(sync) }
+
   // A close stops its candidate's clock until it's answered. So it doesn't wait for the next tick,
   // and all is sent twice, to make up for the two more journeys on which it can be lost.
   is_urgent = not @is_alone(now) and @is_close(input)
@@ -146,7 +218,12 @@ fn Keeper.release(edit self, step: Int, is_in_step: Bool, edit duty: Duty, edit 
   take_up_to(step, edit @unsent, edit outbox.messages)
 }
 
-fn take_up_to<T: Owned>(step: Int, edit held: List<Held<T>>, edit taken: List<T>) {
+fn take_up_to<T: Owned + Equal>(step: Int, edit held: List<Held<T>>, edit taken: List<T>) {
+  claim every each in held { (old held).has(each) }
+  claim every item in taken {
+    (old taken).has(item) or any each in old held { each.step <= step and each.item == item }
+  }
+
   for each in take replace(edit held, []) {
     if each.step <= step { taken.push(take each.item) } else { held.push(each) }
   }
