@@ -47,6 +47,20 @@ plan 3 180 30 10 \
 grep -q needs plan
 expect_ending '270 of 270'
 
+# Each room has a standby. One server dies for good with a row, and one returns.
+plan 3 180 30 10 \
+  | sed 's/"R1",/& "standby": "R2",/; s/"name": "R2",/& "standby": "R3",/; s/"name": "R3",/& "standby": "R2",/' \
+  > plan
+cat > drill <<'END'
+{"network": {"loss_percent": 10, "repeat_percent": 5, "max_delay_ms": 300}, "faults": [
+  {"at": 600, "kind": "power_cut", "target": "1-1"},
+  {"at": 600, "kind": "server_crash", "target": "R1"},
+  {"at": 4000, "kind": "server_crash", "target": "R3", "lasts": 600}
+]}
+END
+expect_ending '270 of 270'
+test "$(grep -c 'server took over' out)" = 3
+
 # The longest sections, in the longest exam and the shortest, with the longest fault.
 echo '{"faults": [{"at": 0, "kind": "server_crash", "target": "R1", "lasts": 604800}]}' > drill
 for minutes in 1440 1; do
