@@ -12,10 +12,11 @@ const max_repeat_delay = 60_000
 // The server that stands in the room `host`, as it acts for `room`. They differ for a standby.
 pub data Post { room: Int, host: Int }
 
+// A letter is large and rare, so it's kept out of line, which makes every packet cheaper to move.
 pub type Packet =
   | report(DeskId, host: Int, Report)
   | reply(host: Int, DeskId, Reply)
-  | letter(from: Post, to: Post, Letter)
+  | letter(from: Post, to: Post, Frozen<Letter>)
   | sync(from: Post, to: Post, Sync)
 
 // `lost` counts the packets dropped at random, and `blocked` those that a broken part stopped.

@@ -2,19 +2,22 @@ const desk = DeskId { room: 0, desk: 4 }
 const report = Packet.report(desk, 0, Report { boot: 0, term: 0, sent_at: 0, sheet: none })
 const reply = Packet.reply(0, desk, Reply { boot: 0, term: 0, sent_at: 0, exam: none })
 
-const letter =
-  Packet.letter(Post { room: 0, host: 0 }, Post { room: 1, host: 1 }, :vacancy(3, false))
+fn letter(from: Post = Post { room: 0, host: 0 }, to: Int = 1) -> Packet {
+  :letter(from, Post { room: to, host: to }, Frozen.of(Letter.vacancy(3, false)))
+}
 
-fn passing_without(part: Part, packets: [Packet] = [report, reply, letter]) -> List<Packet> {
+fn passing_without(part: Part) -> List<Packet> { passing([report, reply, letter()], part) }
+
+fn passing(packets: [Packet], broken: Part) -> List<Packet> {
   var network = Network(Conditions {}, random.new(1))
-  network.damage(part)
+  network.damage(broken)
   packets.filter(packet => network.send(packet).size == 1)
 }
 
 test "a broken part stops just the packets that need it" {
-  expect passing_without(:cable(desk)) == [letter]
-  expect passing_without(:desk(desk)) == [report, letter]
-  expect passing_without(:server(0)) == [reply, letter]
+  expect passing_without(:cable(desk)) == [letter()]
+  expect passing_without(:desk(desk)) == [report, letter()]
+  expect passing_without(:server(0)) == [reply, letter()]
   expect passing_without(each(:server(1), :uplink(0), :uplink(1))) == [report, reply]
 }
 
@@ -23,13 +26,13 @@ test "a standby reaches the desks over the link between rooms, but needs none to
   report_away = Packet.report(desk, 1, Report { boot: 0, term: 0, sent_at: 0, sheet: none })
   reply_away = Packet.reply(1, desk, Reply { boot: 0, term: 0, sent_at: 0, exam: none })
   sync = Packet.sync(Post { room: 0, host: 0 }, standby, :stored(keeper.Stamp {}))
-  to_itself = Packet.letter(standby, Post { room: 1, host: 1 }, :declined(3))
-  to_third = Packet.letter(standby, Post { room: 2, host: 2 }, :declined(3))
+  to_itself = letter(standby, 1)
+  to_third = letter(standby, 2)
   all = [report_away, reply_away, sync, to_itself, to_third]
-  expect passing_without(:server(0), all) == all
-  expect passing_without(:server(1), all) == [reply_away, to_third]
-  expect passing_without(:uplink(0), all) == [to_itself, to_third]
-  expect passing_without(:uplink(1), all) == [to_itself]
+  expect passing(all, :server(0)) == all
+  expect passing(all, :server(1)) == [reply_away, to_third]
+  expect passing(all, :uplink(0)) == [to_itself, to_third]
+  expect passing(all, :uplink(1)) == [to_itself]
 }
 
 test "a part works again when the last of its faults ends" {

@@ -202,7 +202,7 @@ fn World.deliver(edit self, packet: Packet) {
     :report(id, host, report) =>
       @step_server(Post { room: id.room, host }, :report(id.desk, report))
     :reply(_, id, reply) => @step_desk(id, :reply(reply))
-    :letter(from, to, letter) => @step_server(to, :letter(from.room, letter))
+    :letter(from, to, letter) => @step_server(to, :letter(from.room, letter.value))
     :sync(_, to, sync) => @step_keeper(to, :sync(sync))
   }
 }
@@ -267,7 +267,7 @@ fn World.make_known(edit self, from: Post, outbox: Outbox) {
 
 fn World.send_letter(edit self, from: Post, room: Int, letter: Letter) {
   for side in Side.all {
-    if @post(room, side) is some(to) { @send(:letter(from, to, copy letter)) }
+    if @post(room, side) is some(to) { @send(:letter(from, to, Frozen.of(copy letter))) }
   }
 }
 
