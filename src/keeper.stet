@@ -91,6 +91,8 @@ pub fn Keeper.handle(edit self, now: Millis, input: Input, edit duty: Duty) -> O
       and (old duty).is_in_step
       and input is :work(:timer)
       and (@side == :own or now - old @heard_at >= 60_000))
+
+  // That begins a new shift, in which nothing is made known unless the other is out of step.
   claim if duty.serving == (old duty).serving {
     duty.shift == (old duty).shift
   } else {
@@ -104,7 +106,7 @@ pub fn Keeper.handle(edit self, now: Millis, input: Input, edit duty: Duty) -> O
         or (not duty.is_in_step and @released == @stamp.step))
   }
 
-  // Only the serving one's snapshot can undo anything on a disk.
+  // Serving undoes nothing that has been said.
   claim every message: Message {
     if duty.serving == @side and honors((old @server).ledger, message) {
       honors(@server.ledger, message)
@@ -156,6 +158,7 @@ fn Keeper.store(edit self, now: Millis, snapshot: Snapshot) {
 }
 
 fn Keeper.serve(edit self, now: Millis, input: Input, edit duty: Duty, edit output: Output) {
+  // The wait for an access desk counts from when the invigilator is told.
   for held in @untold {
     if held.item is :interrupted(id) { @server.postpone_wait(now - @shift_began, id) }
   }
@@ -169,7 +172,7 @@ fn Keeper.serve(edit self, now: Millis, input: Input, edit duty: Duty, edit outp
     :sync(:snapshot(_)) => {}
   }
 
-  if now - @heard_at >= patience {
+  if @is_alone(now) {
     @release(@stamp.step, false, edit duty, edit output.released)
   }
 }
