@@ -4,7 +4,7 @@ Simulates a timed practice exam in which computers die, sometimes a row at a tim
 their room's server over a network that loses, delays and repeats messages. The servers move each
 interrupted candidate to a suitable spare desk, in another room if need be, with their answers,
 their closed sections and their clock. The report shows every move, the answers recovered and the
-seconds credited.
+seconds credited. Another room's server can stand by, and take a room over if its own server dies.
 
     stet build
     tmp/main run examples/center.json examples/bad-day.json
@@ -16,6 +16,9 @@ and brackets mark a closed section:
     0:25:21  Aarav Meena: Hall A11 -> Lab B23
              resumed at 0:27:26 with 0:24:59 used and 0:45:01 left, 146 s credited
              10 answers recovered: Physics [CBDCCBADBB]  Chemistry ..........  Maths ..........
+
+If any room has a standby, the report also lists each takeover, such as
+`0:06:00  Lab's server took over Hall`.
 
 To compare plans, `run --brief` prints only each room's servers in turn, each candidate's last desk and
 whether they finished, and a total.
@@ -34,7 +37,7 @@ Both are JSON, and a `?` marks a field that can be left out.
 |-|-|
 | `minutes` | The allowance, from 1 to 1,440 |
 | `sections` | Each has a `name`, and from 1 to 1,000 `questions` |
-| `rooms` | Each has a `name` that no other room has, `desks` and a `server_circuit`?. A server with no circuit has a battery |
+| `rooms` | Each has a `name` that no other room has, `desks`, a `server_circuit`?, and a `standby`?, which names another room. A server with no circuit has a battery |
 | a desk | A `name` that no other desk has, a `row` and a `column` from 1 to a million, a `circuit`, and `access`?, which lists what it offers in your own words. Skip a column to make an aisle |
 | `candidates` | Each has a `name` that no other candidate has, a `variant`, a starting `desk`, `needs`? in the same words as `access`, and up to 1,440 `extra_minutes`? |
 
@@ -63,8 +66,25 @@ Both are JSON, and a `?` marks a field that can be left out.
   from the front of that queue, and keeps them for those candidates ([offers.stet](src/offers.stet)). The
   server gives an exam up to the first room that makes an offer, and repeats the handover until it's
   acknowledged ([protocol.stet](src/protocol.stet)).
+- **A standby** ([keeper.stet](src/keeper.stet)) is sent a copy of the room's exams every second, and at
+  each close. The serving server holds back all that it has to say until the other has stored it, so the
+  two are *in step*. After 12 seconds with no answer it carries on alone, and the other is out of step
+  until it catches up. One that's in step takes over after 60 seconds of silence, or at once if the room
+  is its own.
 - **The clock** resumes from the last save when the candidate signs in at the new desk. All the time in
   between is credited. No node relies on another's time of day.
+
+### What a standby assumes, and its limit
+- **It needs the invigilator** ([duty.stet](src/duty.stet)), since servers can't tell a death from a
+  cut-off. We assume that the invigilator hears any running server at once, remembers, and answers. They
+  remember just who serves the room, whether the other is in step, and which notices they've had, and a
+  server asks at each step. The invigilator carries no exams, and can't see whether a server is alive.
+- **A server that's out of step never takes over.** If the only good copy is on a dead server, its
+  candidates wait with their clocks stopped, as in a room with no standby. So a room doesn't survive
+  losing its server for good while its standby has been down or cut off for over 12 seconds, or is still
+  catching up.
+- Each save makes two more journeys. With delays of several seconds, candidates are paused much more
+  often than with no standby, and the exam can take twice as long.
 
 ## What's proved, and what's tested
 [NOTES.md](NOTES.md) lists the rules.
@@ -113,9 +133,19 @@ however their letters are lost, delayed or repeated, and whenever they restart:
 - If none is, a room is still handing it to one that hasn't had that handover.
 - The check on a returning exam never fails.
 
-**Where the proofs stop.** Those two proofs drive the real nodes, but with a model of the network and
+**Proved of a room's two servers together** ([pair.stet](src/pair.stet)), however their copies are lost,
+delayed or repeated, and whenever either restarts or takes over:
+- Work that either has told a desk is saved is on the serving server's disk, unless later work is. That
+  disk has the same candidate at that desk, or a later term for it. It has forgotten no handover that
+  either has sent or acknowledged.
+- All of that is true of the other's disk too, while it's in step. One that's out of step never takes over.
+- Only the one that the invigilator has as serving says anything to a desk or another room, or gives a notice.
+
+**Where the proofs stop.** Those three proofs drive the real nodes, but with a model of the network and
 not with the simulation. That an exam runs on one desk in the whole center, and keeps its saved work
-through any number of moves, follows from the parts above, but no one claim says so. The proofs don't
+through any number of moves, follows from the parts above, but no one claim says so. The first two give
+each room one server. So across a takeover, the rules on leases, on the 15 seconds, on one room being in
+charge and on the wait for an access desk are checked in every run, but aren't proved. The proofs don't
 rule out a panic, and don't say that anyone is ever seated again or finishes.
 
 **Checked in every run,** yours included, by code that shares none of the nodes' rules:
@@ -130,10 +160,12 @@ rule out a panic, and don't say that anyone is ever seated again or finishes.
 the queue, that an exam changes rooms only for a desk that's on offer to it, the reading of the files, the
 simulation itself, and the report. For access desks, so are gathering the plan's needs, telling the other
 rooms who is waiting, whom a desk is offered to, and that one isn't left empty for long while someone
-waits. The tests put hundreds of random drills past the observer and the auditor, and make sure that
+waits. For a standby, so are the times in NOTES.md, that it catches up, that the invigilator hears each
+notice once, and that everyone finishes if a server dies while the other is in step. The tests put hundreds of random drills past the observer and the auditor, and make sure that
 they do fail a run that goes wrong. They also compare the credits with a second-by-second count, over
 random series of moves, restarts and pauses.
 
 The proofs and the simulation take it that clocks run at the same rate, that a desk is woken on time and
 keeps its boot count, that a server's disk survives a crash, and that the invigilator acts on a server's
-notice at once. A three-hour exam for 900 candidates takes about 45 seconds.
+notice at once. A three-hour exam for 900 candidates takes about 45 seconds, and up to twice that
+if every room has a standby.
