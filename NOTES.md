@@ -1,7 +1,8 @@
 # Notes
 
 ## Open questions
-- **Should a standby that's cut off from the room it serves move that room's candidates?** It can't tell a cut link from a room full of dead desks. So today it gives them all up after 20 seconds, and sends them to the spares that it can reach, though their own desks work.
+- **Should rules 8 and 9 keep someone from their own desk?** The ticket for `wait_seconds` sends people back as soon as their desk can take them, and doesn't name those rules, so they still hold. Someone with no needs who lost an access desk gets it back only after 60 seconds, and not while it would suit someone with needs who is waiting, even for a desk of their own. If their wait runs out meanwhile, they're moved.
+- **Should other rooms keep access desks for someone with needs who is waiting for their own desk?** No desk is sought for them, so today those rooms aren't told. Someone with no needs whose wait ends sooner can take the one that they'd have had.
 
 ## Rules that must always hold
 1. An answer that I was shown as saved is still there after a move, unless I changed it myself.
@@ -13,19 +14,25 @@
 7. If the faults end, I get to finish.
 8. If I have no needs, I'm not sent to an access desk within 60 seconds of my desk being given up.
 9. If I need a desk's equipment, and its room knows that I'm waiting, it doesn't go to someone with no needs while it would suit me.
-10. Rules 1 to 9 hold whichever server serves me.
+10. Rules 1 to 9, 13 and 14 hold whichever server serves me.
 11. Two servers never both run my exam, and one that comes back can't overwrite it.
 12. If my room's server dies for good while its standby is in step, and all other faults end, I get to finish.
+13. While my wait for my own desk lasts, I'm sent to no desk but the one that I lost.
+14. Waiting costs me none of my allowance.
 
 ## Other rules
+- Each time a candidate's desk is given up, they wait the plan's `wait_seconds` for it, counted from then. Meanwhile no other desk is sought for them, in any room. If the wait runs out, they join their room's queue by when the desk was given up, and the rules below move them.
+- They're sent back as soon as that desk *can take them*: it's working and free, and rules 5, 8 and 9 allow it. That comes before the queue, and before any offer to another room. They walk back, resume from their last save, credited, and it's reported and counted as a move.
+- While their desk is working and suits them, it's kept for them like one that's on offer, even if rule 8 or 9 holds them back. While it's down, someone with their variant may be seated beside it, and then it can't take them.
+- A server's restart or a takeover starts an unfinished wait again, even if it would have run out while no server was running. One that has run out isn't repeated, and arriving in another room's queue begins none.
 - An *access desk* offers something that a candidate in the plan needs. Any other desk is *plain*, whatever it offers.
-- For the first 60 seconds after their desk is given up, a candidate with no needs is neither given nor offered an access desk, in any room. They take a plain desk that suits them at once, in their own room if it has one, and else in another. Candidates with needs are never held back.
+- For the first 60 seconds after their desk is given up, a candidate with no needs is neither given nor offered an access desk, in any room. They take a plain desk that suits them as soon as any wait for their own desk is over, in their own room if it has one, and else in another. The 60 seconds run alongside that wait, and don't apply to candidates with needs.
 - After those 60 seconds they may have an access desk too, even if their room is the only one or is cut off. A room that has both kinds still gives them a plain one. A server's restart or a takeover starts the 60 seconds again, but an exam that changes rooms takes its count with it.
 - A room knows that someone with needs is waiting in another room for 20 seconds after each letter that says so, unless its server restarts or it's taken over. Meanwhile it keeps every desk that suits them from those with no needs, even if they've declined its offer. A late copy of a letter counts too, so the desk can stand empty for a minute or two after they've been seated elsewhere.
 - Diagonal desks adjoin, so a desk has up to eight neighbors. A starting plan that breaks the seating rules is refused.
 - The center pays for the seconds between the last save and a failure. That's up to 15 seconds for each failure, with no cap on the sum.
 - Sections are taken in order under one allowance, and the candidate closes each to open the next.
-- Any 20 seconds of silence move a candidate, however poor the network.
+- Any 20 seconds of silence give up a candidate's desk, however poor the network. A standby that's cut off from the room it serves does that too, since it can't tell a cut link from dead desks.
 - Candidates' names must differ.
 - Questions have one choice from A to D, and an answer can be changed or cleared while its section is open.
 - A closed section is shown as closed, and the next one opens, only once the close is saved. The clock stops meanwhile.
@@ -33,17 +40,17 @@
 - A candidate's credit is all the time that passed uncharged up to their last saved work, or up to their last resumption if nothing was saved after it. It includes pauses with no move, so it can be more than their moves' credits.
 - The report rounds time used down, time left up, and credits to the nearest second.
 - A desk that restarts before its server gives it up reloads the exam in place. That's reported as a restart, and isn't counted as a move. If the candidate hadn't yet resumed from an earlier move or restart, it's part of that one.
-- A candidate whose desk is given up leaves it to wait, and one who finishes leaves the room. Neither counts as anyone's neighbor, and their desks become spares.
+- A candidate whose desk is given up leaves it to wait, and one who finishes leaves the room. Neither counts as anyone's neighbor, and their desks become spares, apart from one that's kept for them as above.
 - Those waiting in a room are seated by the number of their access needs, and then by who came first, whichever room the desk is in. Nobody who is working, or has already been sent to a desk, is moved to make room.
 - A queue is seated one candidate at a time, each at their own best desk, even if that leaves someone with the same variant waiting.
 - Apart from rule 9, a room serves its own queue first, and then other rooms in the order that their letters come.
-- A desk that's offered to another room's candidate is kept for them until they take it or decline it, or for 20 seconds after they last asked. But an offer to someone with no needs gives way to anyone with needs whom that desk suits. If it's lost to them after their exam has left, they wait in the new room's queue.
+- A desk that's offered to another room's candidate is kept for them until they take it or decline it, or for 20 seconds after they last asked. But an offer to someone with no needs gives way to anyone with needs whom that desk suits, and any offer gives way to someone who is going back to their own desk. If it's lost to them after their exam has left, they wait in the new room's queue.
 - Walking takes 30 seconds within a room, and 2 minutes to another.
 - Variants are compared without regard to case or outer spaces. Needs, circuits and names have to match exactly.
 - A need, or a thing that a desk offers, counts once however often it's listed.
 - Circuits with the same name in different rooms are one circuit.
 - A network so slow or lossy that hardly a report is answered within 15 seconds is a fault that never ends, and can leave people unfinished.
-- A run ends when everyone has finished, or when the drill is over and nobody has been able to work for 10 minutes. `run` exits with 0 even if someone is left unfinished.
+- A run ends when everyone has finished, or when the drill is over and nobody has been able to work for 10 minutes plus `wait_seconds`. `run` exits with 0 even if someone is left unfinished.
 - A room's `standby` has to be another room in the plan. Rooms may stand by for each other, and one for several, but the duty never passes to a third server.
 - A room's two servers start *in step*: either could carry on without losing anything shown as saved. One that's out of step never takes over.
 - If a room has no standby, or its only good copy is on a dead server, its candidates wait with their clocks stopped, and are reported as unfinished. So does a candidate who had taken up that room's offer of a desk.
