@@ -72,6 +72,10 @@ pub fn with_standby(plan: Str, room: Str, standby: Str) -> Text {
   plan.replace("\"name\": \"{room}\",", "\"name\": \"{room}\", \"standby\": \"{standby}\",")
 }
 
+pub fn with_wait(plan: Str, seconds: Int) -> Text {
+  plan.replace(`"minutes":`, "\"wait_seconds\": {seconds}, \"minutes\":")
+}
+
 // The sheet after answering its first question and working for a second.
 pub fn worked_on(take sheet: Sheet, choice: Choice) -> Sheet {
   expect sheet.answer(0, choice)

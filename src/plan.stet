@@ -8,6 +8,7 @@ import ./sheet { Millis, Sheet }
 
 type Minutes = Int where 1 <= it <= 1440
 type ExtraMinutes = Int where 0 <= it <= 1440
+type WaitSeconds = Int where 0 <= it <= 900
 type Questions = Int where 1 <= it <= 1000
 
 pub data Section { name: Text, questions: Questions }
@@ -31,6 +32,7 @@ data Entry {
 
 data PlanFile {
   minutes: Minutes,
+  wait_seconds: WaitSeconds = 0,
   sections: List<Section>,
   rooms: List<Room>,
   candidates: List<Entry>,
@@ -49,6 +51,7 @@ pub type Plan {
   pub readonly rooms: List<Room>,
   pub readonly standbys: List<Int?>,  // The position of each room's standby.
   pub readonly entrants: List<Entrant>,
+  pub readonly own_desk_wait: Millis,
   pub readonly opening_ledgers: List<Ledger>,  // What each room's server starts with.
   desk_ids: Map<Text, DeskId>,
 }
@@ -76,8 +79,17 @@ pub fn Plan.read(contents: [u8]) -> Plan {
     entrants.push(Entrant { name: entry.name, candidate, allowance, start })
   }
 
+  own_desk_wait = file.wait_seconds * 1000
   opening_ledgers = seat_entrants(file, entrants)
-  Plan { sections: file.sections, rooms: file.rooms, standbys, entrants, opening_ledgers, desk_ids }
+  Plan {
+    sections: file.sections,
+    rooms: file.rooms,
+    standbys,
+    entrants,
+    own_desk_wait,
+    opening_ledgers,
+    desk_ids,
+  }
 }
 
 pub fn Plan.find_desk(self, name: Str) -> DeskId? { @desk_ids.get(name) }
