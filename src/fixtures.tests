@@ -86,6 +86,10 @@ pub fn worked_on(take sheet: Sheet, choice: Choice) -> Sheet {
 // The north room, with Asha, Bilal and Charu at desks 0, 1 and 2, each in its term 1.
 pub fn north() -> Ledger { small_center().opening_ledgers[0] }
 
+pub fn north_with_wait(seconds: Int) -> Ledger {
+  Plan.read(with_wait(small_plan, seconds)).opening_ledgers[0]
+}
+
 pub fn fault(at: Int, kind: Kind, target: Str, lasts: Int? = none) -> Fault {
   Fault { at, kind, target, lasts: lasts.map(seconds => drill.Seconds(seconds)) }
 }

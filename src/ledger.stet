@@ -3,8 +3,9 @@ import ./protocol { Exam, Report, Transfer }
 import ./seating { Candidate, Place, Seating }
 import ./sheet { Millis, Sheet, carries_on }
 
-// `turn` orders the queue, and `from` is the desk that the candidate lost in this room.
-pub data Wait { turn: Int, from: Int? }
+// `turn` orders the queue, and `from` is the desk that the candidate lost in this room. While
+// `is_for_own_desk`, they can have no other. That's on the disk so that no restart repeats it.
+pub data Wait { turn: Int, from: Int?, is_for_own_desk: Bool = false }
 
 pub type Custody =
   | waiting(Wait)
@@ -22,6 +23,11 @@ pub fn Custody.is_held(self) -> Bool {
   }
 }
 
+// The desk that the candidate lost, for as long as their wait for it lasts.
+pub fn Custody.awaited_desk(self) -> Int? {
+  if self is :waiting(wait) and wait.is_for_own_desk { wait.from } else { none }
+}
+
 // `hops` and `waited` are those of the exam's latest handover.
 pub data Record {
   candidate: Candidate,
@@ -37,6 +43,7 @@ pub data Grant { boot: Int = 0, term: Int = 0 }
 pub type Ledger {
   pub readonly seating: Seating,
   pub readonly grants: List<Grant>,
+  pub readonly own_desk_wait: Millis,
   pub readonly records: Map<Int, Record> = Map(),
   next_turn: Int = 0,
 }
@@ -102,8 +109,9 @@ pub spec fn fences(before: Ledger, after: Ledger) -> Bool {
   }
 }
 
-pub fn Ledger.new(places: [Place], needed: Set<Text>) -> Ledger {
-  Ledger { seating: Seating(copy places, needed), grants: List.filled(places.size, Grant {}) }
+pub fn Ledger.new(places: [Place], needed: Set<Text>, own_desk_wait: Millis = 0) -> Ledger {
+  grants = List.filled(places.size, Grant {})
+  Ledger { seating: Seating(copy places, needed), grants, own_desk_wait }
 }
 
 // Queues a candidate who starts here or is handed over. Returns false for a repeated handover.
@@ -190,10 +198,17 @@ pub fn Ledger.interrupt(edit self, desk: Int) {
   claim if (old @seating).occupants[desk] is some(was) { @records[was.id].custody is :waiting(_) }
 
   candidate = @seating.occupants[desk] else panic("the desk has an occupant")
-  @records[candidate.id].custody = :waiting(Wait { turn: @next_turn, from: desk })
+  wait = Wait { turn: @next_turn, from: desk, is_for_own_desk: @own_desk_wait > 0 }
+  @records[candidate.id].custody = :waiting(wait)
   @next_turn += 1
   @seating.vacate(desk)
   @grants[desk].term += 1
+}
+
+// The candidate keeps their turn, and can now have any desk.
+pub fn Ledger.end_own_desk_wait(edit self, id: Int) {
+  :waiting(wait) = @records[id].custody else panic("the candidate is waiting")
+  @records[id].custody = :waiting(Wait { ..wait, is_for_own_desk: false })
 }
 
 // A desk that has restarted has forgotten its exam. A new term makes it load the saved one.

@@ -77,6 +77,7 @@ pub fn Offers.make(
 ) -> List<Int> {
   var trial = copy self
   for (id, wait) in ledger.queue() {
+    if wait.is_for_own_desk { continue }
     candidate = ledger.records[id].candidate
     kept = waiting.kept_from(now, waiting.seeker(now, candidate), ledger, health)
     _ = trial.book(now, ledger.seating, candidate, wait.from, health, kept)

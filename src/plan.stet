@@ -80,7 +80,7 @@ pub fn Plan.read(contents: [u8]) -> Plan {
   }
 
   own_desk_wait = file.wait_seconds * 1000
-  opening_ledgers = seat_entrants(file, entrants)
+  opening_ledgers = seat_entrants(file, entrants, own_desk_wait)
   Plan {
     sections: file.sections,
     rooms: file.rooms,
@@ -142,10 +142,10 @@ fn index_desks(rooms: [Room]) -> Map<Text, DeskId> {
   ids
 }
 
-fn seat_entrants(file: PlanFile, entrants: [Entrant]) -> List<Ledger> {
+fn seat_entrants(file: PlanFile, entrants: [Entrant], own_desk_wait: Millis) -> List<Ledger> {
   questions = file.sections.map(section => Size(section.questions))
   needed = Set.of(entrants.flat_map(entrant => entrant.candidate.needs))
-  var ledgers = file.rooms.map(room => Ledger(room.desks, needed))
+  var ledgers = file.rooms.map(room => Ledger(room.desks, needed, own_desk_wait))
   for entrant in entrants {
     edit ledger = ledgers[entrant.start.room]
     id = entrant.candidate.id

@@ -227,6 +227,7 @@ pub fn Server.handle(edit self, now: Millis, input: Input) -> Outbox {
       outbox.messages = @unconfirmed_handovers()
       @offers.expire(now)
       @give_up_silent_desks(now, edit outbox)
+      @send_back(now, edit outbox)
       @seat_queue(now, edit outbox)
     }
   }
@@ -407,6 +408,30 @@ fn Server.health(self, now: Millis) -> Health {
   Health { is_working, failed_circuits: @failed_circuits }
 }
 
+// Sends those who are waiting for their own desks back to them, and ends the waits that have run
+// out. There's no desk to choose, so it doesn't wait to have the whole row in view.
+fn Server.send_back(edit self, now: Millis, edit outbox: Outbox) {
+  for (id, _) in @ledger.queue() {
+    desk = @ledger.records[id].custody.awaited_desk() else continue
+    seeker = @waits.seeker(now, @ledger.records[id].candidate)
+    if @can_take(now, desk, seeker) {
+      @ledger.seat(id, desk)
+      outbox.notices.push(:seated(id, desk))
+    } else if seeker.waited >= @ledger.own_desk_wait {
+      @ledger.end_own_desk_wait(id)
+      @gather(now)  // A row's waits run out as far apart as they began.
+    }
+  }
+}
+
+// The rules on neighbors and on access desks hold even for someone's own desk.
+fn Server.can_take(self, now: Millis, desk: Int, seeker: Seeker) -> Bool {
+  health = @health(now)
+  health.is_working[desk]
+    and @ledger.seating.objection(desk, seeker.candidate) is none
+    and not @waits.kept_from(now, seeker, @ledger, health).has(desk)
+}
+
 fn Server.seat_queue(edit self, now: Millis, edit outbox: Outbox) {
   claim every desk, occupant in (old @ledger).seating.occupants {
     occupant is none
@@ -440,6 +465,7 @@ fn Server.seat_queue(edit self, now: Millis, edit outbox: Outbox) {
         or (old outbox).notices.has(notice)
     }
 
+    if @ledger.records[id].custody.awaited_desk() is not none { continue }
     seeker = @waits.seeker(now, @ledger.records[id].candidate)
     if @choose(now, seeker, wait.from, health) is some(desk) {
       @ledger.seat(id, desk)
@@ -493,7 +519,9 @@ fn Server.take_letter(edit self, now: Millis, letter: Letter, room: Int) -> List
       record = @ledger.records.get(id) else return []
       if record.custody == :leaving(room) { return [] }
       seeker = @waits.seeker(now, record.candidate)
-      if record.custody is not :waiting(_) or not @wants_vacancy(now, seeker, is_access) {
+      if record.custody is not :waiting(_)
+          or record.custody.awaited_desk() is not none
+          or not @wants_vacancy(now, seeker, is_access) {
         return [:declined(id)]
       }
 

@@ -1,4 +1,4 @@
-import ./fixtures { north, small_center, worked_on }
+import ./fixtures { north, north_with_wait, small_center, worked_on }
 import ./protocol { Exam }
 
 fn heartbeat(sent_at: Millis, boot: Int = 0) -> Report {
@@ -233,4 +233,75 @@ test "someone with needs who is handed over goes before one with none who came f
   _ = south.ask(90, 0, first.ask(90, 1, :vacancy(0, true)) else panic("Asha has waited enough"))
   _ = south.ask(90, 0, :handover(first.ledger.records[2].as_transfer()))
   expect south.run(91, 120, [0, 1]).notices == [:seated(2, 1)]
+}
+
+// Asha's desk was given up at second 20, and she waits for it until second 140. Desk 6 is a spare
+// that would suit her.
+fn north_with_asha_waiting_for_her_desk() -> Server {
+  var server = Server(north_with_wait(120))
+  expect server.run(0, 20, [1, 2, 6]) == Outbox { notices: [:interrupted(0)] }
+  server
+}
+
+test "no other desk is sought during the wait, and the usual rules apply after it" {
+  var server = north_with_asha_waiting_for_her_desk()
+  live = each([1, 2, 6], [1, 2, 4])
+  expect server.run(21, 142, live) == Outbox {}
+  expect server.run(143, 143, live)
+    == if live[2] == 6 {
+      Outbox { notices: [:seated(0, 6)] }
+    } else {
+      Outbox { messages: [:to_other_rooms(seeking([0], waited: 123_000))] }
+    }
+}
+
+test "she's sent back as soon as her desk is heard, up to the wait's last second" {
+  var server = north_with_asha_waiting_for_her_desk()
+  second = each(21, 80, 140)
+  expect server.run(21, second - 1, [1, 2, 6]) == Outbox {}
+  expect server.run(second, second, [0, 1, 2, 6]) == Outbox { notices: [:seated(0, 0)] }
+
+  // Her next wait is a whole one too.
+  expect server.run(second + 1, second + 142, [1, 2, 6]).notices == [:interrupted(0)]
+  expect server.run(second + 143, second + 143, [1, 2, 6]).notices == [:seated(0, 6)]
+}
+
+test "a late offer from another room is declined during the wait" {
+  var server = north_with_asha_waiting_for_her_desk()
+  _ = server.run(21, 139, [1, 2])
+  expect server.ask(139, 1, :vacancy(0, each(true, false))) == :declined(0)
+  _ = server.run(140, 140, [1, 2])
+  expect server.ask(140, 1, :vacancy(0, false)) is some(:handover(_))
+}
+
+test "a spare isn't kept for someone who is waiting for their own desk" {
+  var server = north_with_asha_waiting_for_her_desk()
+  expect server.ask(20, 1, seeking([3])) == :vacancy(3, false)
+}
+
+test "a restart starts an unfinished wait again, but not one that has run out" {
+  var server = north_with_asha_waiting_for_her_desk()
+  (crashes_at, seated_at) = each((139, 123), (140, 3))
+  _ = server.run(21, crashes_at, [1, 2])
+  server = Server(server.ledger)
+  expect server.run(0, seated_at - 1, [1, 2, 6]).notices.is_empty()
+  expect server.run(seated_at, seated_at, [1, 2, 6]).notices == [:seated(0, 6)]
+}
+
+test "arriving from another room begins no wait" {
+  var server = Server(north_with_wait(120))
+  dev = small_center().opening_ledgers[1].records[3].as_transfer()
+  expect server.ask(0, 1, :handover(protocol.Transfer { ..dev, hops: 1 })) == :received(3, 1)
+  expect server.run(0, 3, [0, 1, 2, 6]).notices == [:seated(3, 6)]
+}
+
+test "nobody is sent back beside someone with their variant who was seated meanwhile" {
+  var server = Server(north_with_wait(60))
+
+  // Charu's desk works throughout. Dev has Bilal's variant, and comes while Bilal's desk is down.
+  expect server.run(0, 20, [0, 2, 4]).notices == [:interrupted(1)]
+  dev = small_center().opening_ledgers[1].records[3].as_transfer()
+  _ = server.ask(20, 1, :handover(protocol.Transfer { ..dev, hops: 1 }))
+  expect server.run(21, 30, [0, 2, 4]).notices == [:seated(3, 4)]
+  expect server.run(31, 200, [0, 1, 2, 4]).notices.is_empty()
 }

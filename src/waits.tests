@@ -13,7 +13,12 @@ const l2 = `{"name": "L2", "row": 1, "column": 3, "circuit": "lab-2", "access": 
 const n1 = `{"name": "N1", "row": 1, "column": 1, "circuit": "annex"}`
 
 // The rooms are Hall, Lab and Annex, in that order. Asha starts at H1.
-fn center(rooms: [List<Text>], ben_at: Str = "H2", asha_needs: Str = `["ramp"]`) -> Plan {
+fn center(
+  rooms: [List<Text>],
+  ben_at: Str = "H2",
+  asha_needs: Str = `["ramp"]`,
+  wait: Int = 0,
+) -> Plan {
   written = List.filled_by(rooms.size, room => {
     `{"name": "#", "desks": [%]}`
       .replace("#", ["Hall", "Lab", "Annex"][room])
@@ -21,7 +26,8 @@ fn center(rooms: [List<Text>], ben_at: Str = "H2", asha_needs: Str = `["ramp"]`)
   })
 
   Plan.read(
-    `{"minutes": 60, "sections": [{"name": "Maths", "questions": 10}], "rooms": [`
+    `{"minutes": 60, "wait_seconds": #,`.replace("#", "{wait}")
+      + `"sections": [{"name": "Maths", "questions": 10}], "rooms": [`
       + written.join(",")
       + `], "candidates": [`
       + `{"name": "Asha", "variant": "A", "desk": "H1", "needs": #},`.replace("#", asha_needs)
@@ -119,4 +125,26 @@ test "if nobody has needs, no desk is kept back" {
     2 of 2 finished by 0:55:46. No rule was broken.
 
     """
+}
+
+test "Ben gets his own ramp desk back only after 60 seconds, and a shorter wait moves him" {
+  script = Drill { faults: [fault(300, :desk_crash, "H3", 30)] }
+  rooms: List<List<Text>> = [[h1, h2, h3]]
+  expect moves(center(rooms, ben_at: "H3", wait: each(60, 900)), script) == ["Ben H3 H3 6:49"]
+  expect moves(center(rooms, ben_at: "H3", wait: 59), script) == ["Ben H3 H2 6:52"]
+}
+
+test "Ben's own ramp desk isn't given back while it would suit Asha, who waits for hers" {
+  exam = center([[h1, h2, h3]], ben_at: "H3", wait: 300)
+  brief = fault(300, :desk_crash, "H3", 30)
+  expect moves(exam, Drill { faults: [brief, fault(290, :desk_crash, "H1", 200)] })
+    == ["Asha H1 H1 8:43", "Ben H3 H3 8:43"]
+  expect moves(exam, Drill { faults: [brief, fault(290, :desk_crash, "H1")] })
+    == ["Asha H1 H3 10:43", "Ben H3 H2 10:52"]
+}
+
+test "when a row's waits run out, Asha still gets another room's only ramp" {
+  exam = center([[h1, h2], [l2]], wait: 120)
+  script = Drill { faults: [fault(300, :desk_crash, "H2", 600), fault(302, :desk_crash, "H1")] }
+  expect moves(exam, script, each(1..=10)).any(move => move.starts_with("Asha H1 L2 9:"))
 }
