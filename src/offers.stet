@@ -1,6 +1,6 @@
 // The desks that a room has offered to candidates in other rooms. It keeps those for them, so that
-// it isn't handed more exams than it can seat. No exam's safety rests on this, and a crash forgets
-// it.
+// it isn't handed more exams than it can seat. It keeps a desk in the same way for someone who is
+// waiting to go back to it. No exam's safety rests on this, and a crash forgets it.
 import ./ledger { Ledger }
 import ./protocol { Seeker }
 import ./seating { Candidate, Health, Seating }
@@ -76,6 +76,7 @@ pub fn Offers.make(
   health: Health,
 ) -> List<Int> {
   var trial = copy self
+  trial.keep_own_desks(now, ledger, health)
   for (id, wait) in ledger.queue() {
     if wait.is_for_own_desk { continue }
     candidate = ledger.records[id].candidate
@@ -112,6 +113,16 @@ fn Offers.book(
   desk = @choose(seating, candidate, from, health, kept) else return false
   @by_candidate[candidate.id] = Offer { desk, candidate, made_at: now }
   true
+}
+
+// Someone who is waiting for their own desk has first call on it, while it works and suits them.
+pub fn Offers.keep_own_desks(edit self, now: Millis, ledger: Ledger, health: Health) {
+  for id, record in ledger.records {
+    desk = record.custody.awaited_desk() else continue
+    if health.is_working[desk] and ledger.seating.objection(desk, record.candidate) is none {
+      @by_candidate[id] = Offer { desk, candidate: record.candidate, made_at: now }
+    }
+  }
 }
 
 pub fn Offers.desk_for(self, candidate: Int) -> Int { @by_candidate[candidate].desk }

@@ -413,6 +413,7 @@ fn Server.health(self, now: Millis) -> Health {
 fn Server.send_back(edit self, now: Millis, edit outbox: Outbox) {
   for (id, _) in @ledger.queue() {
     desk = @ledger.records[id].custody.awaited_desk() else continue
+    @offers.withdraw(id)  // It's kept again below if they're still waiting for it.
     seeker = @waits.seeker(now, @ledger.records[id].candidate)
     if @can_take(now, desk, seeker) {
       @ledger.seat(id, desk)
@@ -422,6 +423,8 @@ fn Server.send_back(edit self, now: Millis, edit outbox: Outbox) {
       @gather(now)  // A row's waits run out as far apart as they began.
     }
   }
+
+  @offers.keep_own_desks(now, @ledger, @health(now))
 }
 
 // The rules on neighbors and on access desks hold even for someone's own desk.

@@ -1,4 +1,5 @@
-import ./fixtures { north, north_with_wait, small_center, worked_on }
+import ./fixtures { north, north_with_wait, small_center, small_plan, with_wait, worked_on }
+import ./plan { Plan }
 import ./protocol { Exam }
 
 fn heartbeat(sent_at: Millis, boot: Int = 0) -> Report {
@@ -304,4 +305,57 @@ test "nobody is sent back beside someone with their variant who was seated meanw
   _ = server.ask(20, 1, :handover(protocol.Transfer { ..dev, hops: 1 }))
   expect server.run(21, 30, [0, 2, 4]).notices == [:seated(3, 4)]
   expect server.run(31, 200, [0, 1, 2, 4]).notices.is_empty()
+}
+
+test "a desk that comes back goes to its own candidate, and not to someone ahead in the queue" {
+  var server = Server(north_with_wait(120))
+  _ = server.run(0, 100, [1, 2])
+  expect server.run(101, 150, [2]).notices == [:interrupted(1)]
+  expect server.run(151, 160, [1, 2]).notices == [:seated(1, 1)]
+}
+
+test "a desk that has just come back isn't offered to another room, nor one that would spoil it" {
+  var server = north_with_asha_waiting_for_her_desk()
+  _ = server.run(21, 30, [1, 2])
+  for desk in [0, 3] { _ = server.handle(30_000, :report(desk, heartbeat(30_000))) }
+
+  // Both desks would suit someone with her variant.
+  twin = Seeker { candidate: seating.Candidate { id: 9, variant: "a" }, waited: 0 }
+  expect server.ask(30, 1, :seeking([twin])) is none
+  expect server.run(31, 31, [0, 1, 2, 3]).notices == [:seated(0, 0)]
+}
+
+test "an offer that was made while her desk was down doesn't keep her from it" {
+  var server = north_with_asha_waiting_for_her_desk()
+  _ = server.run(21, 30, [1, 2, 3])
+  twin = Seeker { candidate: seating.Candidate { id: 9, variant: "a" }, waited: 0 }
+  expect server.ask(30, 1, :seeking([twin])) == :vacancy(9, false)
+  expect server.run(31, 31, [0, 1, 2, 3]).notices == [:seated(0, 0)]
+}
+
+// Bilal starts at the wheelchair desk, and Charu at another. Asha's wait has run out when Bilal's
+// desk is given up, at second 220.
+fn north_with_bilal_waiting_for_an_access_desk(wait: Int) -> Server {
+  plan = with_wait(small_plan, wait)
+    .replace(`"desk": "N3"`, `"desk": "S2"`)
+    .replace(`"desk": "N2"`, `"desk": "N3"`)
+  var server = Server(Plan.read(plan).opening_ledgers[0])
+  expect server.run(0, 200, [2]).notices == [:interrupted(0)]
+  expect server.run(201, 220, []).notices == [:interrupted(1)]
+  server
+}
+
+test "his own access desk is kept for him through the 60 seconds, but not after his wait" {
+  (wait, second, id) = each((120, 280, 1), (30, 253, 0))
+  var server = north_with_bilal_waiting_for_an_access_desk(wait)
+  expect server.run(221, second - 1, [2]).notices.is_empty()
+  expect server.run(second, second, [2]).notices == [:seated(id, 2)]
+}
+
+test "his own access desk gives way to someone who needs it" {
+  var server = north_with_bilal_waiting_for_an_access_desk(120)
+  _ = server.run(221, 279, [2])
+  expect server.ask(279, 1, esha_seeks()) == :vacancy(9, true)
+  expect server.run(280, 298, [2]).notices.is_empty()
+  expect server.run(299, 299, [2]).notices == [:seated(1, 2)]
 }
