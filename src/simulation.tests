@@ -2,6 +2,7 @@
 import ./drill { Conditions, Fault, Kind }
 import ./fixtures {
   Spot, center_of, fault, hall_and_lab, small_center, small_plan, spots_plan, with_standby,
+  with_wait,
 }
 import ./observer { BrokenRule }
 
@@ -619,4 +620,24 @@ test "if a server dies for good while the other is in step, everyone finishes" (
   world.handle(:breaks(:server(storm.doomed)))
   while world.unfinished > 0 and world.now < 7_200_000 { world.run_until(world.now + 1) }
   expect world.wind_up().all_finished()
+}
+
+// C0 is the only candidate, and D1 and D2 are spares in their room and in another.
+fn alone_with_wait(seconds: Int) -> Text {
+  spares = [0, 1].map(room => Spot { room, is_spare: true })
+  with_wait(spots_plan([Spot { room: 0 }] + spares), seconds)
+}
+
+test "a run outlasts the longest wait, even if nobody else is working" {
+  center = Plan.read(with_standby(alone_with_wait(900), "R0", "R1"))
+  next =
+    each(fault(0, :desk_crash, "D1"), fault(0, :desk_crash, "D2"), fault(1000, :server_crash, "R0"))
+  faults: List<Fault> = [fault(100, :desk_crash, "D0"), next]
+  expect run(center, Drill { faults }, 1).all_finished()
+}
+
+test "a run still ends if there's no desk after the wait" {
+  faults = ["D0", "D1", "D2"].map(desk => fault(100, :desk_crash, desk))
+  done = run(Plan.read(alone_with_wait(900)), Drill { faults }, 1)
+  expect done.finishers() == [false] and done.ended_at == 100_000 + 900_000 + 600_000
 }
