@@ -123,6 +123,12 @@ fn Observer.objection(self, center: Plan, now: Millis, room: Int, notice: Notice
   :seated(id, desk) = notice else return none
   if @followed[id].desk is not none { return :second_desk }
 
+  if @followed[id].open_move is some(move)
+      and now - @moves[move].at < center.own_desk_wait
+      and @moves[move].from != (DeskId { room, desk }) {
+    return :moved_too_soon
+  }
+
   candidate = center.entrants[id].candidate
   place = center.rooms[room].desks[desk]
   if candidate.needs.any(need => not place.access.has(need)) { return :needs_unmet }

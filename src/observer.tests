@@ -1,4 +1,4 @@
-import ./fixtures { small_center }
+import ./fixtures { small_center, small_plan, with_wait }
 import ./protocol { Report, Transfer }
 
 fn north_desk(desk: Int) -> DeskId { DeskId { room: 0, desk } }
@@ -66,6 +66,20 @@ test "an access desk is a breach within 60 seconds, for someone with no needs" {
 
   expect observer.hear(center, 5000, 0, :seated(2, 2)) succeeds
   expect observer.hear(center, 65_000, 1, :seated(0, 1)) succeeds
+}
+
+test "during the wait, any desk but the one that was lost is a breach" {
+  center = Plan.read(with_wait(small_plan, 120))
+  var observer = Observer(center)
+  for id in [0, 1] { observer.hear(center, 5000, 0, :interrupted(id)) }
+  (room, desk) = each((0, 6), (1, 1))
+  expect observer.hear(center, 124_999, room, :seated(1, desk)) fails BrokenRule {
+    breach: :moved_too_soon,
+    ..,
+  }
+
+  expect observer.hear(center, 5000, 0, :seated(0, 0)) succeeds
+  expect observer.hear(center, 125_000, 0, :seated(1, 6)) succeeds
 }
 
 test "an exam has to end up with exactly one room" {

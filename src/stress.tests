@@ -1,5 +1,5 @@
 import json
-import ./fixtures { Spot, center_of, small_center, small_plan, with_standby }
+import ./fixtures { Spot, small_center, small_plan, spots_plan, with_standby, with_wait }
 
 // Three rooms of three desks, with one spare between them, so that exams race for it and are passed
 // from room to room.
@@ -27,9 +27,9 @@ fn crowded_plan() -> Text {
 fn crowded_center() -> Plan { Plan.read(crowded_plan()) }
 
 // X and Y stand by for each other, and X for Z too.
-fn crowded_with_standbys() -> Plan {
+fn crowded_with_standbys(wait: Int = 0) -> Plan {
   mutual = with_standby(with_standby(crowded_plan(), "X", "Y"), "Y", "X")
-  Plan.read(with_standby(mutual, "Z", "X"))
+  Plan.read(with_wait(with_standby(mutual, "Z", "X"), wait))
 }
 
 test "invented drills break no rule, and reach every kind of move" {
@@ -50,15 +50,31 @@ test "invented drills break no rule with standbys either, and reach takeovers" {
 }
 
 // Every spare has a ramp, and three of the six candidates need one.
-fn ramps_center() -> Plan {
+fn ramps_center(wait: Int = 0) -> Plan {
   seated = List.filled_by(6, number => Spot { room: number / 2, has_ramp: number % 2 == 0 })
-  center_of(seated + [0, 3].map(room => Spot { room, is_spare: true, has_ramp: true }))
+  spares = [0, 3].map(room => Spot { room, is_spare: true, has_ramp: true })
+  Plan.read(with_wait(spots_plan(seated + spares), wait))
 }
 
 test "everyone finishes, though access desks are kept back" {
   set_time_limit(120s)
   totals = search(ramps_center(), 300, 1)
   expect totals.moves > 60 and totals.between_rooms > 10
+}
+
+test "invented drills break no rule with a wait, and reach both of its endings" {
+  set_time_limit(120s)
+  wait = each(1, 90)
+  center = each(crowded_with_standbys(wait), ramps_center(wait))
+  var rng = random.new(1), returns = 0, departures = 0
+  for seed in 0..150 {
+    for move in try_drill(center, invent(center, edit rng), seed).moves {
+      if move.is_restart { continue }
+      if move.to == move.from { returns += 1 } else { departures += 1 }
+    }
+  }
+
+  expect returns > 10 and departures > 10
 }
 
 test "a drill that leaves someone unfinished is a finding" {
@@ -89,7 +105,7 @@ test "no rule is broken even when nobody can finish" (
   seed: Int,
 ) {
   set_time_limit(120s)
-  center = each(crowded_center(), crowded_with_standbys())
+  center = each(crowded_center(), crowded_with_standbys(), crowded_with_standbys(wait: 45))
   faults = blows.map(blow => {
     names = targets(center, blow.kind)
     lasts = blow.lasts.map(seconds => drill.Seconds(seconds))

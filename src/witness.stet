@@ -17,6 +17,7 @@ pub table Breach   | text: Str {
   credit_wrong     | "the seconds credited aren't those that went uncharged"
   needs_unmet      | "the desk doesn't meet the candidate's needs"
   access_too_soon  | "an access desk was given within 60 seconds to someone with no needs"
+  moved_too_soon   | "another desk was given during the wait for their own"
   same_variant     | "the desk adjoins someone with the same variant"
   desk_shared      | "someone else has the desk"
   second_desk      | "the exam is running at a desk that isn't the candidate's"
