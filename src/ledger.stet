@@ -272,6 +272,10 @@ pub spec fn Ledger.has_saved(self, desk: Int, exam: Exam) -> Bool {
 // Those with the most needs go first, as they have the fewest desks to choose from. Then it's first
 // come, first served.
 pub fn Ledger.queue(self) -> List<(Int, Wait)> {
+  claim every id, record in @records {
+    if record.custody is :waiting(wait) { result.has((id, wait)) }
+  }
+
   var queue = List<(Int, Wait)>()
   for id, record in @records {
     if record.custody is :waiting(wait) { queue.push((id, wait)) }

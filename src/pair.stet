@@ -75,7 +75,15 @@ pub fn Pair.restart_other(edit self) { @other.restart(edit @duty) }
 fn Pair.step_serving(edit self, now: Millis, input: Input) {
   proved require if input is :sync(sync) { @syncs.has(sync) }
 
+  spec before = @serving
   output = @serving.handle(now, input, edit @duty)
+
+  // What's made known was said at this step, or was held back at one that's now released.
+  prove if output.released.messages.has(@message) {
+    (@serving.released > before.stamp.step and honors(@serving.server.ledger, @message))
+      or any held in before.unsent { held.item == @message and held.step <= @serving.released }
+  }
+
   @syncs += output.to_other
   if output.released.messages.has(@message) { @was_sent = true }
 }

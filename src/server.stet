@@ -3,7 +3,7 @@
 import ./ledger { Custody, Grant, Ledger, Record, fences, freezes_handovers, keeps_work }
 import ./offers { Offers }
 import ./protocol { Letter, Reply, Report, Seeker, Transfer, lease, report_interval, silence_limit }
-import ./seating { Health }
+import ./seating { Candidate, Health }
 import ./sheet { Millis }
 import ./waits { Waits, is_held_back }
 
@@ -54,10 +54,12 @@ pub type Server {
       and fences((old self).ledger, @ledger)
       and freezes_handovers((old self).ledger, @ledger)
   }
+  claim every method { @ledger.own_desk_wait == (old self).ledger.own_desk_wait }
 
 pub fn Server.new(take ledger: Ledger) -> Server {
   claim identical(result.ledger, old ledger)
   claim every contact in result.contacts { contact is none }
+  claim every id: Int { result.waits.began(id) == 0 }
 
   Server { contacts: List<Contact?>.filled(ledger.grants.size, none), ledger }
 }
@@ -217,6 +219,38 @@ pub fn Server.handle(edit self, now: Millis, input: Input) -> Outbox {
     identical(@waits.heard, (old @waits).heard)
   }
 
+  // Giving a desk up begins a wait for it, if the plan has one. Nothing else does.
+  claim every id, record in @ledger.records {
+    was = (old @ledger).records.get(id)?.custody
+    if result.notices.has(:interrupted(id)) and @ledger.own_desk_wait > 0 {
+      was is some(:seated(desk)) and record.custody.awaited_desk() == desk
+    } else {
+      record.custody.awaited_desk() is none or was == record.custody
+    }
+  }
+
+  // Until that wait has run out, they either wait on or go back to that desk. It costs no time.
+  claim every id, was in (old @ledger).records {
+    if was.custody.awaited_desk() is some(desk) {
+      @ledger.records[id].sheet == was.sheet
+        and (@ledger.records[id].custody == was.custody
+          or @ledger.records[id].custody == :seated(desk)
+          or now - (old @waits).began(id) >= @ledger.own_desk_wait)
+    }
+  }
+
+  // Meanwhile no other room is asked for a desk for them.
+  claim every message in result.messages {
+    if message is :to_other_rooms(letter) { seeks_for_no_waiter(@ledger, letter) }
+  }
+
+  // A tick leaves nobody in a wait that has run out, or away from a desk that could take them.
+  claim every _, record in @ledger.records {
+    if input is :timer and record.custody.awaited_desk() is some(desk) {
+      @must_wait_on(now, record.candidate, desk)
+    }
+  }
+
   var outbox = Outbox {}
   match input {
     :report(desk, report) => @take_report(now, desk, report, edit outbox)
@@ -229,6 +263,9 @@ pub fn Server.handle(edit self, now: Millis, input: Input) -> Outbox {
       @give_up_silent_desks(now, edit outbox)
       @send_back(now, edit outbox)
       @seat_queue(now, edit outbox)
+      prove every id, was in (old @ledger).records {
+        was.custody.is_held() or @ledger.records.get(id) == was
+      }
     }
   }
 
@@ -288,6 +325,26 @@ spec fn is_on_record(ledger: Ledger, notice: Notice) -> Bool {
 spec fn Server.is_fair(self, now: Millis, id: Int, desk: Int) -> Bool {
   @ledger.records.get(id) is some(record)
     and @waits.allows(now, @ledger, record.candidate, now - @waits.began(id), desk)
+}
+
+spec fn seeks_for_no_waiter(ledger: Ledger, letter: Letter) -> Bool {
+  letter is :seeking(queue) and every seeker in queue { is_past_waiting(ledger, seeker) }
+}
+
+spec fn is_past_waiting(ledger: Ledger, seeker: Seeker) -> Bool {
+  ledger.records.get(seeker.candidate.id) is some(record) and record.custody.awaited_desk() is none
+}
+
+spec fn Server.has_just_heard(self, now: Millis, desk: Int) -> Bool {
+  0 <= desk < @contacts.size and @contacts[desk] is some(last) and now - last.heard_at <= 6_000
+}
+
+// The wait has time left. The desk is silent or doesn't suit them, or rules 8 and 9 cover it.
+spec fn Server.must_wait_on(self, now: Millis, candidate: Candidate, desk: Int) -> Bool {
+  now - @waits.began(candidate.id) < @ledger.own_desk_wait
+    and (not @has_just_heard(now, desk)
+      or not @ledger.seating.suits(desk, candidate)
+      or (candidate.needs.size == 0 and @ledger.seating.offers_a_need(desk)))
 }
 
 spec fn stays_put(was: Record, record: Record) -> Bool {
@@ -382,6 +439,19 @@ fn Server.give_up_silent_desks(edit self, now: Millis, edit outbox: Outbox) {
     }
   }
 
+  claim if (old outbox).notices.is_empty() {
+    every id, was in (old @ledger).records {
+      if outbox.notices.has(:interrupted(id)) {
+        was.custody is :seated(desk)
+          and (old self).silence(now, desk) > lease
+          and (@ledger.own_desk_wait <= 0 or @ledger.records[id].custody.awaited_desk() == desk)
+          and (@ledger.own_desk_wait > 0 or @ledger.records[id].custody.awaited_desk() is none)
+      } else {
+        @ledger.records[id] == was
+      }
+    }
+  }
+
   claim identical(@waits.heard, (old @waits).heard)
   claim every notice in (old outbox).notices { outbox.notices.has(notice) }
   claim if (old outbox).notices.is_empty() {
@@ -408,10 +478,63 @@ fn Server.health(self, now: Millis) -> Health {
   Health { is_working, failed_circuits: @failed_circuits }
 }
 
+// Only those in the queue are seated, and nobody leaves a desk.
+spec fn only_seats(before: Ledger, after: Ledger) -> Bool {
+  only_reseats(before, after)
+    and after.seating.places == before.seating.places
+    and identical(after.seating.needed, before.seating.needed)
+    and (every id, was in before.records { was.custody is :waiting(_) or after.records[id] == was })
+    and every desk, occupant in before.seating.occupants {
+      occupant is none
+        or (after.seating.occupants[desk] == occupant and after.grants[desk] == before.grants[desk])
+    }
+}
+
+spec fn Server.is_fair_seating(self, now: Millis, notice: Notice) -> Bool {
+  notice is :seated(id, desk) and is_on_record(@ledger, notice) and @is_fair(now, id, desk)
+}
+
+// The candidate is as they were, or is back at the desk that they waited for, or has waited it out.
+spec fn Server.keeps_to_wait(self, now: Millis, id: Int, was: Custody) -> Bool {
+  @ledger.records.get(id)?.custody is some(custody)
+    and (custody == was
+      or (was.awaited_desk() is some(desk)
+        and custody.awaited_desk() is none
+        and ((custody == :seated(desk) and @has_just_heard(now, desk))
+          or now - @waits.began(id) >= @ledger.own_desk_wait)))
+}
+
 // Sends those who are waiting for their own desks back to them, and ends the waits that have run
 // out. There's no desk to choose, so it doesn't wait to have the whole row in view.
 fn Server.send_back(edit self, now: Millis, edit outbox: Outbox) {
-  for (id, _) in @ledger.queue() {
+  claim only_seats(old @ledger, @ledger)
+  claim outbox.messages == old outbox.messages
+  claim every notice in (old outbox).notices { outbox.notices.has(notice) }
+  claim every notice in outbox.notices {
+    @is_fair_seating(now, notice) or (old outbox).notices.has(notice)
+  }
+
+  claim every id, was in (old @ledger).records { @keeps_to_wait(now, id, was.custody) }
+
+  claim every _, record in @ledger.records {
+    if record.custody.awaited_desk() is some(desk) { @must_wait_on(now, record.candidate, desk) }
+  }
+
+  queue = @ledger.queue()
+  for at, (id, _) in queue {
+    invariant every notice in outbox.notices {
+      @is_fair_seating(now, notice) or (old outbox).notices.has(notice)
+    }
+
+    invariant every other, was in (old @ledger).records { @keeps_to_wait(now, other, was.custody) }
+
+    invariant every other, record in @ledger.records {
+      if record.custody.awaited_desk() is some(desk) {
+        @must_wait_on(now, record.candidate, desk)
+          or any later in at..queue.size { queue[later].0 == other }
+      }
+    }
+
     desk = @ledger.records[id].custody.awaited_desk() else continue
     @offers.withdraw(id)  // It's kept again below if they're still waiting for it.
     seeker = @waits.seeker(now, @ledger.records[id].candidate)
@@ -429,6 +552,11 @@ fn Server.send_back(edit self, now: Millis, edit outbox: Outbox) {
 
 // The rules on neighbors and on access desks hold even for someone's own desk.
 fn Server.can_take(self, now: Millis, desk: Int, seeker: Seeker) -> Bool {
+  claim result
+    == (@has_just_heard(now, desk)
+      and @ledger.seating.suits(desk, seeker.candidate)
+      and @waits.allows(now, @ledger, seeker.candidate, seeker.waited, desk))
+
   health = @health(now)
   health.is_working[desk]
     and @ledger.seating.objection(desk, seeker.candidate) is none
@@ -436,24 +564,26 @@ fn Server.can_take(self, now: Millis, desk: Int, seeker: Seeker) -> Bool {
 }
 
 fn Server.seat_queue(edit self, now: Millis, edit outbox: Outbox) {
-  claim every desk, occupant in (old @ledger).seating.occupants {
-    occupant is none
-      or (@ledger.seating.occupants[desk] == occupant
-        and @ledger.grants[desk] == (old @ledger).grants[desk])
+  claim only_seats(old @ledger, @ledger)
+  claim every id, was in (old @ledger).records {
+    @ledger.records[id] == was
+      or (was.custody.awaited_desk() is none and @ledger.records[id].custody is :seated(_))
   }
 
   claim every message in outbox.messages {
-    message is :to_other_rooms(_) or (old outbox).messages.has(message)
+    (message is :to_other_rooms(letter) and seeks_for_no_waiter(@ledger, letter))
+      or (old outbox).messages.has(message)
   }
 
   claim every message in (old outbox).messages { outbox.messages.has(message) }
   claim every notice in (old outbox).notices { outbox.notices.has(notice) }
   claim every notice in outbox.notices {
-    (notice is :seated(id, desk) and is_on_record(@ledger, notice) and @is_fair(now, id, desk))
-      or (old outbox).notices.has(notice)
+    @is_fair_seating(now, notice) or (old outbox).notices.has(notice)
   }
 
-  claim only_reseats(old @ledger, @ledger)
+  claim every notice in (old outbox).notices {
+    if (old self).is_fair_seating(now, notice) { @is_fair_seating(now, notice) }
+  }
 
   if @gathering_ends is some(end) and now < end { return }
   @gathering_ends = none
@@ -462,11 +592,10 @@ fn Server.seat_queue(edit self, now: Millis, edit outbox: Outbox) {
   var unseated = List<Seeker>()
   for (id, wait) in @ledger.queue() {
     invariant every notice in outbox.notices {
-      (notice is :seated(seated, desk)
-          and is_on_record(@ledger, notice)
-          and @is_fair(now, seated, desk))
-        or (old outbox).notices.has(notice)
+      @is_fair_seating(now, notice) or (old outbox).notices.has(notice)
     }
+
+    invariant every seeker in unseated { is_past_waiting(@ledger, seeker) }
 
     if @ledger.records[id].custody.awaited_desk() is not none { continue }
     seeker = @waits.seeker(now, @ledger.records[id].candidate)
