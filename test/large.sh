@@ -61,6 +61,20 @@ END
 expect_ending '270 of 270'
 test "$(grep -c 'server took over' out)" = 3
 
+# With the longest wait, a room goes dark for 30 seconds, and a row in another dies for good. Only
+# that row's candidates change desks.
+plan 3 180 30 10 | sed 's/"minutes"/"wait_seconds": 900, &/' > plan
+cuts=$(seq 10 | sed 's/.*/{"at": 600, "kind": "power_cut", "target": "1-&", "lasts": 30},/')
+cat > drill <<END
+{"network": {"loss_percent": 10, "repeat_percent": 5, "max_delay_ms": 300}, "faults": [
+  $cuts
+  {"at": 600, "kind": "power_cut", "target": "2-5"}
+]}
+END
+expect_ending '270 of 270'
+test "$(grep -c ': R1 \(.*\) -> R1 \1$' out)" = 90
+test "$(grep -c ' -> ' out)" = 100
+
 # The longest sections, in the longest exam and the shortest, with the longest fault.
 echo '{"faults": [{"at": 0, "kind": "server_crash", "target": "R1", "lasts": 604800}]}' > drill
 for minutes in 1440 1; do
