@@ -24,7 +24,7 @@
 - Each time a candidate's desk is given up, they wait the plan's `wait_seconds` for it, counted from then. Meanwhile no other desk is sought for them, in any room. If the wait runs out, they join their room's queue by when the desk was given up, and the rules below move them.
 - They're sent back as soon as that desk *can take them*: it's working and free, and rules 5, 8 and 9 allow it. That comes before the queue, and before any offer to another room. They walk back, resume from their last save, credited, and it's reported and counted as a move.
 - While their desk is working and suits them, it's kept for them like one that's on offer, even if rule 8 or 9 holds them back. While it's down, someone with their variant may be seated beside it, and then it can't take them.
-- A server's restart or a takeover starts an unfinished wait again, even if it would have run out while no server was running. One that has run out isn't repeated, and arriving in another room's queue begins none.
+- A server's restart or a takeover starts an unfinished wait again, even if it would have run out while no server was running. One that has run out isn't repeated, and arriving in another room's queue begins none. Like a save, a wait's end reaches the standby only with the next copy, and nobody is moved before then while it's in step.
 - An *access desk* offers something that a candidate in the plan needs. Any other desk is *plain*, whatever it offers.
 - For the first 60 seconds after their desk is given up, a candidate with no needs is neither given nor offered an access desk, in any room. They take a plain desk that suits them as soon as any wait for their own desk is over, in their own room if it has one, and else in another. The 60 seconds run alongside that wait, and don't apply to candidates with needs.
 - After those 60 seconds they may have an access desk too, even if their room is the only one or is cut off. A room that has both kinds still gives them a plain one. A server's restart or a takeover starts the 60 seconds again, but an exam that changes rooms takes its count with it.

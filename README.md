@@ -36,6 +36,7 @@ Both are JSON, and a `?` marks a field that can be left out.
 | Field | Holds |
 |-|-|
 | `minutes` | The allowance, from 1 to 1,440 |
+| `wait_seconds`? | How long a candidate waits for their own desk before they're moved, from 0 to 900. The default is 0, for no wait |
 | `sections` | Each has a `name`, and from 1 to 1,000 `questions` |
 | `rooms` | Each has a `name` that no other room has, `desks`, a `server_circuit`?, and a `standby`?, which names another room. A server with no circuit has a battery |
 | a desk | A `name` that no other desk has, a `row` and a `column` from 1 to a million, a `circuit`, and `access`?, which lists what it offers in your own words. Skip a column to make an aisle |
@@ -56,6 +57,11 @@ Both are JSON, and a `?` marks a field that can be left out.
 - **A room server** ([server.stet](src/server.stet), [ledger.stet](src/ledger.stet)) gives up a desk
   after 20 seconds of silence, by when that desk has paused. The desk gets a new *term*, so nothing
   that it sends about the old exam counts when it returns.
+- **If the plan has a wait,** the candidate waits that long for the desk that was given up, and no other
+  is sought for them. They're sent back as soon as it can take them, which the report shows and counts as
+  a move, like `Hall H1 -> Hall H1`. The wait is credited. **Its price** is that someone whose desk is dead
+  for good sits out the whole wait, and again from the start if their server restarts or is taken over
+  meanwhile. The rules on neighbors and access desks hold for their own desk too, and can keep them from it.
 - **The new desk** ([seating.stet](src/seating.stet)) is chosen from the working ones that suit. It's
   a plain one if possible, then the one with the least equipment to spare, then one on a circuit where
   the server hasn't seen a desk fail, and then the nearest.
@@ -83,6 +89,9 @@ Both are JSON, and a `?` marks a field that can be left out.
   candidates wait with their clocks stopped, as in a room with no standby. So a room doesn't survive
   losing its server for good while its standby has been down or cut off for over 12 seconds, or is still
   catching up.
+- **A standby that's cut off from the room it serves gives up that room's desks** after 20 seconds,
+  since it can't tell a cut link from dead desks. The remedy is `wait_seconds`: if the link is back within
+  the wait, they return to their own desks. With no wait, they go to the spares that it can reach.
 - Each save makes two more journeys. With delays of several seconds, candidates are paused much more
   often than with no standby, and the exam can take twice as long.
 
@@ -98,6 +107,12 @@ Both are JSON, and a `?` marks a field that can be left out.
   is the sending room's own.
 - Nor does it send them to one that would suit someone with needs who is left in its queue, or whom
   another room's queue has named in the last 20 seconds and since the server started.
+- If the plan has a wait, giving a desk up begins one for that desk, and nothing else does. It counts from
+  telling the invigilator, or from the server's own restart. Until it has run out, the candidate is seated
+  at no other desk, named in no queue that's sent to other rooms and handed to none, and their sheet and
+  its clock don't change.
+- A tick leaves nobody in a wait that has run out, or waiting for a desk of their own that's working, free
+  and suits them, unless it's an access desk and they have no needs.
 - A desk that loads an exam starts with exactly the answers, closed sections and clock that the server
   sent, and only that exam's candidate can sign in. After that, only keys pressed while it's working
   change the answers or close a section, and the clock runs just while it's working.
@@ -145,13 +160,14 @@ delayed or repeated, and whenever either restarts or takes over:
 not with the simulation. That an exam runs on one desk in the whole center, and keeps its saved work
 through any number of moves, follows from the parts above, but no one claim says so. The first two give
 each room one server. So across a takeover, the rules on leases, on the 15 seconds, on one room being in
-charge and on the wait for an access desk are checked in every run, but aren't proved. The proofs don't
+charge and on both kinds of wait are checked in every run, but aren't proved. The proofs don't
 rule out a panic, and don't say that anyone is ever seated again or finishes.
 
 **Checked in every run,** yours included, by code that shares none of the nodes' rules:
 - An observer ([observer.stet](src/observer.stet), [witness.stet](src/witness.stet)) starts from the
-  plan, and follows each screen with its own notebook and stopwatch. It checks rules 1 to 6 and 8, and
-  stops the run at the first breach. At the end, it checks that no exam is lost or in two rooms.
+  plan, and follows each screen with its own notebook and stopwatch. It checks rules 1 to 6, 8, 13 and
+  14, and stops the run at the first breach. It counts a wait from when the desk was given up, and not again
+  from a restart. At the end, it checks that no exam is lost or in two rooms.
 - The observer also works out the seconds credited, which isn't proved. An auditor
   ([auditor.stet](src/auditor.stet)) works them out again from the desks' clocks, and fails the run at
   its end if a move's credit or a candidate's total differs by a millisecond.
@@ -160,10 +176,12 @@ rule out a panic, and don't say that anyone is ever seated again or finishes.
 the queue, that an exam changes rooms only for a desk that's on offer to it, the reading of the files, the
 simulation itself, and the report. For access desks, so are gathering the plan's needs, telling the other
 rooms who is waiting, whom a desk is offered to, and that one isn't left empty for long while someone
-waits. For a standby, so are the times in NOTES.md, that it catches up, that the invigilator hears each
-notice once, and that everyone finishes if a server dies while the other is in step. The tests put hundreds of random drills past the observer and the auditor, and make sure that
-they do fail a run that goes wrong. They also compare the credits with a second-by-second count, over
-random series of moves, restarts and pauses.
+waits. For the wait for one's own desk, so are that the desk is kept from others when it comes back, when
+an access desk is given back, and what a takeover does to a wait. For a standby, so are the times in
+NOTES.md, that it catches up, that the invigilator hears each notice once, and that everyone finishes if a
+server dies while the other is in step. The tests put hundreds of random drills past the observer and the
+auditor, and make sure that they do fail a run that goes wrong. They also compare the credits with a
+second-by-second count, over random series of moves, restarts and pauses.
 
 The proofs and the simulation take it that clocks run at the same rate, that a desk is woken on time and
 keeps its boot count, that a server's disk survives a crash, and that the invigilator acts on a server's
