@@ -96,72 +96,87 @@ Both are JSON, and a `?` marks a field that can be left out.
   often than with no standby, and the exam can take twice as long.
 
 ## What's proved, and what's tested
-[NOTES.md](NOTES.md) lists the rules.
+[NOTES.md](NOTES.md) lists the rules. A *sheet* is a candidate's answers, closed sections and clock. A desk's
+*lease* is the 15 seconds that it may work for after sending a report that's answered. A *tick* is the
+check that a server makes every second.
 
-**Proved of each node,** for any messages in any order:
+**Proved of each desk and each room server,** for any messages in any order.
+
+Seating:
 - In a room's seating, every desk meets its candidate's needs, no two neighbors have the same variant,
-  and nobody has two desks. The invigilator is only sent to the desk that the seating has. The chooser
-  finds a desk whenever one that it's allowed to use would suit.
-- A server sends someone with no needs to an access desk only when their wait is 60 seconds old. It
-  counts from telling the invigilator, from its own restart, or on from the count in a handover, which
-  is the sending room's own.
-- Nor does it send them to one that would suit someone with needs who is left in its queue, or whom
-  another room's queue has named in the last 20 seconds and since the server started.
-- If the plan has a wait, giving a desk up begins one for that desk, and nothing else does. It counts from
-  telling the invigilator, or from the server's own restart. Until it has run out, the candidate is seated
-  at no other desk, named in no queue that's sent to other rooms and handed to none, and their sheet and
-  its clock don't change.
-- A tick leaves nobody in a wait that has run out, or waiting for a desk of their own that's working, free
-  and suits them, unless it's an access desk and they have no needs.
-- A desk that loads an exam starts with exactly the answers, closed sections and clock that the server
-  sent, and only that exam's candidate can sign in. After that, only keys pressed while it's working
-  change the answers or close a section, and the clock runs just while it's working.
-- The screen has every answer and the sheet's own time used, which adds up with the time remaining to
-  the sheet's allowance. It shows an answer as saved, or a section as closed, only if it's so in a
-  sheet from the server.
-- A lease counts from the sending of the report that was answered. A desk whose lease has run out takes
-  no answers and charges no time.
-- A server answers every new report, puts it on record as heard, and replies only with the sheet that's
-  on its disk. A save from an old term or an old boot changes no sheet.
-- A server takes nobody from a desk that it has on record as heard within a lease's time, unless they've
-  finished. Once the desk's silence reaches its limit, the next tick ends its term and tells the
-  invigilator, who is never told to interrupt someone whose lease may still be running.
-- A server never drops a sheet or sets it back. Closed sections stay closed with their answers, the
-  time used never falls, the allowance, needs and variant never change, and an answer is replaced only
-  by a later version. For an exam that returns from another room, this is checked as it arrives.
-- A handover, first or repeated, carries the saved sheet, the needs and the variant, and the other room
-  queues it just as it was sent. It's repeated at each tick until its receipt comes, or the exam returns.
-- Nobody is told that they've finished while their saved sheet has both time and a section left.
+  and nobody has two desks. A server sends a candidate only to the desk that its seating has for them.
+- Given the desks that may be used, the chooser finds one if any suits. That no desk is left out of
+  those without reason is only tested.
+- Someone with no needs is sent to an access desk only when they've waited 60 seconds. That counts from
+  when their desk was given up, or from the server's restart. If they've changed rooms, it carries on from
+  the last room's count.
+- Nor are they sent to one that would suit someone with needs who is still waiting in that room, or whom
+  another room has asked it to seat in the last 20 seconds. A restart forgets who has asked.
+
+Waiting for one's own desk:
+- If the plan has a wait, giving a desk up begins one, and nothing else does. It counts from then, or from
+  the server's restart.
+- Until it has run out, the candidate is seated at no other desk, no other room is asked to seat them or
+  is handed their exam, and their sheet doesn't change, so it costs them no time.
+- Each tick ends the waits that have run out, and leaves nobody waiting for a desk of their own that's
+  working, free and suits them. That leaves out an access desk whose candidate has no needs.
+
+At a desk:
+- An exam is loaded with exactly the sheet that the server sent, and only its candidate can sign in.
+  After that, only keys pressed while the desk is working change an answer or close a section, and the
+  clock runs just while it's working.
+- The screen has every answer and the time used, which adds up with the time remaining to the allowance.
+  It shows an answer as saved, or a section as closed, only if the server has said so.
+- A late reply doesn't lengthen a lease. A desk whose lease has run out takes no answers and charges no time.
+
+At a server:
+- It notes and answers every new report from a desk, and replies only with the sheet that's on its disk.
+  Once it has given a desk up, or heard that it has restarted, nothing that the desk sent before
+  changes a sheet.
+- It takes nobody from a desk that it has heard within a lease's time, unless they've finished. Once a
+  desk has been silent too long, the next tick gives it up and tells the invigilator.
+- It never drops a sheet or sets it back. Closed sections stay closed with their answers, the time used
+  never falls, the allowance, needs and variant never change, and an answer is replaced only by a later
+  version. For an exam that returns from another room, this is checked as it arrives.
+- A handover carries the saved sheet, the needs and the variant, and the other room queues it just as it
+  was sent. It's repeated at each tick until it's acknowledged, or the exam returns.
+- It tells nobody that they've finished while their saved sheet has both time and a section left.
 
 **Proved of a desk and its server together** ([link.stet](src/link.stet)), however their packets are
 lost, delayed or repeated, whenever either restarts, and whatever the other desks and rooms send:
 - The desk shows the paper only while the server has that candidate seated there.
 - An answer that's shown as saved is on the server's disk, unless a later version of it is. A section
   that's shown as closed is closed there, with the answers that are shown.
-- Until the server ends the desk's term, the time used on its disk is never ahead of the desk's, nor
-  more than 15 seconds behind. So a failure charges nothing, and gives back at most that.
+- While the desk has the exam, the time used on the server's disk is never ahead of the desk's, nor
+  more than 15 seconds behind. So a failure charges nothing, and gives back at most 15 seconds.
 
-**Proved of all the rooms together** ([relay.stet](src/relay.stet)), for an exam that starts in one,
-however their letters are lost, delayed or repeated, and whenever they restart:
-- At most one room is in charge of the exam. It has all the work that any room has saved, with the same
+**Proved of all the rooms together** ([relay.stet](src/relay.stet)), however their letters are lost,
+delayed or repeated, and whenever they restart:
+- At most one room is in charge of an exam. It has all the work that any room has saved, with the same
   needs and variant.
-- If none is, a room is still handing it to one that hasn't had that handover.
+- If none is, a room is still handing it over, and the other room will take it when it arrives.
 - The check on a returning exam never fails.
 
 **Proved of a room's two servers together** ([pair.stet](src/pair.stet)), however their copies are lost,
 delayed or repeated, and whenever either restarts or takes over:
 - Work that either has told a desk is saved is on the serving server's disk, unless later work is. That
-  disk has the same candidate at that desk, or a later term for it. It has forgotten no handover that
-  either has sent or acknowledged.
+  disk has the same candidate at that desk, unless the desk has a newer term.
+- That disk has a record of every handover that either has acknowledged. An exam that either has handed
+  to another room comes back only by a later handover.
 - All of that is true of the other's disk too, while it's in step. One that's out of step never takes over.
-- Only the one that the invigilator has as serving says anything to a desk or another room, or gives a notice.
+- Only the serving one says anything to a desk, another room or the invigilator.
 
-**Where the proofs stop.** Those three proofs drive the real nodes, but with a model of the network and
-not with the simulation. That an exam runs on one desk in the whole center, and keeps its saved work
-through any number of moves, follows from the parts above, but no one claim says so. The first two give
-each room one server. So across a takeover, the rules on leases, on the 15 seconds, on one room being in
-charge and on both kinds of wait are checked in every run, but aren't proved. The proofs don't
-rule out a panic, and don't say that anyone is ever seated again or finishes.
+**Where the proofs stop**
+- **Less is proved of a room with a standby, even if there's never a takeover.** Its servers decide by the
+  rules above, but hold back what they say, and only the last list covers that. So in such a room:
+  - It isn't proved that the invigilator is told just what the server decided.
+  - The rules on leases, on the 15 seconds, on one room being in charge and on the length of both waits
+    are checked in every run, but aren't proved.
+  - No run checks that an access desk is kept for someone who needs it, and a takeover forgets who has asked.
+- No one claim says that an exam runs on one desk in the whole center, or keeps its saved work through
+  any number of moves. That follows from the parts above.
+- The three proofs of nodes together use the real nodes, but a model of the network, and not the simulation.
+- The proofs don't rule out a panic, and don't say that anyone is ever seated again or finishes.
 
 **Checked in every run,** yours included, by code that shares none of the nodes' rules:
 - An observer ([observer.stet](src/observer.stet), [witness.stet](src/witness.stet)) starts from the
@@ -172,16 +187,20 @@ rule out a panic, and don't say that anyone is ever seated again or finishes.
   ([auditor.stet](src/auditor.stet)) works them out again from the desks' clocks, and fails the run at
   its end if a move's credit or a candidate's total differs by a millisecond.
 
-**Only tested:** that everyone finishes once the faults end, which suitable desk is chosen, the order of
-the queue, that an exam changes rooms only for a desk that's on offer to it, the reading of the files, the
-simulation itself, and the report. For access desks, so are gathering the plan's needs, telling the other
-rooms who is waiting, whom a desk is offered to, and that one isn't left empty for long while someone
-waits. For the wait for one's own desk, so are that the desk is kept from others when it comes back, when
-an access desk is given back, and what a takeover does to a wait. For a standby, so are the times in
-NOTES.md, that it catches up, that the invigilator hears each notice once, and that everyone finishes if a
-server dies while the other is in step. The tests put hundreds of random drills past the observer and the
-auditor, and make sure that they do fail a run that goes wrong. They also compare the credits with a
-second-by-second count, over random series of moves, restarts and pauses.
+**Only tested**
+- That everyone finishes once the faults end, which suitable desk is chosen, the order of the queue, and
+  that an exam changes rooms only for a desk that's on offer to it.
+- Reading the files, the simulation itself, and the report.
+- For access desks: gathering the plan's needs, telling the other rooms who is waiting, whom a desk is
+  offered to, and that one isn't left empty for long while someone waits.
+- For the wait for one's own desk: that the desk is kept from others when it comes back, when an access
+  desk is given back, and what a takeover does to a wait.
+- For a standby: the times in NOTES.md, that it catches up, that the invigilator hears each notice once,
+  and that everyone finishes if a server dies while the other is in step.
+
+The tests put hundreds of random drills past the observer and the auditor, and make sure that they do fail
+a run that goes wrong. They also compare the credits with a second-by-second count, over random series of
+moves, restarts and pauses.
 
 The proofs and the simulation take it that clocks run at the same rate, that a desk is woken on time and
 keeps its boot count, that a server's disk survives a crash, and that the invigilator acts on a server's
