@@ -49,6 +49,11 @@ fn moves(exam: Plan, script: Drill, seed: Int = 1) -> List<Text> {
   })
 }
 
+// The same without the times.
+fn routes(exam: Plan, script: Drill, seed: Int = 1) -> List<Text> {
+  moves(exam, script, seed).map(move => Text(move.cut_last(' ').0))
+}
+
 test "Ben takes another room's plain desk, and leaves the ramp for when Asha needs it" {
   script = Drill { faults: [fault(300, :desk_crash, "H2"), fault(900, :desk_crash, "H1")] }
   expect moves(hall_and_lab(), script) == ["Ben H2 L1 7:26", "Asha H1 H3 15:54"]
@@ -147,4 +152,16 @@ test "when a row's waits run out, Asha still gets another room's only ramp" {
   exam = center([[h1, h2], [l2]], wait: 120)
   script = Drill { faults: [fault(300, :desk_crash, "H2", 600), fault(302, :desk_crash, "H1")] }
   expect moves(exam, script, each(1..=10)).any(move => move.starts_with("Asha H1 L2 9:"))
+}
+
+test "after a wait too, Ben takes another room's plain desk and leaves the ramp for Asha" {
+  script = Drill { faults: [fault(300, :desk_crash, "H2"), fault(900, :desk_crash, "H1")] }
+  expect moves(center([[h1, h2, h3], [l1]], wait: 120), script)
+    == ["Ben H2 L1 9:26", "Asha H1 H3 17:54"]
+}
+
+test "after a wait, a third room's plain desk comes before the second room's ramp" {
+  exam = center([[h1, h2], [l2], [n1]], wait: 900)
+  script = Drill { faults: [fault(300, :desk_crash, "H2"), fault(1500, :desk_crash, "H1")] }
+  expect routes(exam, script, each(1..=10)) == ["Ben H2 N1", "Asha H1 L2"]
 }
