@@ -26,6 +26,11 @@ pub data Move {
   resumed: Resumption? = none,
 }
 
+// When someone with no needs may first have this desk, if it's an access desk.
+fn Move.may_have_access_at(self, center: Plan, desk: DeskId) -> Millis {
+  @at + min_wait_for_access + if desk == @from { 0 } else { center.own_desk_wait }
+}
+
 // A candidate's exam as the servers hold it at the end. `credited` is all the time that passed
 // without being charged, up to the last work that was kept.
 pub data Outcome { kept: Screen, is_finished: Bool, credited: Millis }
@@ -134,7 +139,7 @@ fn Observer.objection(self, center: Plan, now: Millis, room: Int, notice: Notice
   if candidate.needs.any(need => not place.access.has(need)) { return :needs_unmet }
   if candidate.needs.is_empty()
       and @followed[id].open_move is some(move)
-      and now - @moves[move].at < min_wait_for_access
+      and now < @moves[move].may_have_access_at(center, DeskId { room, desk })
       and center.entrants.any(other => other.candidate.needs.any(need => place.access.has(need))) {
     return :access_too_soon
   }

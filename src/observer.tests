@@ -68,6 +68,18 @@ test "an access desk is a breach within 60 seconds, for someone with no needs" {
   expect observer.hear(center, 65_000, 1, :seated(0, 1)) succeeds
 }
 
+test "for any access desk but their own, the 60 seconds come after the wait" {
+  center = Plan.read(with_wait(small_plan, 120))
+  var observer = Observer(center)
+  observer.hear(center, 5000, 0, :interrupted(0))
+  expect observer.hear(center, 184_999, 1, :seated(0, 1)) fails BrokenRule {
+    breach: :access_too_soon,
+    ..,
+  }
+
+  expect observer.hear(center, 185_000, 1, :seated(0, 1)) succeeds
+}
+
 test "during the wait, any desk but the one that was lost is a breach" {
   center = Plan.read(with_wait(small_plan, 120))
   var observer = Observer(center)

@@ -165,3 +165,41 @@ test "after a wait, a third room's plain desk comes before the second room's ram
   script = Drill { faults: [fault(300, :desk_crash, "H2"), fault(1500, :desk_crash, "H1")] }
   expect routes(exam, script, each(1..=10)) == ["Ben H2 N1", "Asha H1 L2"]
 }
+
+// Ben's desk dies for good. The one spare of each kind is in any room, and the plain one starts
+// work this long after his wait has ended.
+data Choice {
+  wait: WaitSeconds,
+  ramp_in: RoomNumber,
+  plain_in: RoomNumber,
+  plain_is_late: Lateness,
+}
+
+type WaitSeconds = Int where 0 <= it <= 900
+type RoomNumber = Int where 0 <= it <= 2
+type Lateness = Int where 0 <= it <= 120
+
+test "whatever his wait, Ben has a minute to find a plain desk, and then gets a ramp desk" (
+  choice: Choice,
+  seed: Int,
+) {
+  set_time_limit(120s)
+  var rooms: List<List<Text>> = [[h1, h2], [], []]
+  rooms[choice.ramp_in].push(h3)
+  rooms[choice.plain_in].push(l1.replace(`"row": 1`, `"row": 5`))
+
+  // His desk is given up by second 320.
+  wait_ends = 320 + choice.wait
+  faults = [
+    fault(300, :desk_crash, "H2"),
+    fault(0, :desk_crash, "L1", wait_ends + choice.plain_is_late),
+  ]
+  exam = center(rooms, wait: choice.wait)
+  [move] = simulation.run(exam, Drill { faults }, seed).moves else panic("only Ben moves")
+  (some(to), some(resumed)) = (move.to, move.resumed) else panic("he resumes")
+  if choice.plain_is_late <= 50 { expect exam.place(to).name == "L1" }
+  if choice.plain_is_late >= 70 { expect exam.place(to).name == "H3" }
+
+  walk = if to.room == 0 { 30 } else { 120 }
+  expect resumed.at <= (wait_ends + 60 + walk + 10) * 1000
+}
