@@ -12,7 +12,7 @@
 5. My desk meets my access needs, and never adjoins someone with my paper variant.
 6. My exam runs on one desk at a time. A machine that comes back can't overwrite it.
 7. If the faults end, I get to finish.
-8. If I have no needs, I'm not sent to an access desk within 60 seconds of my desk being given up.
+8. If I have no needs, I'm not sent to an access desk within 60 seconds of my desk being given up. Unless it's the one that I lost, nor am I within 60 seconds of my wait for that running out.
 9. If I need a desk's equipment, and its room knows that I'm waiting, it doesn't go to someone with no needs while it would suit me.
 10. Rules 1 to 9, 13 and 14 hold whichever server serves me.
 11. Two servers never both run my exam, and one that comes back can't overwrite it.
@@ -26,7 +26,7 @@
 - While their desk is working and suits them, it's kept for them like one that's on offer, even if rule 8 or 9 holds them back. While it's down, someone with their variant may be seated beside it, and then it can't take them.
 - A server's restart or a takeover starts an unfinished wait again, even if it would have run out while no server was running. One that has run out isn't repeated, and arriving in another room's queue begins none. Like a save, a wait's end reaches the standby only with the next copy, and nobody is moved before then while it's in step.
 - An *access desk* offers something that a candidate in the plan needs. Any other desk is *plain*, whatever it offers.
-- For the first 60 seconds after their desk is given up, a candidate with no needs is neither given nor offered an access desk, in any room. They take a plain desk that suits them as soon as any wait for their own desk is over, in their own room if it has one, and else in another. The 60 seconds run alongside that wait, and don't apply to candidates with needs.
+- For the first 60 seconds in which a desk is sought for them, a candidate with no needs is neither given nor offered an access desk, in any room, even the one that they lost. Those count from the end of any wait for their own desk. They take a plain desk that suits them at once, in their own room if it has one, and else in another. The 60 seconds don't apply to candidates with needs.
 - After those 60 seconds they may have an access desk too, even if their room is the only one or is cut off. A room that has both kinds still gives them a plain one. A server's restart or a takeover starts the 60 seconds again, but an exam that changes rooms takes its count with it.
 - A room knows that someone with needs is waiting in another room for 20 seconds after each letter that says so, unless its server restarts or it's taken over. Meanwhile it keeps every desk that suits them from those with no needs, even if they've declined its offer. A late copy of a letter counts too, so the desk can stand empty for a minute or two after they've been seated elsewhere.
 - Diagonal desks adjoin, so a desk has up to eight neighbors. A starting plan that breaks the seating rules is refused.

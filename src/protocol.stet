@@ -36,7 +36,8 @@ pub type Letter =
   | handover(Transfer)
   | received(candidate: Int, hops: Int)
 
-// A candidate who is waiting. At least `waited` has passed since their desk was given up.
+// A candidate who is waiting. At least `waited` has passed since their desk was given up, or since
+// their wait for it ran out if it has.
 pub data Seeker { candidate: Candidate, waited: Millis }
 
 // `hops` counts this exam's handovers, which tells a repeated one from a new one. `waited` is as in

@@ -192,7 +192,8 @@ pub fn Server.handle(edit self, now: Millis, input: Input) -> Outbox {
     if notice is :seated(id, desk) { @is_fair(now, id, desk) }
   }
 
-  // A wait begins when the invigilator is told of it, or as long ago as its handover says.
+  // A wait begins when the invigilator is told of it, or as long ago as its handover says. When one
+  // for their own desk runs out, the wait for another begins.
   claim every id, record in @ledger.records {
     if result.notices.has(:interrupted(id)) {
       @waits.began(id) == now
@@ -200,6 +201,11 @@ pub fn Server.handle(edit self, now: Millis, input: Input) -> Outbox {
         and transfer.candidate.id == id
         and (old @ledger).records.get(id)?.hops != record.hops {
       @waits.began(id) == now - transfer.waited
+    } else if (old @ledger).records.get(id) is some(was)
+        and was.custody.awaited_desk() is some(desk)
+        and record.custody != was.custody {
+      @waits.began(id) == now
+        or (record.custody == :seated(desk) and @waits.began(id) == (old @waits).began(id))
     } else {
       @waits.began(id) == (old @waits).began(id)
     }
@@ -494,14 +500,20 @@ spec fn Server.is_fair_seating(self, now: Millis, notice: Notice) -> Bool {
   notice is :seated(id, desk) and is_on_record(@ledger, notice) and @is_fair(now, id, desk)
 }
 
-// The candidate is as they were, or is back at the desk that they waited for, or has waited it out.
-spec fn Server.keeps_to_wait(self, now: Millis, id: Int, was: Custody) -> Bool {
+// The candidate is as they were, or is back at the desk that they waited for, or has waited it out
+// and begins to wait for another.
+spec fn Server.keeps_to_wait(self, now: Millis, id: Int, was: Custody, began: Millis) -> Bool {
   @ledger.records.get(id)?.custody is some(custody)
-    and (custody == was
+    and ((custody == was and @waits.began(id) == began)
       or (was.awaited_desk() is some(desk)
         and custody.awaited_desk() is none
-        and ((custody == :seated(desk) and @has_just_heard(now, desk))
-          or now - @waits.began(id) >= @ledger.own_desk_wait)))
+        and if custody == :seated(desk) {
+          @has_just_heard(now, desk) and @waits.began(id) == began
+        } else {
+          custody is :waiting(_)
+            and now - began >= @ledger.own_desk_wait
+            and @waits.began(id) == now
+        }))
 }
 
 // Sends those who are waiting for their own desks back to them, and ends the waits that have run
@@ -514,7 +526,10 @@ fn Server.send_back(edit self, now: Millis, edit outbox: Outbox) {
     @is_fair_seating(now, notice) or (old outbox).notices.has(notice)
   }
 
-  claim every id, was in (old @ledger).records { @keeps_to_wait(now, id, was.custody) }
+  claim identical(@waits.heard, (old @waits).heard)
+  claim every id, was in (old @ledger).records {
+    @keeps_to_wait(now, id, was.custody, (old @waits).began(id))
+  }
 
   claim every _, record in @ledger.records {
     if record.custody.awaited_desk() is some(desk) { @must_wait_on(now, record.candidate, desk) }
@@ -526,7 +541,9 @@ fn Server.send_back(edit self, now: Millis, edit outbox: Outbox) {
       @is_fair_seating(now, notice) or (old outbox).notices.has(notice)
     }
 
-    invariant every other, was in (old @ledger).records { @keeps_to_wait(now, other, was.custody) }
+    invariant every other, was in (old @ledger).records {
+      @keeps_to_wait(now, other, was.custody, (old @waits).began(other))
+    }
 
     invariant every other, record in @ledger.records {
       if record.custody.awaited_desk() is some(desk) {
@@ -543,7 +560,8 @@ fn Server.send_back(edit self, now: Millis, edit outbox: Outbox) {
       outbox.notices.push(:seated(id, desk))
     } else if seeker.waited >= @ledger.own_desk_wait {
       @ledger.end_own_desk_wait(id)
-      @gather(now)  // A row's waits run out as far apart as they began.
+      @waits.begin(id, now)  // No plain desk has been sought for them yet.
+      @gather(now)           // A row's waits run out as far apart as they began.
     }
   }
 

@@ -252,7 +252,7 @@ test "no other desk is sought during the wait, and the usual rules apply after i
     == if live[2] == 6 {
       Outbox { notices: [:seated(0, 6)] }
     } else {
-      Outbox { messages: [:to_other_rooms(seeking([0], waited: 123_000))] }
+      Outbox { messages: [:to_other_rooms(seeking([0], waited: 3000))] }
     }
 }
 

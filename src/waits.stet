@@ -15,8 +15,9 @@ const memory_time = 20_000
 
 pub data Mention { candidate: Candidate, heard_at: Millis }
 
-// `since` has when each candidate's desk was last given up, by this server's clock. `heard` has
-// those with needs whom other rooms have named in their queues.
+// `since` has when each candidate's desk was last given up, or when their wait for it ran out if
+// it has, by this server's clock. `heard` has those with needs whom other rooms have named in their
+// queues.
 pub type Waits {
   pub readonly since: Map<Int, Millis> = Map(),
   pub readonly heard: Map<Int, Mention> = Map(),
