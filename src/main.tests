@@ -289,6 +289,31 @@ test "with a wait, a standby that's briefly cut off sends nobody elsewhere" with
   })
 }
 
+test "a late repeat sends nobody to a desk that died as its server restarted" with scenarios {
+  plan = """
+    \{"minutes": 60, "wait_seconds": 900, "sections": [\{"name": "Maths", "questions": 10}],
+     "rooms": [
+      \{"name": "Hall", "desks": [\{"name": "H1", "row": 1, "column": 1, "circuit": "front"}]},
+      \{"name": "Lab", "desks": [\{"name": "L1", "row": 1, "column": 1, "circuit": "lab"},
+                                 \{"name": "L2", "row": 3, "column": 1, "circuit": "back"}]}],
+     "candidates": [\{"name": "Asha", "variant": "A", "desk": "H1"}]}
+    """
+
+  script = drill_of(
+    [
+      `{"at": 300, "kind": "desk_crash", "target": "H1"}`,
+      `{"at": 1200, "kind": "power_cut", "target": "lab", "lasts": 400}`,
+      `{"at": 1200, "kind": "server_crash", "target": "Lab", "lasts": 5}`,
+    ],
+    `"repeat_percent": 5`,
+  )
+
+  with_tool(() => {
+    expect run_plan(plan, script, "--brief --seed 2").stdout.contains("Asha: L2, finished\n")
+    expect run_plan(plan, script, "--seed 2").stdout.contains("resumed at 0:22:26")
+  })
+}
+
 test "a wait that's too long exits with 2, and is named" with scenarios {
   with_tool(() => {
     write_file("plan", waiting_plan(901))

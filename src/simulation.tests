@@ -696,3 +696,42 @@ test "if every fault ends within the wait, nobody changes desks" (storm: Storm, 
   done = run(Plan.read(plan), storm.drill(), seed)
   expect done.all_finished() and done.moves.all(move => move.to == move.from)
 }
+
+// C0 is the only candidate, at D0. The next room has two spares.
+fn moves_near_restart(wait: Int, faults: [Fault], seed: Int) -> List<Move> {
+  spares = List.filled(2, Spot { room: 1, is_spare: true })
+  center = Plan.read(with_wait(spots_plan([Spot { room: 0 }] + spares), wait))
+  run(center, Drill { network: Conditions { repeat_percent: 5 }, faults: copy faults }, seed).moves
+}
+
+test "nobody is sent to a spare that lost its power as its server restarted" {
+  faults = [
+    fault(300, :desk_crash, "D0"),
+    fault(1200, :power_cut, "D1", lasts: 400),
+    fault(1200, :server_crash, "R1", lasts: 5),
+  ]
+
+  [move] = moves_near_restart(900, faults, each(1..=40)) else panic("there's one move")
+  expect move.to == DeskId { room: 1, desk: 1 }
+  expect move.resumed is some(resumed) and resumed.at < 1_350_000
+}
+
+test "nobody is sent back to their own desk, if it died as their server restarted" {
+  faults = [fault(300, :power_cut, "D0"), fault(300, :server_crash, "R0", lasts: 5)]
+  expect moves_near_restart(120, faults, each(1..=100)).map(move => move.to?.room else 0) == [1]
+}
+
+// The server seats C0 at D1 at second 122, but can't reach its standby, and holds that back.
+test "a seating that was held back doesn't send anyone to a desk that died with the server" {
+  spares = List.filled(2, Spot { room: 0, is_spare: true })
+  plan = spots_plan([Spot { room: 0 }] + spares + [Spot { room: 1, is_spare: true }])
+  faults = [
+    fault(100, :desk_crash, "D0"),
+    fault(121, :room_cut_off, "R0"),
+    fault(125, :desk_crash, "D1"),
+    fault(125, :server_crash, "R0", lasts: 5),
+  ]
+
+  done = run(Plan.read(with_standby(plan, "R0", "R1")), Drill { faults }, 1)
+  expect done.moves.map(move => move.to?.desk else 0) == [2] and done.all_finished()
+}
