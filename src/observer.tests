@@ -94,6 +94,23 @@ test "during the wait, any desk but the one that was lost is a breach" {
   expect observer.hear(center, 125_000, 0, :seated(1, 6)) succeeds
 }
 
+test "a dead desk is a breach if its room's server has started since it died" {
+  center = small_center()
+  var observer = Observer(center)
+  observer.hear(center, 0, 0, :interrupted(0))
+  observer.see_go_dark(0, north_desk(6))
+  (room, is_back) = (each(0, 1), each(false, true))
+  observer.see_server_start(room)
+  if is_back { observer.see_light_up(north_desk(6)) }
+
+  observer.see_go_dark(0, north_desk(6))
+  if room == 0 and not is_back {
+    expect observer.hear(center, 0, 0, :seated(0, 6)) fails BrokenRule { breach: :dead_desk, .. }
+  } else {
+    expect observer.hear(center, 0, 0, :seated(0, 6)) succeeds
+  }
+}
+
 test "an exam has to end up with exactly one room" {
   center = small_center()
   observer = Observer(center)

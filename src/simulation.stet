@@ -97,6 +97,10 @@ fn Service.ledger(self) -> read Ledger {
   }
 }
 
+fn Service.serving(self) -> Side {
+  if self is :paired(_, duty) { duty.serving } else { :own }
+}
+
 fn Service.new(center: Plan, room: Int) -> Service {
   ledger = center.opening_ledgers[room]
   if center.standbys[room] is none { return :single(Server(ledger)) }
@@ -171,15 +175,19 @@ fn World.restart(edit self, part: Part) {
       wakes_at = @now + @rng.below(report_interval)
       machine = DeskMachine { node: Desk(machine.node.boot + 1), started_at: @now, wakes_at }
       @agenda.add(wakes_at, :desk_wakes(id))
+      @observer.see_light_up(id)
     }
     :server(host) => {
       @servers_started_at[host] = @now
       for room, edit service in @services {
         if room != host and @center.standbys[room] != host { continue }
+        side = side_of(Post { room, host })
         match edit service {
           :single(node) => node = Server(copy node.ledger)
-          :paired(keepers, duty) => keepers[Int(side_of(Post { room, host }))].restart(edit duty)
+          :paired(keepers, duty) => keepers[Int(side)].restart(edit duty)
         }
+
+        if service.serving() == side { @observer.see_server_start(room) }
       }
     }
     :cable(_) | :uplink(_) => {}
@@ -247,6 +255,7 @@ fn World.step_keeper(edit self, post: Post, input: keeper.Input) {
   output = keepers[Int(side)].handle(@now - @servers_started_at[post.host], input, edit duty)
   if duty.serving != was_serving {
     @takeovers.push(Takeover { at: @now, room: post.room, by: post.host })
+    @observer.see_server_start(post.room)
   }
 
   @make_known(post, output.released)

@@ -735,3 +735,40 @@ test "a seating that was held back doesn't send anyone to a desk that died with 
   done = run(Plan.read(with_standby(plan, "R0", "R1")), Drill { faults }, 1)
   expect done.moves.map(move => move.to?.desk else 0) == [2] and done.all_finished()
 }
+
+// C0 loses their desk at second 100. Soon afterwards some spares die, and so does a server.
+data Outage {
+  wait: OutageSecond,
+  has_standby: Bool,
+  is_slow: Bool,
+  dead_spares: [Bool; 3],
+  room: OutageRoom,
+  at: OutageSecond,
+  lasts: OutageSecond,
+}
+
+type OutageRoom = Int where 0 <= it <= 1
+type OutageSecond = Int where 0 <= it <= 70
+
+test "however late the old reports come, nobody is sent to a desk that died with its server" (
+  outage: Outage,
+  seed: Int,
+) {
+  set_time_limit(120s)
+  spares = [0, 1, 1].map(room => Spot { room, is_spare: true })
+  var plan = with_wait(spots_plan([Spot { room: 0 }] + spares), outage.wait)
+  if outage.has_standby {
+    plan = with_standby(with_standby(plan, "R0", "R1"), "R1", "R0")
+  }
+
+  var faults: List<Fault> = [fault(100, :desk_crash, "D0", 200)]
+  for number, is_dead in outage.dead_spares {
+    if is_dead {
+      faults.push(fault(100 + outage.at, :desk_crash, "D{number + 1}", 200))
+    }
+  }
+
+  faults.push(fault(100 + outage.at, :server_crash, "R{outage.room}", outage.lasts))
+  network = Conditions { repeat_percent: 50, max_delay_ms: if outage.is_slow { 3000 } else { 20 } }
+  expect run(Plan.read(plan), Drill { network, faults }, seed).all_finished()
+}

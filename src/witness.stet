@@ -18,6 +18,7 @@ pub table Breach   | text: Str {
   needs_unmet      | "the desk doesn't meet the candidate's needs"
   access_too_soon  | "an access desk was given within 60 seconds to someone with no needs"
   moved_too_soon   | "another desk was given during the wait for their own"
+  dead_desk        | "the desk has been dead since before its server started"
   same_variant     | "the desk adjoins someone with the same variant"
   desk_shared      | "someone else has the desk"
   second_desk      | "the exam is running at a desk that isn't the candidate's"
