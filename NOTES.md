@@ -14,17 +14,19 @@
 7. If the faults end, I get to finish.
 8. If I have no needs, I'm not sent to an access desk within 60 seconds of my desk being given up. Unless it's the one that I lost, nor am I within 60 seconds of my wait for that running out.
 9. If I need a desk's equipment, and its room knows that I'm waiting, it doesn't go to someone with no needs while it would suit me.
-10. Rules 1 to 9, 13 and 14 hold whichever server serves me.
+10. Rules 1 to 9 and 13 to 15 hold whichever server serves me.
 11. Two servers never both run my exam, and one that comes back can't overwrite it.
 12. If my room's server dies for good while its standby is in step, and all other faults end, I get to finish.
 13. While my wait for my own desk lasts, I'm sent to no desk but the one that I lost.
 14. Waiting costs me none of my allowance.
+15. I'm never sent to a desk that has been dead since before its server started, or took the room over.
 
 ## Other rules
 - Each time a candidate's desk is given up, they wait the plan's `wait_seconds` for it, counted from then. Meanwhile no other desk is sought for them, in any room. If the wait runs out, they join their room's queue by when the desk was given up, and the rules below move them.
 - They're sent back as soon as that desk *can take them*: it's working and free, and rules 5, 8 and 9 allow it. That comes before the queue, and before any offer to another room. They walk back, resume from their last save, credited, and it's reported and counted as a move.
 - While their desk is working and suits them, it's kept for them like one that's on offer, even if rule 8 or 9 holds them back. While it's down, someone with their variant may be seated beside it, and then it can't take them.
 - A server's restart or a takeover starts an unfinished wait again, even if it would have run out while no server was running. One that has run out isn't repeated, and arriving in another room's queue begins none. Like a save, a wait's end reaches the standby only with the next copy, and nobody is moved before then while it's in step.
+- After a restart or a takeover, a desk counts as working only once it has answered the new server, which takes about 2 seconds more. A desk that died since then can still look alive for a few seconds, or longer if its reports come late.
 - An *access desk* offers something that a candidate in the plan needs. Any other desk is *plain*, whatever it offers.
 - For the first 60 seconds in which a desk is sought for them, a candidate with no needs is neither given nor offered an access desk, in any room, even the one that they lost. Those count from the end of any wait for their own desk. They take a plain desk that suits them at once, in their own room if it has one, and else in another. The 60 seconds don't apply to candidates with needs.
 - After those 60 seconds they may have an access desk too, even if their room is the only one or is cut off. A room that has both kinds still gives them a plain one. A server's restart or a takeover starts the 60 seconds again, but an exam that changes rooms takes its count with it.

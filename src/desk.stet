@@ -64,6 +64,7 @@ fn Sitting.confirm(edit self, saved: Sheet, lease_ends: Millis) {
 pub type Desk {
   pub readonly boot: Int,
   pub readonly term: Int = 0,
+  pub readonly server_boot: Int = 0,
   pub readonly now: Millis = 0,
   next_report: Millis = 0,
   pub readonly sitting: Sitting? = none,
@@ -150,7 +151,13 @@ pub fn Desk.handle(edit self, now: Millis, input: Input) -> Report? {
   if input is :reply(reply) { @take_reply(reply) }
   if not has_news and now < @next_report { return none }
   @next_report = now + report_interval
-  Report { boot: @boot, term: @term, sent_at: now, sheet: @sitting?.draft }
+  Report {
+    boot: @boot,
+    term: @term,
+    sent_at: now,
+    sheet: @sitting?.draft,
+    server_boot: @server_boot,
+  }
 }
 
 // The end of the lease that this input grants, if it grants one.
@@ -223,6 +230,7 @@ fn Sitting.take_key(edit self, now: Millis, input: Input) -> Bool {
 }
 
 fn Desk.take_reply(edit self, reply: Reply) {
+  @server_boot = max(@server_boot, reply.server_boot)
   if reply.boot != @boot or reply.term < @term { return }
 
   // Counting from when the report was sent means that a reply gains nothing by being late.

@@ -142,7 +142,7 @@ pub fn Keeper.restart(edit self, edit duty: Duty) {
 fn Keeper.ask_for_shift(edit self, now: Millis, edit duty: Duty) {
   if not duty.begin_shift(@side) { return }
   @stamp.shift = duty.shift
-  @server = Server(copy @server.ledger)
+  @server.restart()
   @shift_began = now
   @untold.retain(held => held.step > duty.told)
   @unsent = []

@@ -45,6 +45,7 @@ pub type Ledger {
   pub readonly grants: List<Grant>,
   pub readonly own_desk_wait: Millis,
   pub readonly records: Map<Int, Record> = Map(),
+  pub readonly server_boot: Size = 0,
   next_turn: Int = 0,
 }
   claim @grants.size == @seating.places.size
@@ -215,6 +216,8 @@ pub fn Ledger.end_own_desk_wait(edit self, id: Int) {
 pub fn Ledger.note_restart(edit self, desk: Int, boot: Int) {
   @grants[desk] = Grant { boot, term: @grants[desk].term + 1 }
 }
+
+pub fn Ledger.note_server_restart(edit self) { @server_boot += 1 }
 
 // Saves a report's sheet. If the exam is over, frees the desk and returns whose it was.
 pub fn Ledger.save(edit self, desk: Int, report: Report) -> Int? {

@@ -147,7 +147,7 @@ pub fn Link.restart_desk(edit self) {
 }
 
 pub fn Link.restart_server(edit self) {
-  @server = Server(copy @server.ledger)
+  @server.restart()
   @server_clock = 0
 }
 

@@ -15,13 +15,14 @@ pub const lease = 15_000
 pub const silence_limit = 20_000
 
 // From a desk to its room's server. `boot` counts the desk's restarts, and is the only thing that a
-// desk keeps through one. `term` is the latest that the desk has been told.
-pub data Report { boot: Int, term: Int, sent_at: Millis, sheet: Sheet? }
+// desk keeps through one. `term` and `server_boot` are the latest that the desk has been told.
+pub data Report { boot: Int, term: Int, sent_at: Millis, sheet: Sheet?, server_boot: Int = 0 }
 
 // The server's answer to a Report, whose `boot` and `sent_at` it repeats. The server starts a new
 // `term` whenever it takes an exam from the desk or gives it one, and saves nothing from an old
-// term.
-pub data Reply { boot: Int, term: Int, sent_at: Millis, exam: Exam? }
+// term. `server_boot` counts the room's restarts and takeovers, so a report that repeats it was
+// sent since this server started.
+pub data Reply { boot: Int, term: Int, sent_at: Millis, exam: Exam?, server_boot: Int = 0 }
 
 // The exam that belongs on a desk, as it is on the server's disk.
 pub data Exam { candidate: Int, sheet: Sheet }

@@ -88,7 +88,7 @@ pub fn Relay.deliver(edit self, number: Int, from: Int, now: Millis) {
   if @sent[number] is :letter(to, letter) and to != from { @step(to, now, :letter(from, letter)) }
 }
 
-pub fn Relay.restart(edit self, room: Int) { @servers[room] = Server(copy @servers[room].ledger) }
+pub fn Relay.restart(edit self, room: Int) { @servers[room].restart() }
 
 fn Relay.step(edit self, room: Int, now: Millis, input: Input) {
   proved require if input is :letter(from, letter) { from != room and @is_harmless(room, letter) }

@@ -37,7 +37,9 @@ pub fn Notice.candidate(self) -> Int {
 pub data Outbox { messages: List<Message> = [], notices: List<Notice> = [] }
 
 // A desk's newest report: when the server heard it, and when the desk sent it, by the desk's clock.
-pub data Contact { heard_at: Millis, sent_at: Millis }
+// It `is_trusted` once the desk is known to have run since the server started. Until then, all that
+// has been heard may be late copies from a desk that's dead.
+pub data Contact { heard_at: Millis, sent_at: Millis, is_trusted: Bool }
 
 // Times are counted from the server's own start.
 pub type Server {
@@ -62,6 +64,12 @@ pub fn Server.new(take ledger: Ledger) -> Server {
   claim every id: Int { result.waits.began(id) == 0 }
 
   Server { contacts: List<Contact?>.filled(ledger.grants.size, none), ledger }
+}
+
+// The server has started again with only its disk, or has taken the room over with a copy of it.
+pub fn Server.restart(edit self) {
+  @ledger.note_server_restart()
+  self = Server(copy @ledger)
 }
 
 pub fn Server.handle(edit self, now: Millis, input: Input) -> Outbox {
@@ -90,7 +98,11 @@ pub fn Server.handle(edit self, now: Millis, input: Input) -> Outbox {
   // That record stands until the desk's next new report, and then says just what was heard.
   claim every desk, was in old @contacts {
     if input is :report(sender, report) and sender == desk and (old self).is_news(desk, report) {
-      @contacts[desk] == (Contact { heard_at: now, sent_at: report.sent_at })
+      @contacts[desk] == (Contact {
+        heard_at: now,
+        sent_at: report.sent_at,
+        is_trusted: was?.is_trusted == true or report.server_boot == @ledger.server_boot,
+      })
     } else {
       @contacts[desk] == was
     }
@@ -342,7 +354,10 @@ spec fn is_past_waiting(ledger: Ledger, seeker: Seeker) -> Bool {
 }
 
 spec fn Server.has_just_heard(self, now: Millis, desk: Int) -> Bool {
-  0 <= desk < @contacts.size and @contacts[desk] is some(last) and now - last.heard_at <= 6_000
+  0 <= desk < @contacts.size
+    and @contacts[desk] is some(last)
+    and last.is_trusted
+    and now - last.heard_at <= 6_000
 }
 
 // The wait has time left. The desk is silent or doesn't suit them, or rules 8 and 9 cover it.
@@ -381,8 +396,14 @@ fn Server.take_report(edit self, now: Millis, desk: Int, report: Report, edit ou
     return
   }
 
-  if @contacts[desk] is none or @silence(now, desk) >= silence_limit { @gather(now) }
-  @contacts[desk] = Contact { heard_at: now, sent_at: report.sent_at }
+  server_boot = @ledger.server_boot
+  is_trusted = @contacts[desk]?.is_trusted == true or report.server_boot == server_boot
+  if @contacts[desk] is none or @silence(now, desk) >= silence_limit {
+    // A desk that isn't trusted yet comes into view with its next report.
+    @gather(if is_trusted { now } else { now + report_interval })
+  }
+
+  @contacts[desk] = Contact { heard_at: now, sent_at: report.sent_at, is_trusted }
 
   if report.boot > boot {
     @ledger.note_restart(desk, report.boot)
@@ -395,7 +416,14 @@ fn Server.take_report(edit self, now: Millis, desk: Int, report: Report, edit ou
   }
 
   term = @ledger.grants[desk].term
-  reply = Reply { boot: report.boot, term, sent_at: report.sent_at, exam: @ledger.exam_at(desk) }
+  reply = Reply {
+    boot: report.boot,
+    term,
+    sent_at: report.sent_at,
+    exam: @ledger.exam_at(desk),
+    server_boot,
+  }
+
   outbox.messages.push(:reply(desk, reply))
 }
 
@@ -479,8 +507,9 @@ fn Server.give_up_silent_desks(edit self, now: Millis, edit outbox: Outbox) {
 }
 
 fn Server.health(self, now: Millis) -> Health {
-  is_working =
-    @contacts.map(contact => contact is some(last) and now - last.heard_at <= spare_freshness)
+  is_working = @contacts.map(
+    contact => contact is some(last) and last.is_trusted and now - last.heard_at <= spare_freshness
+  )
   Health { is_working, failed_circuits: @failed_circuits }
 }
 

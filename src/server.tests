@@ -10,8 +10,9 @@ fn heartbeat(sent_at: Millis, boot: Int = 0) -> Report {
 fn Server.run(edit self, from: Int, to: Int, live: [Int]) -> Outbox {
   var all = Outbox {}
   for second in from..=to {
+    report = Report { ..heartbeat(second * 1000), server_boot: @ledger.server_boot }
     for desk in live {
-      all.notices += @handle(second * 1000, :report(desk, heartbeat(second * 1000))).notices
+      all.notices += @handle(second * 1000, :report(desk, report)).notices
     }
 
     ticked = @handle(second * 1000, :timer)
@@ -59,6 +60,25 @@ test "a late copy of a report doesn't make a dead desk look alive" {
   expect server.run(30, 33, [1, 2, 6]).notices == [:interrupted(0), :seated(0, 6)]
 }
 
+test "after a restart, a spare counts only once it has answered the new server" {
+  var server = Server(north())
+  expect server.run(0, 20, [1, 2]).notices == [:interrupted(0)]
+  server.restart()
+  for second in 0..10 {
+    now = second * 1000
+    _ = server.handle(now, :report(6, heartbeat(now, boot: second / 5)))
+    expect server.handle(now, :timer).notices.is_empty()
+  }
+
+  answer = Report { ..heartbeat(10_000, boot: 1), server_boot: 1 }
+  expect server.handle(10_000, :report(6, answer)).messages
+    is [:reply(6, Reply { server_boot: 1, .. })]
+
+  // It forgets that if it restarts, but it has run since the server started all the same.
+  _ = server.handle(10_000, :report(6, heartbeat(0, boot: 2)))
+  expect server.handle(10_000, :timer).notices == [:seated(0, 6)]
+}
+
 test "a desk that restarts quickly reloads its exam, and its old boot is ignored" {
   var server = Server(north())
   outbox = server.handle(5000, :report(0, heartbeat(0, boot: 1)))
@@ -101,7 +121,7 @@ test "an exam goes to one other room, once, through lost letters and a restart" 
   expect first.ask(30, 5, :vacancy(2, true)) == :declined(2)
 
   // Her own desk is back, but the other room may have her exam by now.
-  first = Server(first.ledger)
+  first.restart()
   expect first.run(0, 4, [0, 1, 2]) == Outbox { messages: List.filled(5, :letter(1, handover)) }
 
   expect second.ask(30, 0, handover) == :received(2, 1)
@@ -163,7 +183,8 @@ test "someone with no needs is given an access desk after 60 seconds, and no soo
 }
 
 test "a server's restart starts the 60 seconds again" {
-  var server = Server(north_with_asha_waiting().ledger)
+  var server = north_with_asha_waiting()
+  server.restart()
   expect server.run(0, 59, [1, 2]).notices.is_empty()
   expect server.run(60, 60, [1, 2]).notices == [:seated(0, 2)]
 }
@@ -284,7 +305,7 @@ test "a restart starts an unfinished wait again, but not one that has run out" {
   var server = north_with_asha_waiting_for_her_desk()
   (crashes_at, seated_at) = each((139, 123), (140, 3))
   _ = server.run(21, crashes_at, [1, 2])
-  server = Server(server.ledger)
+  server.restart()
   expect server.run(0, seated_at - 1, [1, 2, 6]).notices.is_empty()
   expect server.run(seated_at, seated_at, [1, 2, 6]).notices == [:seated(0, 6)]
 }

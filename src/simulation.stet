@@ -183,7 +183,7 @@ fn World.restart(edit self, part: Part) {
         if room != host and @center.standbys[room] != host { continue }
         side = side_of(Post { room, host })
         match edit service {
-          :single(node) => node = Server(copy node.ledger)
+          :single(node) => node.restart()
           :paired(keepers, duty) => keepers[Int(side)].restart(edit duty)
         }
 
