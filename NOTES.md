@@ -27,6 +27,7 @@
 - While their desk is working and suits them, it's kept for them like one that's on offer, even if rule 8 or 9 holds them back. While it's down, someone with their variant may be seated beside it, and then it can't take them.
 - A server's restart or a takeover starts an unfinished wait again, even if it would have run out while no server was running. One that has run out isn't repeated, and arriving in another room's queue begins none. Like a save, a wait's end reaches the standby only with the next copy, and nobody is moved before then while it's in step.
 - After a restart or a takeover, a desk counts as working only once it has answered the new server, which takes about 2 seconds more. A desk that died since then can still look alive for a few seconds, or longer if its reports come late.
+- A restart or a takeover undoes a seating that was still being held back for the standby. The candidate was never told, and keeps their turn and any wait for their own desk.
 - An *access desk* offers something that a candidate in the plan needs. Any other desk is *plain*, whatever it offers.
 - For the first 60 seconds in which a desk is sought for them, a candidate with no needs is neither given nor offered an access desk, in any room, even the one that they lost. Those count from the end of any wait for their own desk. They take a plain desk that suits them at once, in their own room if it has one, and else in another. The 60 seconds don't apply to candidates with needs.
 - After those 60 seconds they may have an access desk too, even if their room is the only one or is cut off. A room that has both kinds still gives them a plain one. A server's restart or a takeover starts the 60 seconds again, but an exam that changes rooms takes its count with it.

@@ -145,6 +145,13 @@ fn Keeper.ask_for_shift(edit self, now: Millis, edit duty: Duty) {
   @server.restart()
   @shift_began = now
   @untold.retain(held => held.step > duty.told)
+
+  // A desk that the last Server chose may have died since, so the new one chooses again.
+  for held in @untold {
+    if held.item is :seated(id, _) { @server.cancel_seating(id) }
+  }
+
+  @untold.retain(held => held.item is not :seated(_, _))
   @unsent = []
   @released = @stamp.step
 }

@@ -164,6 +164,32 @@ test "the invigilator hears each notice once, from whichever server" {
   expect heard == row_given_up
 }
 
+test "a seating that the invigilator never heard of is undone, and its candidate keeps their turn" {
+  var room = Room()
+  _ = room.tick(:own, 19)
+  expect room.tick(:own, 20).notices == row_given_up
+  queue = room.own.server.ledger.queue()
+  _ = room.step(:own, 22_000, :work(:report(6, Report {
+    boot: 0,
+    term: 0,
+    sent_at: 0,
+    sheet: none,
+  })))
+
+  snapshot = room.step(:own, 23_000, :work(:timer)).to_other[0]
+  _ = room.step(:standby, 23_000, :sync(snapshot))
+  expect room.standby.server.ledger.records[0].custody == :seated(6)
+
+  if each(true, false) {
+    room.own.restart(edit room.duty)
+    expect room.tick_alone(:own, 12).notices.is_empty()
+    expect room.own.server.ledger.queue() == queue
+  } else {
+    expect room.tick_alone(:standby, 83).notices.is_empty()
+    expect room.standby.server.ledger.queue() == queue
+  }
+}
+
 test "a receipt from before a restart is no sign that the standby is running" {
   var room = Room()
   _ = room.tick(:own, 10)

@@ -28,13 +28,15 @@ pub fn Custody.awaited_desk(self) -> Int? {
   if self is :waiting(wait) and wait.is_for_own_desk { wait.from } else { none }
 }
 
-// `hops` and `waited` are those of the exam's latest handover.
+// `hops` and `waited` are those of the exam's latest handover. `seated_from` is the wait that their
+// latest seating ended.
 pub data Record {
   candidate: Candidate,
   sheet: Sheet,
   custody: Custody,
   hops: Int = 0,
   waited: Millis = 0,
+  seated_from: Wait? = none,
 }
 
 // The only boot and term of a desk whose saves count.
@@ -186,8 +188,18 @@ pub fn Ledger.seat(edit self, id: Int, desk: Int) {
   proved require @seating.suits(desk, @records[id].candidate)
   claim @records[id].custody == :seated(desk) and @records[id].sheet == (old @records)[id].sheet
 
+  if @records[id].custody is :waiting(wait) { @records[id].seated_from = wait }
   @seating.seat(desk, @records[id].candidate)
   @records[id].custody = :seated(desk)
+  @grants[desk].term += 1
+}
+
+// Undoes a seating that nobody has been told of. The candidate waits on as they were.
+pub fn Ledger.unseat(edit self, id: Int) {
+  (:seated(desk), some(wait)) = (@records[id].custody, @records[id].seated_from)
+    else panic("a seating is made known before its desk can be given up")
+  @records[id].custody = :waiting(wait)
+  @seating.vacate(desk)
   @grants[desk].term += 1
 }
 

@@ -297,6 +297,10 @@ pub fn Server.postpone_wait(edit self, now: Millis, id: Int) {
   @waits.begin(id, now)
 }
 
+// Neither the invigilator nor the desk has been told of this candidate's seating, and they won't
+// be.
+pub fn Server.cancel_seating(edit self, id: Int) { @ledger.unseat(id) }
+
 spec fn Server.is_news(self, desk: Int, report: Report) -> Bool {
   0 <= desk < @contacts.size
     and (report.boot > @ledger.grants[desk].boot
