@@ -40,3 +40,19 @@ expect_quick() {
 plan 9 10 20 > plan
 expect_quick 1
 expect_quick 3
+
+# One large hall.
+plan 1 40 45 > plan
+expect_quick 14
+
+# Every desk has a ramp, which a fifth of the candidates need. Then with a wait as well.
+plan 9 10 20 | sed -E 's/"circuit"/"access": ["ramp"], &/; s/"desk": "[0-9-]+-[1-4]",/& "needs": ["ramp"],/' > plan
+expect_quick 3
+sed -i 's/"minutes"/"wait_seconds": 300, &/' plan
+expect_quick 3
+
+# Everyone has a variant of their own, and needs a ramp, which no spare has.
+plan 9 10 20 \
+  | sed -E '/"row": [13579],/s/"circuit"/"access": ["ramp"], &/; s/"desk": ("[0-9-]+"), "variant": "."/"desk": \1, "variant": \1, "needs": ["ramp"]/' \
+  > plan
+expect_quick 3
