@@ -5,7 +5,7 @@ import ./ledger { Ledger }
 import ./protocol { Seeker }
 import ./seating { Candidate, Health, Seating }
 import ./sheet { Millis }
-import ./waits { Waits }
+import ./waits { Refusals, Waits }
 
 // An offer has to outlast a handover that's lost and repeated. If it's the refusal that was lost,
 // the next in line waits this much longer.
@@ -75,13 +75,12 @@ pub fn Offers.make(
   waiting: Waits,
   health: Health,
 ) -> List<Int> {
-  var trial = copy self
+  var trial = copy self, refusals = Refusals()
   trial.keep_own_desks(now, ledger, health)
   for (id, wait) in ledger.queue() {
     if wait.is_for_own_desk { continue }
-    candidate = ledger.records[id].candidate
-    kept = waiting.kept_from(now, waiting.seeker(now, candidate), ledger, health)
-    _ = trial.book(now, ledger.seating, candidate, wait.from, health, kept)
+    seeker = waiting.seeker(now, ledger.records[id].candidate)
+    _ = trial.book(now, seeker, wait.from, ledger, waiting, health, edit refusals)
   }
 
   var offered = List<Int>()
@@ -90,8 +89,7 @@ pub fn Offers.make(
 
     // A late letter can name someone who has come here since.
     if ledger.holds(id) { continue }
-    kept = waiting.kept_from(now, seeker, ledger, health)
-    if trial.book(now, ledger.seating, seeker.candidate, none, health, kept) {
+    if trial.book(now, seeker, none, ledger, waiting, health, edit refusals) {
       @by_candidate[id] = trial.by_candidate[id]
       offered.push(id)
     }
@@ -104,15 +102,40 @@ pub fn Offers.make(
 fn Offers.book(
   edit self,
   now: Millis,
-  seating: Seating,
-  candidate: Candidate,
+  seeker: Seeker,
   from: Int?,
+  ledger: Ledger,
+  waiting: Waits,
   health: Health,
-  kept: [Int],
+  edit refusals: Refusals,
 ) -> Bool {
-  desk = @choose(seating, candidate, from, health, kept) else return false
-  @by_candidate[candidate.id] = Offer { desk, candidate, made_at: now }
+  desk = @find(now, seeker, from, ledger, waiting, health, edit refusals) else return false
+  @by_candidate[seeker.candidate.id] = Offer { desk, candidate: seeker.candidate, made_at: now }
   true
+}
+
+// Picks a desk for the next in a queue, who is to be given it or offered it.
+pub fn Offers.find(
+  self,
+  now: Millis,
+  seeker: Seeker,
+  from: Int?,
+  ledger: Ledger,
+  waiting: Waits,
+  health: Health,
+  edit refusals: Refusals,
+) -> Int? {
+  claim if result is some(desk) {
+    ledger.seating.suits(desk, seeker.candidate)
+      and health.is_working.get(desk) == true
+      and waiting.allows(now, ledger, seeker.candidate, seeker.waited, desk)
+  }
+
+  if refusals.covers(seeker) and not @by_candidate.has(seeker.candidate.id) { return none }
+  kept = waiting.kept_from(now, seeker, ledger, health)
+  found = @choose(ledger.seating, seeker.candidate, from, health, kept)
+  if found is none { refusals.add(seeker) } else { refusals = Refusals() }
+  found
 }
 
 // Someone who is waiting for their own desk has first call on it, while it works and suits them.

@@ -17,6 +17,15 @@ test "desks are offered from the front of the queue, to those who can have them 
   expect offers.make(1000, queue, north(), Waits(), working([6, 7])) == [13]
 }
 
+test "one candidate's refusal doesn't cost another their offer, or a desk that has just been freed" {
+  var offers = Offers()
+  expect offers.make(0, seekers([10]), north(), Waits(), working([7])) == [10]
+  expect offers.make(1000, seekers([11, 10]), north(), Waits(), working([7])) == [10]
+
+  // The offer moves to desk 6, so desk 8 no longer adjoins it.
+  expect offers.make(2000, seekers([11, 10, 12]), north(), Waits(), working([6, 7, 8])) == [10, 12]
+}
+
 test "a room's own queue comes first" {
   var ledger = north(), offers = Offers()
   ledger.interrupt(0)

@@ -5,7 +5,7 @@ import ./offers { Offers }
 import ./protocol { Letter, Reply, Report, Seeker, Transfer, lease, report_interval, silence_limit }
 import ./seating { Candidate, Health }
 import ./sheet { Millis }
-import ./waits { Waits, is_held_back }
+import ./waits { Refusals, Waits, is_held_back }
 
 // How often the server needs a `:timer`.
 pub const tick_interval = 1_000
@@ -640,7 +640,7 @@ fn Server.seat_queue(edit self, now: Millis, edit outbox: Outbox) {
   @gathering_ends = none
 
   health = @health(now)
-  var unseated = List<Seeker>()
+  var unseated = List<Seeker>(), refusals = Refusals()
   for (id, wait) in @ledger.queue() {
     invariant every notice in outbox.notices {
       @is_fair_seating(now, notice) or (old outbox).notices.has(notice)
@@ -650,7 +650,7 @@ fn Server.seat_queue(edit self, now: Millis, edit outbox: Outbox) {
 
     if @ledger.records[id].custody.awaited_desk() is not none { continue }
     seeker = @waits.seeker(now, @ledger.records[id].candidate)
-    if @choose(now, seeker, wait.from, health) is some(desk) {
+    if @offers.find(now, seeker, wait.from, @ledger, @waits, health, edit refusals) is some(desk) {
       @ledger.seat(id, desk)
       @offers.withdraw(id)
       outbox.notices.push(:seated(id, desk))
@@ -663,19 +663,11 @@ fn Server.seat_queue(edit self, now: Millis, edit outbox: Outbox) {
   if not unseated.is_empty() { outbox.messages.push(:to_other_rooms(:seeking(unseated))) }
 }
 
-fn Server.choose(self, now: Millis, seeker: Seeker, from: Int?, health: Health) -> Int? {
-  claim if result is some(desk) {
-    @ledger.seating.suits(desk, seeker.candidate)
-      and @waits.allows(now, @ledger, seeker.candidate, seeker.waited, desk)
-  }
-
-  kept = @waits.kept_from(now, seeker, @ledger, health)
-  @offers.choose(@ledger.seating, seeker.candidate, from, health, kept)
-}
-
 // An offer of an access desk can be a late copy, from the last time that the candidate waited.
 fn Server.wants_vacancy(self, now: Millis, seeker: Seeker, is_access: Bool) -> Bool {
-  not (is_access and is_held_back(seeker)) and @choose(now, seeker, none, @health(now)) is none
+  var refusals = Refusals()
+  not (is_access and is_held_back(seeker))
+    and @offers.find(now, seeker, none, @ledger, @waits, @health(now), edit refusals) is none
 }
 
 // Returns the answers to send to that room.

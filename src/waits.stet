@@ -36,6 +36,21 @@ pub fn is_held_back(seeker: Seeker) -> Bool {
   seeker.candidate.needs.is_empty() and seeker.waited < hold_time
 }
 
+// Going down a queue, whoever is refused a desk stands for all those like them, until a desk is
+// given out. That saves searching the room for each of hundreds, every second.
+pub type Refusals { kinds: Set<(Text, List<Text>, Bool)> = Set() }
+
+pub fn Refusals.new() -> Refusals { Refusals {} }
+
+pub fn Refusals.add(edit self, seeker: Seeker) { @kinds.add(kind_of(seeker)) }
+
+pub fn Refusals.covers(self, seeker: Seeker) -> Bool { @kinds.has(kind_of(seeker)) }
+
+// All that decides which desks someone may have, unless one is already on offer to them.
+fn kind_of(seeker: Seeker) -> (Text, List<Text>, Bool) {
+  (seeker.candidate.variant, seeker.candidate.needs, is_held_back(seeker))
+}
+
 // Takes note of another room's queue.
 pub fn Waits.hear(edit self, now: Millis, queue: [Seeker]) {
   claim @has_heard(old self, now, queue)
