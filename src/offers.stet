@@ -45,9 +45,7 @@ pub fn Offers.choose(
     if id == candidate.id or offer.gives_way_to(candidate, seating) { continue }
     usable.is_working[offer.desk] = false
     if offer.candidate.variant != candidate.variant { continue }
-    for desk in 0..seating.places.size {
-      if seating.adjoins(desk, offer.desk) { usable.is_working[desk] = false }
-    }
+    for desk in seating.desks_around(offer.desk) { usable.is_working[desk] = false }
   }
 
   for at, desk in kept {

@@ -17,13 +17,16 @@ pub data Candidate { id: Int, variant: Text, needs: List<Text> = [] }
 pub type Objection = taken | lacks(need: Text) | same_variant_at(desk: Int)
 
 // A desk is known by its position in `places`. `needed` has the needs of everyone in the plan,
-// whichever room they're in.
+// whichever room they're in. `around` has the desks within a step of each, so that nobody has to
+// look through a large room for them.
 pub type Seating {
   pub readonly places: List<Place>,
   pub readonly needed: Set<Text>,
   pub readonly occupants: List<Candidate?>,
+  around: Frozen<List<List<Int>>>,
 }
   claim @occupants.size == @places.size
+  claim lists_all_around(@around.value, @places)
   // Everyone's desk meets their needs.
   claim every desk, occupant in @occupants {
     if occupant is some(seated) { serves(@places[desk], seated) }
@@ -43,6 +46,18 @@ pub spec fn serves(place: Place, candidate: Candidate) -> Bool {
 
 pub spec fn touches(a: Place, b: Place) -> Bool {
   a.row - 1 <= b.row <= a.row + 1 and a.column - 1 <= b.column <= a.column + 1
+}
+
+spec fn lists_all_around(around: [List<Int>], places: [Place]) -> Bool {
+  around.size == places.size
+    and every desk, near in around { is_all_around(near, places[desk], places) }
+}
+
+spec fn is_all_around(near: [Int], place: Place, places: [Place]) -> Bool {
+  (every other in near { 0 <= other < places.size and touches(place, places[other]) })
+    and every other in 0..places.size {
+      if touches(place, places[other]) { near.has(other) }
+    }
 }
 
 pub spec fn Seating.suits(self, desk: Int, candidate: Candidate) -> Bool {
@@ -76,10 +91,6 @@ fn Place.steps_to(self, other: Place) -> Int {
   max((@row - other.row).abs(), (@column - other.column).abs())
 }
 
-pub fn Seating.adjoins(self, one: Int, other: Int) -> Bool {
-  @places[one].steps_to(@places[other]) <= 1
-}
-
 // An access desk offers something that a candidate needs. Any other is plain, whatever it offers.
 pub fn Seating.is_access(self, desk: Int) -> Bool {
   claim result == @offers_a_need(desk)
@@ -92,8 +103,23 @@ pub fn Seating.new(take places: List<Place>, take needed: Set<Text>) -> Seating 
   claim every occupant in result.occupants { occupant is none }
 
   occupants = List<Candidate?>.filled(places.size, none)
-  Seating { places, needed, occupants }
+  around = Frozen.of(places.map(place => desks_around(place, places)))
+  Seating { places, needed, occupants, around }
 }
+
+fn desks_around(place: Place, places: [Place]) -> List<Int> {
+  claim is_all_around(result, place, places)
+
+  var near = List<Int>()
+  for desk, other in places {
+    if place.steps_to(other) <= 1 { near.push(desk) }
+  }
+
+  near
+}
+
+// The desk and those that adjoin it.
+pub fn Seating.desks_around(self, desk: Int) -> [Int] { @around.value[desk] }
 
 // Says why the candidate can't have this desk, if they can't.
 pub fn Seating.objection(self, desk: Int, candidate: Candidate) -> Objection? {
@@ -106,11 +132,9 @@ pub fn Seating.objection(self, desk: Int, candidate: Candidate) -> Objection? {
     if not place.access.has(need) { return :lacks(need) }
   }
 
-  for other, occupant in @occupants {
-    neighbor = occupant else continue
-    if @adjoins(desk, other) and neighbor.variant == candidate.variant {
-      return :same_variant_at(other)
-    }
+  for other in @desks_around(desk) {
+    neighbor = @occupants[other] else continue
+    if neighbor.variant == candidate.variant { return :same_variant_at(other) }
   }
 
   none
