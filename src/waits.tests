@@ -203,3 +203,77 @@ test "whatever his wait, Ben has a minute to find a plain desk, and then gets a 
   walk = if to.room == 0 { 30 } else { 120 }
   expect resumed.at <= (wait_ends + 60 + walk + 10) * 1000
 }
+
+const h4 = `{"name": "H4", "row": 3, "column": 3, "circuit": "back", "access": ["ramp"]}`
+const l3 = `{"name": "L3", "row": 3, "column": 1, "circuit": "lab-3", "access": ["ramp"]}`
+
+test "another room keeps the only ramp desk for Asha while she waits for her own" {
+  script = Drill { faults: [fault(300, :desk_crash, "H2", 600), fault(400, :desk_crash, "H1")] }
+  expect routes(center([[h1, h2], [l2]], wait: 120), script) == ["Ben H2 H2", "Asha H1 L2"]
+}
+
+test "it's released when she goes back to her own" {
+  script = Drill { faults: [fault(300, :desk_crash, "H2"), fault(400, :desk_crash, "H1", 110)] }
+  expect routes(center([[h1, h2], [l2]], wait: 120), script) == ["Ben H2 L2", "Asha H1 H1"]
+}
+
+test "a spare is kept for Asha if there's one, and else Ben's own desk" {
+  script = Drill { faults: [fault(300, :desk_crash, "H3", 30), fault(310, :desk_crash, "H1")] }
+  expect routes(center([[h1, h2, h3, h4]], ben_at: "H3", wait: 120), script)
+    == ["Ben H3 H3", "Asha H1 H4"]
+  expect routes(center([[h1, h2, h3]], ben_at: "H3", wait: 120), script)
+    == ["Ben H3 H2", "Asha H1 H3"]
+}
+
+test "another room keeps a spare for her too, and not Ben's own desk" {
+  script = Drill { faults: [fault(300, :desk_crash, "L2", 30), fault(310, :desk_crash, "H1")] }
+  expect routes(center([[h1], [l1, l2, l3]], ben_at: "L2", wait: 120), script)
+    == ["Ben L2 L2", "Asha H1 L3"]
+}
+
+// A full room with four variants and a wait of 900, in which just the candidate at desk `needy`
+// needs a ramp. The power is cut for 30 seconds at second 300, and that desk dies for good.
+fn blackout(columns: Int, has_ramp: [Bool], needy: Int) -> simulation.Run {
+  var desks = List<Text>(), candidates = List<Text>()
+  for desk in 0..has_ramp.size {
+    (row, column) = (desk / columns + 1, desk % columns + 1)
+    access = if has_ramp[desk] or desk == needy { `["ramp"]` } else { "[]" }
+    needs = if desk == needy { `["ramp"]` } else { "[]" }
+    desks.push(
+      "\{\"name\": \"D{desk}\", \"row\": {row}, \"column\": {column}, \"circuit\": \"all\", \"access\": {access}}"
+    )
+    candidates.push(
+      "\{\"name\": \"C{desk}\", \"desk\": \"D{desk}\", \"variant\": \"{row % 2}{column % 2}\", \"needs\": {needs}}"
+    )
+  }
+
+  exam = Plan.read(
+    `{"minutes": 30, "wait_seconds": 900, "sections": [{"name": "Maths", "questions": 10}],`
+      + `"rooms": [{"name": "Hall", "desks": [#]}],`.replace("#", desks.join(","))
+      + `"candidates": [#]}`.replace("#", candidates.join(","))
+  )
+
+  faults: List<drill.Fault> = [
+    fault(300, :power_cut, "all", 30),
+    fault(300, :desk_crash, "D{needy}"),
+  ]
+  simulation.run(exam, Drill { faults }, 1)
+}
+
+fn back_within_two_minutes(run: simulation.Run) -> Int {
+  run.moves.count(
+    move => move.to == move.from and move.resumed is some(resumed) and resumed.at <= 420_000
+  )
+}
+
+fn is_seated_after_her_wait(run: simulation.Run, needy: Int) -> Bool {
+  run.moves.any(
+    move => move.candidate == needy and move.resumed is some(resumed) and resumed.at <= 1_260_000
+  )
+}
+
+test "in a full room of 50 ramp desks, one that's dead keeps just one other candidate waiting" {
+  needy = each(0, 24)
+  run = blackout(10, [true; 50], needy)
+  expect back_within_two_minutes(run) == 48 and is_seated_after_her_wait(run, needy)
+}
