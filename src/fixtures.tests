@@ -94,8 +94,14 @@ pub fn fault(at: Int, kind: Kind, target: Str, lasts: Int? = none) -> Fault {
   Fault { at, kind, target, lasts: lasts.map(seconds => drill.Seconds(seconds)) }
 }
 
-// A desk that's either spare or has a candidate, who needs a ramp if it has one.
-pub data Spot { room: Int, is_spare: Bool = false, has_ramp: Bool = false }
+// A desk that's either spare or has a candidate, who needs a ramp if it has one, unless told not
+// to.
+pub data Spot {
+  room: Int,
+  is_spare: Bool = false,
+  has_ramp: Bool = false,
+  needs_nothing: Bool = false,
+}
 
 // A ten-minute exam at desks that are too far apart to adjoin. The desks are D0, D1 and so on, each
 // on a circuit of its own, and the rooms are R0, R1 and so on.
@@ -115,7 +121,7 @@ pub fn spots_plan(spots: [Spot]) -> Text {
     candidates.push(
       `{"name": "C#", "desk": "D#", "variant": "A", "needs": %}`
         .replace("#", "{number}")
-        .replace("%", ramp)
+        .replace("%", if spot.needs_nothing { "[]" } else { ramp })
     )
   }
 

@@ -277,3 +277,28 @@ test "in a full room of 50 ramp desks, one that's dead keeps just one other cand
   run = blackout(10, [true; 50], needy)
   expect back_within_two_minutes(run) == 48 and is_seated_after_her_wait(run, needy)
 }
+
+type SmallRoomDesk = Int where 0 <= it < 16
+
+test "wherever the ramps are, one candidate at most is kept out, and from a desk that will suit" (
+  has_ramp: [Bool; 16],
+  needy: SmallRoomDesk,
+) {
+  set_time_limit(120s)
+
+  // A desk will suit her if hers is the only one beside it that has her variant.
+  is_twin = List.filled_by(16, desk => desk % 2 == needy % 2 and desk / 4 % 2 == needy / 4 % 2)
+  all = List.filled_by(16, desk => desk).filter(desk => desk != needy)
+  has_desk = all.any(desk => {
+    has_ramp[desk] and not all.any(other => {
+      other != desk
+        and is_twin[other]
+        and (other % 4 - desk % 4).abs() < 2
+        and (other / 4 - desk / 4).abs() < 2
+    })
+  })
+
+  run = blackout(4, has_ramp, needy)
+  expect back_within_two_minutes(run) == if has_desk { 14 } else { 15 }
+  if has_desk { expect is_seated_after_her_wait(run, needy) }
+}
