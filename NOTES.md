@@ -1,8 +1,7 @@
 # Notes
 
 ## Open questions
-- **Should rules 8 and 9 keep someone from their own desk?** The ticket for `wait_seconds` sends people back as soon as their desk can take them, and doesn't name those rules, so they still hold. Someone with no needs who lost an access desk gets it back only after 60 seconds, and not while it would suit someone with needs who is waiting, even for a desk of their own. If their wait runs out meanwhile, they're moved.
-- **Should other rooms keep access desks for someone with needs who is waiting for their own desk?** No desk is sought for them, so today those rooms aren't told. Someone with no needs whose wait ends sooner can take the one that they'd have had.
+- **Should a desk in reserve also keep people from the desks beside it?** The ticket keeps one desk "and no more", so it doesn't. Someone with no needs and the same variant can take a plain desk beside it, and then it no longer suits. Another is then kept, in this room or the others, if there is one.
 
 ## Rules that must always hold
 1. An answer that I was shown as saved is still there after a move, unless I changed it myself.
@@ -13,7 +12,7 @@
 6. My exam runs on one desk at a time. A machine that comes back can't overwrite it.
 7. If the faults end, I get to finish.
 8. If I have no needs, I'm not sent to an access desk within 60 seconds of my desk being given up. Unless it's the one that I lost, nor am I within 60 seconds of my wait for that running out.
-9. If I need a desk's equipment, and its room knows that I'm waiting, it doesn't go to someone with no needs while it would suit me.
+9. If I need a desk's equipment, and a room knows that I'm waiting, its last desk that suits me doesn't go to someone with no needs. Once any wait for my own desk is over, none of its desks that suit me does.
 10. Rules 1 to 9 and 13 to 15 hold whichever server serves me.
 11. Two servers never both run my exam, and one that comes back can't overwrite it.
 12. If my room's server dies for good while its standby is in step, and all other faults end, I get to finish.
@@ -25,13 +24,16 @@
 - Each time a candidate's desk is given up, they wait the plan's `wait_seconds` for it, counted from then. Meanwhile no other desk is sought for them, in any room. If the wait runs out, they join their room's queue by when the desk was given up, and the rules below move them.
 - They're sent back as soon as that desk *can take them*: it's working and free, and rules 5, 8 and 9 allow it. That comes before the queue, and before any offer to another room. They walk back, resume from their last save, credited, and it's reported and counted as a move.
 - While their desk is working and suits them, it's kept for them like one that's on offer, even if rule 8 or 9 holds them back. While it's down, someone with their variant may be seated beside it, and then it can't take them.
+- For each candidate with needs who is waiting for their own desk, one working desk that suits them is *in reserve*: it's kept from those with no needs, and no more are. It's in their own room if that has one. Otherwise their room tells the others every second, and each that hears keeps one. It's released when they go back to their own, which another room learns by hearing nothing for 20 seconds.
+- A room reserves a spare if it can, one that isn't on offer first, and else a desk that someone with no needs is waiting to go back to. It picks one that will still suit when everyone is back, and serves its own candidates first. The choice is made afresh every second, and anyone else with needs can still be given that desk.
+- Someone with no needs isn't given a desk that suits such a candidate if, by sitting there, they'd spoil the only others that do. Rule 9 then outranks "no more".
 - A server's restart or a takeover starts an unfinished wait again, even if it would have run out while no server was running. One that has run out isn't repeated, and arriving in another room's queue begins none. Like a save, a wait's end reaches the standby only with the next copy, and nobody is moved before then while it's in step.
 - After a restart or a takeover, a desk counts as working only once it has answered the new server, which takes about 2 seconds more. A desk that died since then can still look alive for a few seconds, or longer if its reports come late.
 - A restart or a takeover undoes a seating that was still being held back for the standby. The candidate was never told, and keeps their turn and any wait for their own desk.
 - An *access desk* offers something that a candidate in the plan needs. Any other desk is *plain*, whatever it offers.
 - For the first 60 seconds in which a desk is sought for them, a candidate with no needs is neither given nor offered an access desk, in any room, even the one that they lost. Those count from the end of any wait for their own desk. They take a plain desk that suits them at once, in their own room if it has one, and else in another. The 60 seconds don't apply to candidates with needs.
 - After those 60 seconds they may have an access desk too, even if their room is the only one or is cut off. A room that has both kinds still gives them a plain one. A server's restart or a takeover starts the 60 seconds again, but an exam that changes rooms takes its count with it.
-- A room knows that someone with needs is waiting in another room for 20 seconds after each letter that says so, unless its server restarts or it's taken over. Meanwhile it keeps every desk that suits them from those with no needs, even if they've declined its offer. A late copy of a letter counts too, so the desk can stand empty for a minute or two after they've been seated elsewhere.
+- A room knows that someone with needs is waiting in another room for 20 seconds after each letter that says so, unless its server restarts or it's taken over. If a desk is being sought for them, it keeps every one that suits them from those with no needs meanwhile, even if they've declined its offer. A late copy of a letter counts too, so the desk can stand empty for a minute or two after they've been seated elsewhere.
 - Diagonal desks adjoin, so a desk has up to eight neighbors. A starting plan that breaks the seating rules is refused.
 - The center pays for the seconds between the last save and a failure. That's up to 15 seconds for each failure, with no cap on the sum.
 - Sections are taken in order under one allowance, and the candidate closes each to open the next.

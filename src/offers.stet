@@ -3,6 +3,7 @@
 // waiting to go back to it. No exam's safety rests on this, and a crash forgets it.
 import ./ledger { Ledger }
 import ./protocol { Seeker }
+import ./reserves { Option, Rival, Wish }
 import ./seating { Candidate, Health, Seating }
 import ./sheet { Millis }
 import ./waits { Refusals, Waits }
@@ -11,7 +12,7 @@ import ./waits { Refusals, Waits }
 // the next in line waits this much longer.
 const offer_lifetime = 20_000
 
-data Offer { desk: Int, candidate: Candidate, made_at: Millis }
+data Offer { desk: Int, candidate: Candidate, made_at: Millis, is_own_desk: Bool = false }
 
 // Someone with no needs hasn't been sent to the desk yet, so it goes to anyone with needs whom it
 // suits. Once it has, the offer is no reason to keep the desks beside it.
@@ -74,7 +75,6 @@ pub fn Offers.make(
   health: Health,
 ) -> List<Int> {
   var trial = copy self, refusals = Refusals()
-  trial.keep_own_desks(now, ledger, health)
   for (id, wait) in ledger.queue() {
     if wait.is_for_own_desk { continue }
     seeker = waiting.seeker(now, ledger.records[id].candidate)
@@ -129,7 +129,7 @@ pub fn Offers.find(
       and waiting.allows(now, ledger, seeker.candidate, seeker.waited, desk)
   }
 
-  if refusals.covers(seeker) and not @by_candidate.has(seeker.candidate.id) { return none }
+  if refusals.covers(seeker) and not @has_one_for(seeker.candidate.id) { return none }
   kept = waiting.kept_from(now, seeker, ledger, health)
   found = @choose(ledger.seating, seeker.candidate, from, health, kept)
   if found is none { refusals.add(seeker) } else { refusals = Refusals() }
@@ -141,10 +141,54 @@ pub fn Offers.keep_own_desks(edit self, now: Millis, ledger: Ledger, health: Hea
   for id, record in ledger.records {
     desk = record.custody.awaited_desk() else continue
     if health.is_working[desk] and ledger.seating.objection(desk, record.candidate) is none {
-      @by_candidate[id] = Offer { desk, candidate: record.candidate, made_at: now }
+      @by_candidate[id] = Offer {
+        desk,
+        candidate: record.candidate,
+        made_at: now,
+        is_own_desk: true,
+      }
     }
   }
 }
+
+// The desks that could be kept for a candidate with needs, who has no offer. Each has to suit them
+// even when the other offers have been taken up.
+pub fn Offers.wish(
+  self,
+  seating: Seating,
+  candidate: Candidate,
+  from: Int?,
+  health: Health,
+) -> Wish {
+  var rivals =
+    health.is_working.map(is_working => if is_working { some(Rival.nobody) } else { none })
+  for _, offer in @by_candidate {
+    if not offer.candidate.needs.is_empty() {
+      rivals[offer.desk] = none
+    } else if rivals[offer.desk] is some(rival) and rival != :going_back {
+      rivals[offer.desk] = if offer.is_own_desk { :going_back } else { :offered }
+    }
+
+    if offer.candidate.variant != candidate.variant { continue }
+    for desk in seating.desks_around(offer.desk) {
+      if desk != offer.desk { rivals[desk] = none }
+    }
+  }
+
+  var options = List<Option>()
+  for desk, entry in rivals {
+    if entry is some(rival) and seating.objection(desk, candidate) is none {
+      options.push(Option { desk, rival })
+    }
+  }
+
+  options.sort_by(
+    option => (Int(option.rival), seating.drawbacks(option.desk, candidate, from, health))
+  )
+  Wish { candidate, options }
+}
+
+pub fn Offers.has_one_for(self, candidate: Int) -> Bool { @by_candidate.has(candidate) }
 
 pub fn Offers.desk_for(self, candidate: Int) -> Int { @by_candidate[candidate].desk }
 

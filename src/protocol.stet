@@ -29,9 +29,11 @@ pub data Exam { candidate: Int, sheet: Sheet }
 
 // From one room server to another. A `vacancy` that gets no answer lapses, so losing one leaves
 // nothing to undo. A room takes any `handover`, and if the desk has gone by then, it seeks another
-// itself.
+// itself. `awaiting` asks for no desk. It names those with needs who are waiting for their own, and
+// whose room has no other to keep for them.
 pub type Letter =
   | seeking(queue: List<Seeker>)
+  | awaiting(List<Seeker>)
   | vacancy(candidate: Int, is_access: Bool)
   | declined(candidate: Int)
   | handover(Transfer)

@@ -184,7 +184,7 @@ pub fn Seating.choose(self, candidate: Candidate, from: Int?, health: Health) ->
 
 // Ranks a desk, with the worst drawback first. Taking equipment that someone else may need can
 // leave them with no desk at all, while a weak circuit only risks another move.
-fn Seating.drawbacks(
+pub fn Seating.drawbacks(
   self,
   desk: Int,
   candidate: Candidate,

@@ -3,9 +3,10 @@
 import ./ledger { Custody, Grant, Ledger, Record, fences, freezes_handovers, keeps_work }
 import ./offers { Offers }
 import ./protocol { Letter, Reply, Report, Seeker, Transfer, lease, report_interval, silence_limit }
+import ./reserves { Reserves }
 import ./seating { Candidate, Health }
 import ./sheet { Millis }
-import ./waits { Refusals, Waits, is_held_back }
+import ./waits { Refusals, Waits, has_heard, is_held_back }
 
 // How often the server needs a `:timer`.
 pub const tick_interval = 1_000
@@ -199,7 +200,7 @@ pub fn Server.handle(edit self, now: Millis, input: Input) -> Outbox {
   }
 
   // Someone with no needs is sent to an access desk only when their wait is 60 seconds old, and if
-  // the desk wouldn't suit anyone with needs who is known to be waiting.
+  // the desk wouldn't suit anyone with needs for whom one is known to be sought.
   claim every notice in result.notices {
     if notice is :seated(id, desk) { @is_fair(now, id, desk) }
   }
@@ -232,9 +233,16 @@ pub fn Server.handle(edit self, now: Millis, input: Input) -> Outbox {
 
   // The room knows of everyone with needs in each queue that it's sent, and forgets none of them.
   claim if input is :letter(_, :seeking(queue)) {
-    @waits.has_heard(old @waits, now, queue)
+    has_heard(@waits.heard, (old @waits).heard, now, queue)
   } else {
     identical(@waits.heard, (old @waits).heard)
+  }
+
+  // It knows in the same way of those who are waiting for their own desks.
+  claim if input is :letter(_, :awaiting(seekers)) {
+    has_heard(@waits.awaiting, (old @waits).awaiting, now, seekers)
+  } else {
+    identical(@waits.awaiting, (old @waits).awaiting)
   }
 
   // Giving a desk up begins a wait for it, if the plan has one. Nothing else does.
@@ -279,8 +287,10 @@ pub fn Server.handle(edit self, now: Millis, input: Input) -> Outbox {
       outbox.messages = @unconfirmed_handovers()
       @offers.expire(now)
       @give_up_silent_desks(now, edit outbox)
+      @reserve_desks(now)
       @send_back(now, edit outbox)
       @seat_queue(now, edit outbox)
+      if @call_for_reserves(now) is some(letter) { outbox.messages.push(:to_other_rooms(letter)) }
       prove every id, was in (old @ledger).records {
         was.custody.is_held() or @ledger.records.get(id) == was
       }
@@ -332,7 +342,7 @@ spec fn Server.may_send(self, room: Int, letter: Letter, input: Input) -> Bool {
     :received(id, hops) => input is :letter(_, :handover(transfer))
       and transfer.candidate.id == id
       and transfer.hops == hops
-    :seeking(_) | :vacancy(_, _) | :declined(_) => true
+    :seeking(_) | :awaiting(_) | :vacancy(_, _) | :declined(_) => true
   }
 }
 
@@ -350,7 +360,8 @@ spec fn Server.is_fair(self, now: Millis, id: Int, desk: Int) -> Bool {
 }
 
 spec fn seeks_for_no_waiter(ledger: Ledger, letter: Letter) -> Bool {
-  letter is :seeking(queue) and every seeker in queue { is_past_waiting(ledger, seeker) }
+  letter is :awaiting(_)
+    or (letter is :seeking(queue) and every seeker in queue { is_past_waiting(ledger, seeker) })
 }
 
 spec fn is_past_waiting(ledger: Ledger, seeker: Seeker) -> Bool {
@@ -517,6 +528,36 @@ fn Server.health(self, now: Millis) -> Health {
   Health { is_working, failed_circuits: @failed_circuits }
 }
 
+// Keeps their own desks for those who can go back to them, and one other for each with needs who
+// can't.
+fn Server.reserve_desks(edit self, now: Millis) {
+  if @ledger.own_desk_wait == 0 { return }
+  health = @health(now)
+  @offers.keep_own_desks(now, @ledger, health)
+  wishes = @waits.claimants(now, @ledger)
+    .filter(((candidate, _)) => not @offers.has_one_for(candidate.id))
+    .map(((candidate, from)) => @offers.wish(@ledger.seating, candidate, from, health))
+  @waits.reserve(Reserves.grant(wishes, @ledger.seating))
+}
+
+// Has the other rooms keep a desk for each with needs who is waiting for their own, and has none
+// here.
+fn Server.call_for_reserves(self, now: Millis) -> Letter? {
+  claim if result is some(letter) { letter is :awaiting(_) }
+
+  var seekers = List<Seeker>()
+  for (id, wait) in @ledger.queue() {
+    candidate = @ledger.records[id].candidate
+    if wait.is_for_own_desk
+        and not candidate.needs.is_empty()
+        and @waits.reserves.desk_for(id) is none {
+      seekers.push(@waits.seeker(now, candidate))
+    }
+  }
+
+  if seekers.is_empty() { none } else { :awaiting(seekers) }
+}
+
 // Only those in the queue are seated, and nobody leaves a desk.
 spec fn only_seats(before: Ledger, after: Ledger) -> Bool {
   only_reseats(before, after)
@@ -606,12 +647,12 @@ fn Server.can_take(self, now: Millis, desk: Int, seeker: Seeker) -> Bool {
   claim result
     == (@has_just_heard(now, desk)
       and @ledger.seating.suits(desk, seeker.candidate)
-      and @waits.allows(now, @ledger, seeker.candidate, seeker.waited, desk))
+      and not @waits.keeps(now, seeker, @ledger, @health(now), desk))
 
   health = @health(now)
   health.is_working[desk]
     and @ledger.seating.objection(desk, seeker.candidate) is none
-    and not @waits.kept_from(now, seeker, @ledger, health).has(desk)
+    and not @waits.is_kept_from(now, seeker, @ledger, health, desk)
 }
 
 fn Server.seat_queue(edit self, now: Millis, edit outbox: Outbox) {
@@ -687,9 +728,11 @@ fn Server.take_letter(edit self, now: Millis, letter: Letter, room: Int) -> List
   match letter {
     :seeking(queue) => {
       @waits.hear(now, queue)
+      @reserve_desks(now)
       offered = @offers.make(now, queue, @ledger, @waits, @health(now))
       return offered.map(id => Letter.vacancy(id, @ledger.seating.is_access(@offers.desk_for(id))))
     }
+    :awaiting(seekers) => @waits.hear_awaiting(now, seekers)
     :vacancy(id, is_access) => {
       record = @ledger.records.get(id) else return []
       if record.custody == :leaving(room) { return [] }

@@ -380,3 +380,62 @@ test "his own access desk gives way to someone who needs it" {
   expect server.run(280, 298, [2]).notices.is_empty()
   expect server.run(299, 299, [2]).notices == [:seated(1, 2)]
 }
+
+// Esha is in another room, and is waiting for her own wheelchair desk.
+fn esha_awaits(variant: Str = "c") -> Letter {
+  :seeking(seekers) = esha_seeks(variant) else panic("it's a queue")
+  :awaiting(seekers)
+}
+
+// The north room with a wait of 120, and these spares for a wheelchair too.
+fn north_with_wheelchair_spares(desks: [Int]) -> Server {
+  var plan = with_wait(small_plan, 120)
+  for desk in desks {
+    plan = plan.replace("\"N{desk + 1}\",", "\"N{desk + 1}\", \"access\": [\"wheelchair\"],")
+  }
+
+  Server(Plan.read(plan).opening_ledgers[0])
+}
+
+test "other rooms are told of someone's wait only while her own room has no desk to keep" {
+  var server = north_with_wheelchair_spares([8])
+  charu = Seeker { candidate: small_center().entrants[2].candidate, waited: 0 }
+  expect server.run(0, 20, [0, 1]).messages == [:to_other_rooms(:awaiting([charu]))]
+  expect server.run(21, 139, [0, 1, 8]) == Outbox {}
+}
+
+test "a desk is kept for 20 seconds after word of her wait, but isn't offered to her" {
+  var server = north_with_wheelchair_spares([8])
+  _ = server.run(0, 10, [0, 1, 2, 8])
+  expect server.ask(10, 1, esha_awaits()) is none
+  _ = server.run(11, 29, [0, 1, 2, 8])
+  expect server.ask(29, 5, seeking([3])) is none
+  expect server.ask(30, 5, seeking([3])) == :vacancy(3, true)
+}
+
+test "once a desk is sought for her, a late letter about her wait frees none" {
+  var server = north_with_wheelchair_spares([6, 8])
+  _ = server.run(0, 10, [0, 1, 2, 6, 8])
+  is_sought = each(true, false)
+  if is_sought { _ = server.ask(10, 1, esha_seeks()) }
+  _ = server.ask(10, 1, :declined(9))
+  _ = server.ask(10, 1, esha_awaits())
+  expect (server.ask(10, 5, seeking([3])) is none) == is_sought
+}
+
+test "of two desks side by side, one doesn't go to someone who would spoil the other for her" {
+  var server = north_with_wheelchair_spares([6, 7])
+  _ = server.run(0, 10, [0, 1, 2, 6, 7])
+
+  // Dev has variant B.
+  is_twin = each(true, false)
+  _ = server.ask(10, 1, esha_awaits(if is_twin { "b" } else { "c" }))
+  expect (server.ask(10, 5, seeking([3])) is none) == is_twin
+}
+
+test "a desk in reserve can go to someone else with needs" {
+  var server = north_with_wheelchair_spares([8])
+  expect server.run(0, 20, [0, 1, 8]) == Outbox { notices: [:interrupted(2)] }
+  expect server.ask(20, 1, esha_seeks()) == :vacancy(9, true)
+  expect server.run(21, 21, [0, 1, 8]).messages is [:to_other_rooms(:awaiting(_))]
+}

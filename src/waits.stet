@@ -1,7 +1,8 @@
 // Who is waiting for a desk, and which access desks are kept from them. A crash forgets it.
 import ./ledger { Ledger }
 import ./protocol { Seeker }
-import ./seating { Candidate, Health }
+import ./reserves { Reserves }
+import ./seating { Candidate, Health, Seating }
 import ./sheet { Millis }
 
 // Someone with no needs leaves the access desks alone for this long, in case a plain desk turns up
@@ -17,10 +18,12 @@ pub data Mention { candidate: Candidate, heard_at: Millis }
 
 // `since` has when each candidate's desk was last given up, or when their wait for it ran out if
 // it has, by this server's clock. `heard` has those with needs whom other rooms have named in their
-// queues.
+// queues, and `awaiting` those whom they've named as waiting for their own desks.
 pub type Waits {
   pub readonly since: Map<Int, Millis> = Map(),
   pub readonly heard: Map<Int, Mention> = Map(),
+  pub readonly awaiting: Map<Int, Mention> = Map(),
+  pub readonly reserves: Reserves = Reserves(),
 }
 
 pub fn Waits.new() -> Waits { Waits {} }
@@ -52,14 +55,48 @@ fn kind_of(seeker: Seeker) -> (Text, List<Text>, Bool) {
 }
 
 // Takes note of another room's queue.
-pub fn Waits.hear(edit self, now: Millis, queue: [Seeker]) {
-  claim @has_heard(old self, now, queue)
+pub fn Waits.hear(edit self, now: Millis, queue: [Seeker]) { note(now, queue, edit @heard) }
 
-  for seeker in queue {
+// Takes note of those in another room who are waiting for their own desks.
+pub fn Waits.hear_awaiting(edit self, now: Millis, seekers: [Seeker]) {
+  note(now, seekers, edit @awaiting)
+}
+
+fn note(now: Millis, seekers: [Seeker], edit mentions: Map<Int, Mention>) {
+  claim has_heard(mentions, old mentions, now, seekers)
+
+  for seeker in seekers {
     if seeker.candidate.needs.is_empty() { continue }
-    @heard[seeker.candidate.id] = Mention { candidate: seeker.candidate, heard_at: now }
+    mentions[seeker.candidate.id] = Mention { candidate: seeker.candidate, heard_at: now }
   }
 }
+
+// Whether the room still takes this candidate to be waiting in another.
+fn Mention.stands(self, now: Millis, id: Int, ledger: Ledger) -> Bool {
+  now - @heard_at < memory_time and not ledger.holds(id)
+}
+
+// Those who should each have a desk in reserve, in their order, with the desk that they lost here.
+// The rest of this room's queue with needs is about to take desks, so it has to be counted too.
+pub fn Waits.claimants(self, now: Millis, ledger: Ledger) -> List<(Candidate, Int?)> {
+  var claimants = List<(Candidate, Int?)>(), has_waiter = false
+  for (id, wait) in ledger.queue() {
+    candidate = ledger.records[id].candidate
+    if candidate.needs.is_empty() { continue }
+    claimants.push((candidate, wait.from))
+    if wait.is_for_own_desk { has_waiter = true }
+  }
+
+  for id, mention in @awaiting {
+    if not mention.stands(now, id, ledger) { continue }
+    claimants.push((mention.candidate, none))
+    has_waiter = true
+  }
+
+  if has_waiter { claimants } else { [] }
+}
+
+pub fn Waits.reserve(edit self, take reserves: Reserves) { @reserves = reserves }
 
 // The working desks in this room that suit the seeker, but that they can't be given or offered.
 pub fn Waits.kept_from(
@@ -73,40 +110,122 @@ pub fn Waits.kept_from(
     result.has(desk) == @keeps(now, seeker, ledger, health, desk)
   }
 
-  seating = ledger.seating
   var kept = List<Int>()
-  if not seeker.candidate.needs.is_empty() or seating.needed.is_empty() { return kept }
-  for desk, occupant in seating.occupants {
+  if not seeker.candidate.needs.is_empty() or ledger.seating.needed.is_empty() { return kept }
+  for desk in 0..ledger.seating.places.size {
     invariant every done in kept { done < desk and @keeps(now, seeker, ledger, health, done) }
 
-    if occupant is not none or not health.is_working[desk] or not seating.is_access(desk) {
-      continue
-    }
-
-    // In a crowded room most spares suit nobody, and `is_wanted` is slow to find that out.
-    if seating.objection(desk, seeker.candidate) is not none { continue }
-    if is_held_back(seeker) or @is_wanted(now, desk, ledger) { kept.push(desk) }
+    if @is_kept_from(now, seeker, ledger, health, desk) { kept.push(desk) }
   }
 
   kept
 }
 
-// Whether the desk suits someone with needs who is waiting, in this room or another.
+pub fn Waits.is_kept_from(
+  self,
+  now: Millis,
+  seeker: Seeker,
+  ledger: Ledger,
+  health: Health,
+  desk: Int,
+) -> Bool {
+  require 0 <= desk < ledger.seating.places.size
+  claim result == @keeps(now, seeker, ledger, health, desk)
+
+  // In a crowded room most spares suit nobody, and the last two tests are slow to find that out.
+  seeker.candidate.needs.is_empty()
+    and health.is_working[desk]
+    and ledger.seating.objection(desk, seeker.candidate) is none
+    and ledger.seating.is_access(desk)
+    and (is_held_back(seeker)
+      or @reserves.has(desk)
+      or @is_wanted(now, desk, ledger)
+      or @is_last_for_someone(now, desk, seeker.candidate, ledger, health))
+}
+
+// Whether the desk suits someone with needs for whom a desk is sought, in this room or another.
 fn Waits.is_wanted(self, now: Millis, desk: Int, ledger: Ledger) -> Bool {
   require ledger.seating.occupants[desk] is none
   claim result == not @is_unwanted(now, ledger, desk)
 
-  for _, record in ledger.records {
+  for id, record in ledger.records {
     if record.custody is not :waiting(_) or record.candidate.needs.is_empty() { continue }
+    if record.custody.awaited_desk() is not none
+        and now - (@since.get(id) else 0) < ledger.own_desk_wait {
+      continue
+    }
+
     if ledger.seating.objection(desk, record.candidate) is none { return true }
   }
 
   for id, mention in @heard {
-    if now - mention.heard_at >= memory_time or ledger.holds(id) { continue }
+    if not mention.stands(now, id, ledger) { continue }
     if ledger.seating.objection(desk, mention.candidate) is none { return true }
   }
 
   false
+}
+
+// Whether seating the taker at the desk would leave no other for someone with needs whom it suits,
+// and who is waiting for their own. The reserves mostly see to that, but they can be out of date,
+// and a neighbor can spoil one.
+fn Waits.is_last_for_someone(
+  self,
+  now: Millis,
+  desk: Int,
+  taker: Candidate,
+  ledger: Ledger,
+  health: Health,
+) -> Bool {
+  for _, record in ledger.records {
+    if record.custody.awaited_desk() is none or record.candidate.needs.is_empty() { continue }
+    if @is_last_for(record.candidate, desk, taker, ledger.seating, health) { return true }
+  }
+
+  for id, mention in @awaiting {
+    if not mention.stands(now, id, ledger) { continue }
+    if @is_last_for(mention.candidate, desk, taker, ledger.seating, health) { return true }
+  }
+
+  false
+}
+
+fn Waits.is_last_for(
+  self,
+  waiter: Candidate,
+  desk: Int,
+  taker: Candidate,
+  seating: Seating,
+  health: Health,
+) -> Bool {
+  if seating.objection(desk, waiter) is not none { return false }
+  if @reserves.desk_for(waiter.id) is some(other)
+      and is_left_for(waiter, other, desk, taker, seating, health) {
+    return false
+  }
+
+  for other in 0..seating.places.size {
+    if not @reserves.has(other) and is_left_for(waiter, other, desk, taker, seating, health) {
+      return false
+    }
+  }
+
+  true
+}
+
+// Whether the waiter could have `other` once the taker had `desk`.
+fn is_left_for(
+  waiter: Candidate,
+  other: Int,
+  desk: Int,
+  taker: Candidate,
+  seating: Seating,
+  health: Health,
+) -> Bool {
+  other != desk
+    and health.is_working[other]
+    and seating.objection(other, waiter) is none
+    and (taker.variant != waiter.variant or not seating.desks_around(desk).has(other))
 }
 
 pub spec fn Waits.keeps(
@@ -119,7 +238,11 @@ pub spec fn Waits.keeps(
 ) -> Bool {
   health.is_working.get(desk) == true
     and ledger.seating.suits(desk, seeker.candidate)
-    and not @allows(now, ledger, seeker.candidate, seeker.waited, desk)
+    and (not @allows(now, ledger, seeker.candidate, seeker.waited, desk)
+      or (seeker.candidate.needs.size == 0
+        and ledger.seating.offers_a_need(desk)
+        and (@reserves.has(desk)
+          or @is_last_for_someone(now, desk, seeker.candidate, ledger, health))))
 }
 
 // Rules 8 and 9 of NOTES.md. The times are from there, and aren't this module's constants.
@@ -137,8 +260,10 @@ pub spec fn Waits.allows(
 }
 
 pub spec fn Waits.is_unwanted(self, now: Millis, ledger: Ledger, desk: Int) -> Bool {
-  (every _, record in ledger.records {
-    if record.custody is :waiting(_) and record.candidate.needs.size > 0 {
+  (every id, record in ledger.records {
+    if record.custody is :waiting(_)
+        and record.candidate.needs.size > 0
+        and (record.custody.awaited_desk() is none or now - @began(id) >= ledger.own_desk_wait) {
       not ledger.seating.would_suit(desk, record.candidate)
     }
   })
@@ -152,13 +277,18 @@ pub spec fn Waits.is_unwanted(self, now: Millis, ledger: Ledger, desk: Int) -> B
 pub spec fn Waits.began(self, id: Int) -> Int { @since.get(id) else 0 }
 
 // Everyone with needs in the queue is on record as heard now, and no other record has changed.
-pub spec fn Waits.has_heard(self, before: Waits, now: Millis, queue: [Seeker]) -> Bool {
+pub spec fn has_heard(
+  after: Map<Int, Mention>,
+  before: Map<Int, Mention>,
+  now: Millis,
+  queue: [Seeker],
+) -> Bool {
   (every seeker in queue {
-    if seeker.candidate.needs.size > 0 { @heard.get(seeker.candidate.id)?.heard_at == now }
+    if seeker.candidate.needs.size > 0 { after.get(seeker.candidate.id)?.heard_at == now }
   })
-    and (every id, _ in before.heard { @heard.has(id) })
-    and every id, mention in @heard {
-      before.heard.get(id) == mention
+    and (every id, _ in before { after.has(id) })
+    and every id, mention in after {
+      before.get(id) == mention
         or (mention.heard_at == now
           and mention.candidate.id == id
           and any seeker in queue { seeker.candidate == mention.candidate })

@@ -1,0 +1,81 @@
+// Picks one desk in a room for each candidate with needs, to keep from those who have none.
+import ./seating { Candidate, Seating }
+
+// Who else is after a desk, from the cheapest desk to keep to the dearest.
+pub type Rival = nobody | offered | going_back
+
+pub data Option { desk: Int, rival: Rival }
+
+// The desks that would do for a candidate, with the best first.
+pub data Wish { candidate: Candidate, options: List<Option> }
+
+// The same pairs, by desk and by the candidate's id.
+pub type Reserves { holders: Map<Int, Candidate> = Map(), desks: Map<Int, Int> = Map() }
+
+pub fn Reserves.new() -> Reserves { Reserves {} }
+
+// Grants the earlier wishes first, and takes no dearer desk where cheaper ones can go round.
+pub fn Reserves.grant(wishes: [Wish], seating: Seating) -> Reserves {
+  var search = Search { wishes, seating }, is_granted = List.filled(wishes.size, false)
+  for dearest in Rival.all {
+    search.tried = Set()
+    for at, edit has_desk in is_granted {
+      if has_desk { continue }
+      has_desk = search.place(at, dearest)
+      if has_desk { search.tried = Set() }
+    }
+  }
+
+  var reserves = Reserves()
+  for desk, at in search.holders {
+    reserves.holders[desk] = wishes[at].candidate
+    reserves.desks[wishes[at].candidate.id] = desk
+  }
+
+  reserves
+}
+
+pub fn Reserves.has(self, desk: Int) -> Bool { @holders.has(desk) }
+
+pub fn Reserves.desk_for(self, candidate: Int) -> Int? { @desks.get(candidate) }
+
+// `holders` has the position of the wish that each desk is kept for. A desk that has been `tried`
+// leads nowhere until someone else is placed.
+type Search {
+  wishes: [Wish],
+  seating: read Seating,
+  holders: Map<Int, Int> = Map(),
+  tried: Set<Int> = Set(),
+}
+
+// Finds a desk that isn't kept yet, or else one whose holder can be given another.
+fn Search.place(edit self, at: Int, dearest: Rival) -> Bool {
+  options = @wishes[at].options.filter(
+    option => Int(option.rival) <= Int(dearest) and not @is_beside_twin(at, option.desk)
+  )
+  if options.first_where(option => not @holders.has(option.desk)) is some(free) {
+    @holders[free.desk] = at
+    return true
+  }
+
+  for option in options {
+    desk = option.desk
+    if @tried.has(desk) { continue }
+    @tried.add(desk)
+    holder = replace(edit @holders[desk], at)
+    if @place(holder, dearest) { return true }
+    @holders[desk] = holder
+  }
+
+  false
+}
+
+// Two desks are no use to two candidates with one variant if they adjoin.
+fn Search.is_beside_twin(self, at: Int, desk: Int) -> Bool {
+  variant = @wishes[at].candidate.variant
+  @seating.desks_around(desk).any(other => {
+    other != desk
+      and @holders.get(other) is some(holder)
+      and @wishes[holder].candidate.variant == variant
+  })
+}
