@@ -1,7 +1,7 @@
 # Notes
 
 ## Open questions
-- **Should a desk in reserve also keep people from the desks beside it?** The ticket keeps one desk "and no more", so it doesn't. Someone with no needs and the same variant can take a plain desk beside it, and then it no longer suits. Another is then kept, in this room or the others, if there is one.
+- **Should a desk in reserve also keep people from the desks beside it?** The ticket keeps one desk "and no more", so it doesn't. Someone with no needs and the same variant takes a plain desk beside it if their room has none as good, or if it's their own, and then it no longer suits. Another is then kept, in this room or the others, if there is one.
 
 ## Rules that must always hold
 1. An answer that I was shown as saved is still there after a move, unless I changed it myself.
@@ -26,6 +26,7 @@
 - While their desk is working and suits them, it's kept for them like one that's on offer, even if rule 8 or 9 holds them back. While it's down, someone with their variant may be seated beside it, and then it can't take them.
 - For each candidate with needs who is waiting for their own desk, one working desk that suits them is *in reserve*: it's kept from those with no needs, and no more are. It's in their own room if that has one. Otherwise their room tells the others every second, and each that hears keeps one. It's released when they go back to their own, which another room learns by hearing nothing for 20 seconds.
 - A room reserves a spare if it can, one that isn't on offer first, and else a desk that someone with no needs is waiting to go back to. It picks one that will still suit when everyone is back, and serves its own candidates first. The choice is made afresh every second, and anyone else with needs can still be given that desk.
+- Between desks with as much equipment to spare, someone with no needs is given one that spoils no reserve, and someone with needs one that keeps nobody from going back to their own.
 - Someone with no needs isn't given a desk that suits such a candidate if, by sitting there, they'd spoil the only others that do. Rule 9 then outranks "no more".
 - A server's restart or a takeover starts an unfinished wait again, even if it would have run out while no server was running. One that has run out isn't repeated, and arriving in another room's queue begins none. Like a save, a wait's end reaches the standby only with the next copy, and nobody is moved before then while it's in step.
 - After a restart or a takeover, a desk counts as working only once it has answered the new server, which takes about 2 seconds more. A desk that died since then can still look alive for a few seconds, or longer if its reports come late.

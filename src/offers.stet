@@ -3,7 +3,7 @@
 // waiting to go back to it. No exam's safety rests on this, and a crash forgets it.
 import ./ledger { Ledger }
 import ./protocol { Seeker }
-import ./reserves { Option, Rival, Wish }
+import ./reserves { Option, Reserves, Rival, Wish }
 import ./seating { Candidate, Health, Seating }
 import ./sheet { Millis }
 import ./waits { Refusals, Waits }
@@ -35,12 +35,16 @@ pub fn Offers.choose(
   from: Int?,
   health: Health,
   kept: [Int] = [],
+  avoided: Set<Int> = Set(),
 ) -> Int? {
   claim if result is some(desk) {
     seating.suits(desk, candidate) and health.is_working.get(desk) == true and not kept.has(desk)
   }
 
-  if @by_candidate.is_empty() and kept.is_empty() { return seating.choose(candidate, from, health) }
+  if @by_candidate.is_empty() and kept.is_empty() {
+    return seating.choose(candidate, from, health, avoided)
+  }
+
   var usable = copy health
   for id, offer in @by_candidate {
     if id == candidate.id or offer.gives_way_to(candidate, seating) { continue }
@@ -56,7 +60,7 @@ pub fn Offers.choose(
     usable.is_working[desk] = false
   }
 
-  seating.choose(candidate, from, usable)
+  seating.choose(candidate, from, usable, avoided)
 }
 
 spec fn is_no_wider(usable: Health, health: Health) -> Bool {
@@ -131,9 +135,37 @@ pub fn Offers.find(
 
   if refusals.covers(seeker) and not @has_one_for(seeker.candidate.id) { return none }
   kept = waiting.kept_from(now, seeker, ledger, health)
-  found = @choose(ledger.seating, seeker.candidate, from, health, kept)
+  avoided = @desks_to_avoid(ledger.seating, seeker.candidate, waiting.reserves)
+  found = @choose(ledger.seating, seeker.candidate, from, health, kept, avoided)
   if found is none { refusals.add(seeker) } else { refusals = Refusals() }
   found
+}
+
+// The desks that the candidate may have, but only at someone else's cost. For one with needs,
+// that's someone who is going back to their own. For one with none, it's someone with a desk in
+// reserve.
+fn Offers.desks_to_avoid(
+  self,
+  seating: Seating,
+  candidate: Candidate,
+  reserves: Reserves,
+) -> Set<Int> {
+  var avoided = Set<Int>()
+  if candidate.needs.is_empty() {
+    for desk, holder in reserves.holders {
+      if holder.variant == candidate.variant { avoided.extend(seating.desks_around(desk)) }
+    }
+  } else {
+    for _, offer in @by_candidate {
+      if not offer.is_own_desk { continue }
+      avoided.add(offer.desk)
+      if offer.candidate.variant == candidate.variant {
+        avoided.extend(seating.desks_around(offer.desk))
+      }
+    }
+  }
+
+  avoided
 }
 
 // Someone who is waiting for their own desk has first call on it, while it works and suits them.

@@ -10,7 +10,10 @@ pub data Option { desk: Int, rival: Rival }
 pub data Wish { candidate: Candidate, options: List<Option> }
 
 // The same pairs, by desk and by the candidate's id.
-pub type Reserves { holders: Map<Int, Candidate> = Map(), desks: Map<Int, Int> = Map() }
+pub type Reserves {
+  pub readonly holders: Map<Int, Candidate> = Map(),
+  desks: Map<Int, Int> = Map(),
+}
 
 pub fn Reserves.new() -> Reserves { Reserves {} }
 

@@ -159,7 +159,14 @@ pub fn Seating.vacate(edit self, desk: Int) {
 pub data Health { is_working: List<Bool>, failed_circuits: Set<Text> }
 
 // Picks a working desk that suits the candidate. `from` is the desk that they lost in this room.
-pub fn Seating.choose(self, candidate: Candidate, from: Int?, health: Health) -> Int? {
+// Taking one that's `avoided` would cost someone else the desk that's being kept for them.
+pub fn Seating.choose(
+  self,
+  candidate: Candidate,
+  from: Int?,
+  health: Health,
+  avoided: Set<Int> = Set(),
+) -> Int? {
   claim if result is some(desk) { @suits(desk, candidate) and health.is_working[desk] }
 
   // Nobody is turned away while a working desk would suit them.
@@ -171,8 +178,8 @@ pub fn Seating.choose(self, candidate: Candidate, from: Int?, health: Health) ->
   for desk in 0..@places.size {
     if not health.is_working[desk] or @objection(desk, candidate) is not none { continue }
     if best is some(rival)
-        and @drawbacks(rival, candidate, from, health)
-          <= @drawbacks(desk, candidate, from, health) {
+        and @drawbacks(rival, candidate, from, health, avoided)
+          <= @drawbacks(desk, candidate, from, health, avoided) {
       continue
     }
 
@@ -190,9 +197,10 @@ pub fn Seating.drawbacks(
   candidate: Candidate,
   from: Int?,
   health: Health,
-) -> (Bool, Int, Bool, Int) {
+  avoided: Set<Int> = Set(),
+) -> (Bool, Int, Bool, Bool, Int) {
   place = @places[desk]
   unneeded = place.access.count(feature => not candidate.needs.has(feature))
   walk = if from is some(lost) { place.steps_to(@places[lost]) } else { 0 }
-  (@is_access(desk), unneeded, health.failed_circuits.has(place.circuit), walk)
+  (@is_access(desk), unneeded, avoided.has(desk), health.failed_circuits.has(place.circuit), walk)
 }

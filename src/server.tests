@@ -439,3 +439,12 @@ test "a desk in reserve can go to someone else with needs" {
   expect server.ask(20, 1, esha_seeks()) == :vacancy(9, true)
   expect server.run(21, 21, [0, 1, 8]).messages is [:to_other_rooms(:awaiting(_))]
 }
+
+test "someone with her variant is seated away from her desk in reserve, if that's as good" {
+  has_choice = each(true, false)
+  live: List<Int> = if has_choice { [1, 2, 6, 7, 8] } else { [1, 2, 6, 7] }
+  var server = north_with_wheelchair_spares([6])
+  _ = server.run(0, 141, [1, 2])
+  _ = server.ask(141, 1, esha_awaits("a"))
+  expect server.run(142, 143, live).notices == [:seated(0, if has_choice { 8 } else { 7 })]
+}

@@ -302,3 +302,9 @@ test "wherever the ramps are, one candidate at most is kept out, and from a desk
   expect back_within_two_minutes(run) == if has_desk { 14 } else { 15 }
   if has_desk { expect is_seated_after_her_wait(run, needy) }
 }
+
+test "if her wait ends in Ben's first 60 seconds, Asha still takes the spare and not his desk" {
+  script = Drill { faults: [fault(200, :desk_crash, "H1"), fault(300, :desk_crash, "H3", 30)] }
+  expect routes(center([[h1, h2, h3, h4]], ben_at: "H3", wait: 120), script)
+    == ["Asha H1 H4", "Ben H3 H3"]
+}
