@@ -131,6 +131,11 @@ pub fn Desk.handle(edit self, now: Millis, input: Input) -> Report? {
       and report.sheet == @sitting?.draft
   }
 
+  // It knows of a server's start only from that server's reply.
+  claim @server_boot == old @server_boot
+    or (input is :reply(reply) and @server_boot == reply.server_boot)
+  claim if result is some(report) { report.server_boot == @server_boot }
+
   // A lease counts from the sending of the report that was answered, however late the answer comes.
   claim if @sitting is some(sitting) {
     if @term == old @term and old @sitting is some(was) {

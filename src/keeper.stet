@@ -140,6 +140,10 @@ pub fn Keeper.restart(edit self, edit duty: Duty) {
 
 // A new Server waits out any lease that the last one may have granted.
 fn Keeper.ask_for_shift(edit self, now: Millis, edit duty: Duty) {
+  claim every message: Message {
+    if honors((old @server).ledger, message) { honors(@server.ledger, message) }
+  }
+
   if not duty.begin_shift(@side) { return }
   @stamp.shift = duty.shift
   @server.restart()
@@ -148,6 +152,10 @@ fn Keeper.ask_for_shift(edit self, now: Millis, edit duty: Duty) {
 
   // A desk that the last Server chose may have died since, so the new one chooses again.
   for held in @untold {
+    invariant every message: Message {
+      if honors((old @server).ledger, message) { honors(@server.ledger, message) }
+    }
+
     if held.item is :seated(id, _) { @server.cancel_seating(id) }
   }
 

@@ -5,8 +5,8 @@
 // packet can be delivered at any time and any number of times, or never. A machine that's down is
 // one that gets no input. The command never runs this code.
 //
-// The promises are the claims of `Link.screen` and `a_failure_gives_little_back`. Those of the type
-// are what it takes to prove them.
+// The promises are the claims of `Link.screen` and of the lemmas. Those of the type are what it
+// takes to prove them.
 import ./desk { Desk, Screen }
 import ./ledger { Grant, Ledger }
 import ./protocol { Reply, Report, lease }
@@ -21,6 +21,7 @@ pub type Link {
   server_clock: Millis = 0,
   reports: List<Report> = [],
   replies: List<Reply> = [],
+  has_desk_run: Bool = false,  // Whether it has had any input since the server started.
 }
   claim 0 <= @seat < @server.contacts.size and @grant().term >= 0
   claim @desk.now <= @desk_clock and @silence() >= 0
@@ -64,6 +65,14 @@ pub type Link {
       and carries_on(kept, sitting.draft)
       and sitting.draft.used + max(sitting.lease_ends - @desk.now, 0) - kept.used <= lease
   }
+  // Nothing that was sent before the server's start can pass for having been sent since.
+  claim @desk.server_boot <= @server.ledger.server_boot
+  claim every reply in @replies { reply.server_boot <= @server.ledger.server_boot }
+  claim every report in @reports {
+    report.server_boot <= @server.ledger.server_boot
+      and (@has_desk_run or report.server_boot < @server.ledger.server_boot)
+  }
+  claim if @server.contacts[@seat] is some(contact) and contact.is_trusted { @has_desk_run }
 
 pub fn Link.new(ledger: Ledger, seat: Int) -> Link {
   require 0 <= seat < ledger.grants.size and ledger.grants[seat].term >= 0
@@ -112,6 +121,12 @@ pub proof fn a_failure_gives_little_back(link: Link) {
   }
 }
 
+// A server sends people only to desks that it has just heard, and so never to one that has been
+// dead since before it started.
+pub proof fn a_dead_desk_is_never_chosen(link: Link) {
+  claim if link.server.has_just_heard(link.server_clock, link.seat) { link.has_desk_run }
+}
+
 // The two clocks run at the same rate.
 pub fn Link.wait(edit self, time: Size) {
   @desk_clock += time
@@ -122,10 +137,12 @@ pub fn Link.wait(edit self, time: Size) {
 pub fn Link.use_desk(edit self, input: desk.Input) {
   require input is not :reply(_)
 
+  @has_desk_run = true
   if @desk.handle(@desk_clock, input) is some(report) { @reports.push(report) }
 }
 
 pub fn Link.deliver_reply(edit self, number: Int) {
+  @has_desk_run = true
   if @desk.handle(@desk_clock, :reply(@replies[number])) is some(report) { @reports.push(report) }
 }
 
@@ -149,6 +166,7 @@ pub fn Link.restart_desk(edit self) {
 pub fn Link.restart_server(edit self) {
   @server.restart()
   @server_clock = 0
+  @has_desk_run = false
 }
 
 spec fn Link.grant(self) -> Grant { @server.ledger.grants[@seat] }

@@ -131,6 +131,7 @@ pub fn Offers.find(
     ledger.seating.suits(desk, seeker.candidate)
       and health.is_working.get(desk) == true
       and waiting.allows(now, ledger, seeker.candidate, seeker.waited, desk)
+      and waiting.spares_last_desks(now, ledger, health, seeker.candidate, desk)
   }
 
   if refusals.covers(seeker) and not @has_one_for(seeker.candidate.id) { return none }

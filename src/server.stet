@@ -69,11 +69,16 @@ pub fn Server.new(take ledger: Ledger) -> Server {
 
 // The server has started again with only its disk, or has taken the room over with a copy of it.
 pub fn Server.restart(edit self) {
+  claim @ledger.server_boot > (old @ledger).server_boot
+  claim every contact in @contacts { contact is none }
+
   @ledger.note_server_restart()
   self = Server(copy @ledger)
 }
 
 pub fn Server.handle(edit self, now: Millis, input: Input) -> Outbox {
+  claim @ledger.server_boot == (old @ledger).server_boot
+
   // A desk is only ever told that something is saved if it's on the disk.
   claim every message in result.messages {
     if message is :reply(desk, reply) and reply.exam is some(exam) { @ledger.has_saved(desk, exam) }
@@ -179,6 +184,11 @@ pub fn Server.handle(edit self, now: Millis, input: Input) -> Outbox {
   // The invigilator is only sent to the desk that the ledger has for a candidate, which suits them.
   // And nobody is told to leave until their finished sheet is on the disk.
   claim every notice in result.notices { is_on_record(@ledger, notice) }
+
+  // It's also a desk that has been heard lately, and that's known to have run since this start.
+  claim every notice in result.notices {
+    if notice is :seated(_, desk) { @has_just_heard(now, desk) }
+  }
 
   // Nobody is left at a desk that has gone silent.
   claim every desk, occupant in (old @ledger).seating.occupants {
@@ -325,6 +335,7 @@ spec fn Server.has_answered(self, now: Millis, desk: Int, report: Report, reply:
     and reply.boot == report.boot
     and reply.boot == @ledger.grants[desk].boot
     and reply.term == @ledger.grants[desk].term
+    and reply.server_boot == @ledger.server_boot
 }
 
 // The desk has restarted, or its candidate has finished. Either way, it has stopped working.
@@ -368,7 +379,7 @@ spec fn is_past_waiting(ledger: Ledger, seeker: Seeker) -> Bool {
   ledger.records.get(seeker.candidate.id) is some(record) and record.custody.awaited_desk() is none
 }
 
-spec fn Server.has_just_heard(self, now: Millis, desk: Int) -> Bool {
+pub spec fn Server.has_just_heard(self, now: Millis, desk: Int) -> Bool {
   0 <= desk < @contacts.size
     and @contacts[desk] is some(last)
     and last.is_trusted
@@ -522,6 +533,9 @@ fn Server.give_up_silent_desks(edit self, now: Millis, edit outbox: Outbox) {
 }
 
 fn Server.health(self, now: Millis) -> Health {
+  claim result.is_working.size == @contacts.size
+  claim every desk, is_working in result.is_working { is_working == @has_just_heard(now, desk) }
+
   is_working = @contacts.map(
     contact => contact is some(last) and last.is_trusted and now - last.heard_at <= spare_freshness
   )
@@ -571,7 +585,10 @@ spec fn only_seats(before: Ledger, after: Ledger) -> Bool {
 }
 
 spec fn Server.is_fair_seating(self, now: Millis, notice: Notice) -> Bool {
-  notice is :seated(id, desk) and is_on_record(@ledger, notice) and @is_fair(now, id, desk)
+  notice is :seated(id, desk)
+    and is_on_record(@ledger, notice)
+    and @is_fair(now, id, desk)
+    and @has_just_heard(now, desk)
 }
 
 // The candidate is as they were, or is back at the desk that they waited for, or has waited it out
@@ -630,8 +647,7 @@ fn Server.send_back(edit self, now: Millis, edit outbox: Outbox) {
     @offers.withdraw(id)  // It's kept again below if they're still waiting for it.
     seeker = @waits.seeker(now, @ledger.records[id].candidate)
     if @can_take(now, desk, seeker) {
-      @ledger.seat(id, desk)
-      outbox.notices.push(:seated(id, desk))
+      outbox.notices.push(@seat(now, id, desk))
     } else if seeker.waited >= @ledger.own_desk_wait {
       @ledger.end_own_desk_wait(id)
       @waits.begin(id, now)  // No plain desk has been sought for them yet.
@@ -642,12 +658,41 @@ fn Server.send_back(edit self, now: Millis, edit outbox: Outbox) {
   @offers.keep_own_desks(now, @ledger, @health(now))
 }
 
+// Everyone who is sent to a desk is sent from here. These rules are about the room as it is just
+// then, which a later seating in the same tick can change.
+fn Server.seat(edit self, now: Millis, id: Int, desk: Int) -> Notice {
+  require @ledger.records.get(id) is some(record) and record.custody is :waiting(_)
+  proved require @ledger.seating.suits(desk, @ledger.records[id].candidate)
+  proved require @waits.spares_last_desks(
+    now,
+    @ledger,
+    @health(now),
+    @ledger.records[id].candidate,
+    desk,
+  )
+
+  claim result == :seated(id, desk) and only_seats(old @ledger, @ledger)
+  claim @ledger.records[id].custody == :seated(desk)
+  claim every other, was in (old @ledger).records { other == id or @ledger.records[other] == was }
+  claim every notice: Notice {
+    if (old self).is_fair_seating(now, notice) { @is_fair_seating(now, notice) }
+  }
+
+  claim if (old self).is_fair(now, id, desk) { @is_fair(now, id, desk) }
+
+  @ledger.seat(id, desk)
+  :seated(id, desk)
+}
+
 // The rules on neighbors and on access desks hold even for someone's own desk.
 fn Server.can_take(self, now: Millis, desk: Int, seeker: Seeker) -> Bool {
   claim result
     == (@has_just_heard(now, desk)
       and @ledger.seating.suits(desk, seeker.candidate)
       and not @waits.keeps(now, seeker, @ledger, @health(now), desk))
+  claim if result {
+    @waits.spares_last_desks(now, @ledger, @health(now), seeker.candidate, desk)
+  }
 
   health = @health(now)
   health.is_working[desk]
@@ -692,9 +737,8 @@ fn Server.seat_queue(edit self, now: Millis, edit outbox: Outbox) {
     if @ledger.records[id].custody.awaited_desk() is not none { continue }
     seeker = @waits.seeker(now, @ledger.records[id].candidate)
     if @offers.find(now, seeker, wait.from, @ledger, @waits, health, edit refusals) is some(desk) {
-      @ledger.seat(id, desk)
+      outbox.notices.push(@seat(now, id, desk))
       @offers.withdraw(id)
-      outbox.notices.push(:seated(id, desk))
     } else {
       unseated.push(seeker)
     }

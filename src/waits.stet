@@ -2,7 +2,7 @@
 import ./ledger { Ledger }
 import ./protocol { Seeker }
 import ./reserves { Reserves }
-import ./seating { Candidate, Health, Seating }
+import ./seating { Candidate, Health, Seating, touches }
 import ./sheet { Millis }
 
 // Someone with no needs leaves the access desks alone for this long, in case a plain desk turns up
@@ -110,6 +110,14 @@ pub fn Waits.kept_from(
     result.has(desk) == @keeps(now, seeker, ledger, health, desk)
   }
 
+  claim every desk in 0..ledger.seating.places.size {
+    if not result.has(desk)
+        and health.is_working.get(desk) == true
+        and ledger.seating.suits(desk, seeker.candidate) {
+      @spares_last_desks(now, ledger, health, seeker.candidate, desk)
+    }
+  }
+
   var kept = List<Int>()
   if not seeker.candidate.needs.is_empty() or ledger.seating.needed.is_empty() { return kept }
   for desk in 0..ledger.seating.places.size {
@@ -131,6 +139,11 @@ pub fn Waits.is_kept_from(
 ) -> Bool {
   require 0 <= desk < ledger.seating.places.size
   claim result == @keeps(now, seeker, ledger, health, desk)
+  claim if not result
+      and health.is_working.get(desk) == true
+      and ledger.seating.suits(desk, seeker.candidate) {
+    @spares_last_desks(now, ledger, health, seeker.candidate, desk)
+  }
 
   // In a crowded room most spares suit nobody, and the last two tests are slow to find that out.
   seeker.candidate.needs.is_empty()
@@ -177,6 +190,8 @@ fn Waits.is_last_for_someone(
   ledger: Ledger,
   health: Health,
 ) -> Bool {
+  claim result or @strands_nobody(now, ledger, health, taker, desk)
+
   for _, record in ledger.records {
     if record.custody.awaited_desk() is none or record.candidate.needs.is_empty() { continue }
     if @is_last_for(record.candidate, desk, taker, ledger.seating, health) { return true }
@@ -198,6 +213,8 @@ fn Waits.is_last_for(
   seating: Seating,
   health: Health,
 ) -> Bool {
+  claim result or leaves_one_for(waiter, desk, taker, seating, health)
+
   if seating.objection(desk, waiter) is not none { return false }
   if @reserves.desk_for(waiter.id) is some(other)
       and is_left_for(waiter, other, desk, taker, seating, health) {
@@ -222,6 +239,11 @@ fn is_left_for(
   seating: Seating,
   health: Health,
 ) -> Bool {
+  require 0 <= desk < seating.places.size
+  claim if result {
+    could_still_have(waiter, other, desk, taker, seating, health)
+  }
+
   other != desk
     and health.is_working[other]
     and seating.objection(other, waiter) is none
@@ -272,6 +294,68 @@ pub spec fn Waits.is_unwanted(self, now: Millis, ledger: Ledger, desk: Int) -> B
         not ledger.seating.would_suit(desk, mention.candidate)
       }
     }
+}
+
+// Rule 9, for those who are still waiting for their own desks.
+pub spec fn Waits.spares_last_desks(
+  self,
+  now: Millis,
+  ledger: Ledger,
+  health: Health,
+  taker: Candidate,
+  desk: Int,
+) -> Bool {
+  taker.needs.size > 0
+    or not ledger.seating.offers_a_need(desk)
+    or @strands_nobody(now, ledger, health, taker, desk)
+}
+
+spec fn Waits.strands_nobody(
+  self,
+  now: Millis,
+  ledger: Ledger,
+  health: Health,
+  taker: Candidate,
+  desk: Int,
+) -> Bool {
+  (every _, record in ledger.records {
+    if record.custody.awaited_desk() is not none and record.candidate.needs.size > 0 {
+      leaves_one_for(record.candidate, desk, taker, ledger.seating, health)
+    }
+  })
+    and every id, mention in @awaiting {
+      if now - mention.heard_at < 20_000 and not ledger.holds(id) {
+        leaves_one_for(mention.candidate, desk, taker, ledger.seating, health)
+      }
+    }
+}
+
+spec fn leaves_one_for(
+  waiter: Candidate,
+  desk: Int,
+  taker: Candidate,
+  seating: Seating,
+  health: Health,
+) -> Bool {
+  not seating.suits(desk, waiter) or any other in 0..seating.places.size {
+    could_still_have(waiter, other, desk, taker, seating, health)
+  }
+}
+
+spec fn could_still_have(
+  waiter: Candidate,
+  other: Int,
+  desk: Int,
+  taker: Candidate,
+  seating: Seating,
+  health: Health,
+) -> Bool {
+  0 <= desk < seating.places.size
+    and other != desk
+    and health.is_working.get(other) == true
+    and seating.suits(other, waiter)
+    and not (taker.variant == waiter.variant
+      and touches(seating.places[desk], seating.places[other]))
 }
 
 pub spec fn Waits.began(self, id: Int) -> Int { @since.get(id) else 0 }
