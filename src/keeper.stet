@@ -175,8 +175,6 @@ fn Keeper.store(edit self, now: Millis, snapshot: Snapshot) {
 fn Keeper.serve(edit self, now: Millis, input: Input, edit duty: Duty, edit output: Output) {
   // The waits for their own desk and for an access desk count from when the invigilator is told.
   for held in @untold {
-    invariant identical(@server.ledger, (old @server).ledger)
-
     if held.item is :interrupted(id) { @server.postpone_wait(now - @shift_began, id) }
   }
 

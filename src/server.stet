@@ -728,6 +728,7 @@ fn Server.seat_queue(edit self, now: Millis, edit outbox: Outbox) {
   health = @health(now)
   var unseated = List<Seeker>(), refusals = Refusals()
   for (id, wait) in @ledger.queue() {
+    // A later seating can't make an earlier one unfair, since it only leaves fewer desks that suit.
     invariant every notice in outbox.notices {
       @is_fair_seating(now, notice) or (old outbox).notices.has(notice)
     }

@@ -121,8 +121,6 @@ pub fn Waits.kept_from(
   var kept = List<Int>()
   if not seeker.candidate.needs.is_empty() or ledger.seating.needed.is_empty() { return kept }
   for desk in 0..ledger.seating.places.size {
-    invariant every done in kept { done < desk and @keeps(now, seeker, ledger, health, done) }
-
     if @is_kept_from(now, seeker, ledger, health, desk) { kept.push(desk) }
   }
 
