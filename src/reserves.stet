@@ -1,4 +1,5 @@
-// Picks one desk in a room for each candidate with needs, to keep from those who have none.
+// Picks one desk in a room for each candidate with needs who is waiting for their own, to keep from
+// those who have none. Picking for one at a time could take the only desk that suits the next.
 import ./seating { Candidate, Seating }
 
 // Who else is after a desk, from the cheapest desk to keep to the dearest.
@@ -53,17 +54,17 @@ type Search {
 
 // Finds a desk that isn't kept yet, or else one whose holder can be given another.
 fn Search.place(edit self, at: Int, dearest: Rival) -> Bool {
-  options = @wishes[at].options.filter(
-    option => Int(option.rival) <= Int(dearest) and not @is_beside_twin(at, option.desk)
-  )
-  if options.first_where(option => not @holders.has(option.desk)) is some(free) {
-    @holders[free.desk] = at
+  desks = @wishes[at].options
+    .filter(option => Int(option.rival) <= Int(dearest))
+    .map(option => option.desk)
+  for desk in desks {
+    if @holders.has(desk) or @is_beside_twin(at, desk) { continue }
+    @holders[desk] = at
     return true
   }
 
-  for option in options {
-    desk = option.desk
-    if @tried.has(desk) { continue }
+  for desk in desks {
+    if not @holders.has(desk) or @tried.has(desk) or @is_beside_twin(at, desk) { continue }
     @tried.add(desk)
     holder = replace(edit @holders[desk], at)
     if @place(holder, dearest) { return true }
