@@ -22,8 +22,8 @@
 
 ## Other rules
 - Each time a candidate's desk is given up, they wait the plan's `wait_seconds` for it, counted from then. Meanwhile no other desk is sought for them, in any room. If the wait runs out, they join their room's queue by when the desk was given up, and the rules below move them.
-- They're sent back as soon as that desk *can take them*: it's working and free, and rules 5, 8 and 9 allow it. That comes before the queue, and before any offer to another room. They walk back, resume from their last save, credited, and it's reported and counted as a move.
-- While their desk is working and suits them, it's kept for them like one that's on offer, even if rule 8 or 9 holds them back. While it's down, someone with their variant may be seated beside it, and then it can't take them.
+- They're sent back as soon as that desk *can take them*: it's working and free, rules 5, 8 and 9 allow it, and if they have no needs, it isn't in reserve. That comes before the queue, and before any offer to another room. They walk back, resume from their last save, credited, and it's reported and counted as a move.
+- While their desk is working and suits them, it's kept for them like one that's on offer, even if rule 8 or 9 or a reserve holds them back. While it's down, someone with their variant may be seated beside it, and then it can't take them.
 - For each candidate with needs who is waiting for their own desk, one working desk that suits them is *in reserve*: it's kept from those with no needs, and no more are. It's in their own room if that has one. Otherwise their room tells the others every second, and each that hears keeps one. It's released when they go back to their own, which another room learns by hearing nothing for 20 seconds.
 - A room reserves a spare if it can, one that isn't on offer first, and else a desk that someone with no needs is waiting to go back to. It picks one that will still suit when everyone is back, and serves its own candidates first. The choice is made afresh every second, and anyone else with needs can still be given that desk.
 - Between desks with as much equipment to spare, someone with no needs is given one that spoils no reserve, and someone with needs one that keeps nobody from going back to their own.
@@ -49,7 +49,7 @@
 - A candidate whose desk is given up leaves it to wait, and one who finishes leaves the room. Neither counts as anyone's neighbor, and their desks become spares, apart from one that's kept for them as above.
 - Those waiting in a room are seated by the number of their access needs, and then by who came first, whichever room the desk is in. Nobody who is working, or has already been sent to a desk, is moved to make room.
 - A queue is seated one candidate at a time, each at their own best desk, even if that leaves someone with the same variant waiting.
-- Apart from rule 9, a room serves its own queue first, and then other rooms in the order that their letters come.
+- Apart from rule 9 and the reserves, a room serves its own queue first, and then other rooms in the order that their letters come.
 - A desk that's offered to another room's candidate is kept for them until they take it or decline it, or for 20 seconds after they last asked. But an offer to someone with no needs gives way to anyone with needs whom that desk suits, and any offer gives way to someone who is going back to their own desk. If it's lost to them after their exam has left, they wait in the new room's queue.
 - Walking takes 30 seconds within a room, and 2 minutes to another.
 - Variants are compared without regard to case or outer spaces. Needs, circuits and names have to match exactly.

@@ -66,8 +66,16 @@ Both are JSON, and a `?` marks a field that can be left out.
   a plain one if possible, then the one with the least equipment to spare, then one on a circuit where
   the server hasn't seen a desk fail, and then the nearest.
 - **An access desk** offers something that a candidate in the plan needs, and any other is *plain*.
-  Someone with no needs can have one only 60 seconds after their own desk was given up, and only if it
-  suits nobody with needs who is known to be waiting, in any room ([waits.stet](src/waits.stet)).
+  Someone with no needs can have one only after a plain one has been sought for 60 seconds, which come
+  after any wait, and only if it suits nobody with needs who is known to be seeking a desk, in any room
+  ([waits.stet](src/waits.stet)). During their wait, they can go back to their own 60 seconds after it was given up.
+- **While someone with needs waits for their own desk,** one other that suits them is kept *in reserve*
+  from those with no needs ([reserves.stet](src/reserves.stet)). It's in their own room if that has one, and
+  otherwise each room that hears of them keeps one. It's a spare if possible, and else a desk that someone
+  with no needs is waiting to go back to. **Its price** is that a kept desk can stand empty for the whole
+  wait, while someone else sits out.
+- **A server that has restarted or taken over** counts a desk as working only once that desk has answered
+  it, since any other report may be a late copy from a desk that's dead.
 - **If no desk suits,** the server sends its queue to the other rooms. Each offers the desks that it has,
   from the front of that queue, and keeps them for those candidates ([offers.stet](src/offers.stet)). The
   server gives an exam up to the first room that makes an offer, and repeats the handover until it's
@@ -108,10 +116,13 @@ Seating:
 - Given the desks that may be used, the chooser finds one if any suits. That no desk is left out of
   those without reason is only tested.
 - Someone with no needs is sent to an access desk only when they've waited 60 seconds. That counts from
-  when their desk was given up, or from the server's restart. If they've changed rooms, it carries on from
-  the last room's count.
-- Nor are they sent to one that would suit someone with needs who is still waiting in that room, or whom
-  another room has asked it to seat in the last 20 seconds. A restart forgets who has asked.
+  when their desk was given up, and again from when their wait for it runs out, or from the server's restart.
+  If they've changed rooms, it carries on from the last room's count.
+- Nor are they sent to one that would suit someone with needs who is waiting in that room, past any wait for
+  their own desk, or whom another room has asked it to seat in the last 20 seconds. A restart forgets who has asked.
+- If it suits someone with needs who is waiting for their own desk, they're sent there only if that leaves
+  the room another working desk that suits that candidate. That covers the room's own candidates, and those
+  that another room has named in the last 20 seconds. That each has a different desk is only tested.
 
 Waiting for one's own desk:
 - If the plan has a wait, giving a desk up begins one, and nothing else does. It counts from then, or from
@@ -147,6 +158,7 @@ lost, delayed or repeated, whenever either restarts, and whatever the other desk
 - The desk shows the paper only while the server has that candidate seated there.
 - An answer that's shown as saved is on the server's disk, unless a later version of it is. A section
   that's shown as closed is closed there, with the answers that are shown.
+- The server sends nobody to the desk unless it has run since that server started.
 - While the desk has the exam, the time used on the server's disk is never ahead of the desk's, nor
   more than 15 seconds behind. So a failure charges nothing, and gives back at most 15 seconds.
 
@@ -170,8 +182,8 @@ delayed or repeated, and whenever either restarts or takes over:
 - **Less is proved of a room with a standby, even if there's never a takeover.** Its servers decide by the
   rules above, but hold back what they say, and only the last list covers that. So in such a room:
   - It isn't proved that the invigilator is told just what the server decided.
-  - The rules on leases, on the 15 seconds, on one room being in charge and on the length of both waits
-    are checked in every run, but aren't proved.
+  - The rules on leases, on the 15 seconds, on one room being in charge, on dead desks and on the length of
+    both waits are checked in every run, but aren't proved.
   - No run checks that an access desk is kept for someone who needs it, and a takeover forgets who has asked.
 - No one claim says that an exam runs on one desk in the whole center, or keeps its saved work through
   any number of moves. That follows from the parts above.
@@ -180,8 +192,8 @@ delayed or repeated, and whenever either restarts or takes over:
 
 **Checked in every run,** yours included, by code that shares none of the nodes' rules:
 - An observer ([observer.stet](src/observer.stet), [witness.stet](src/witness.stet)) starts from the
-  plan, and follows each screen with its own notebook and stopwatch. It checks rules 1 to 6, 8, 13 and
-  14, and stops the run at the first breach. It counts a wait from when the desk was given up, and not again
+  plan, and follows each screen with its own notebook and stopwatch. It checks rules 1 to 6, 8 and 13
+  to 15, and stops the run at the first breach. It counts a wait from when the desk was given up, and not again
   from a restart. At the end, it checks that no exam is lost or in two rooms.
 - The observer also works out the seconds credited, which isn't proved. An auditor
   ([auditor.stet](src/auditor.stet)) works them out again from the desks' clocks, and fails the run at
@@ -192,11 +204,12 @@ delayed or repeated, and whenever either restarts or takes over:
   that an exam changes rooms only for a desk that's on offer to it.
 - Reading the files, the simulation itself, and the report.
 - For access desks: gathering the plan's needs, telling the other rooms who is waiting, whom a desk is
-  offered to, and that one isn't left empty for long while someone waits.
+  offered to, which desks are in reserve and that no more are, and that any other isn't left empty for long
+  while someone waits.
 - For the wait for one's own desk: that the desk is kept from others when it comes back, when an access
   desk is given back, and what a takeover does to a wait.
 - For a standby: the times in NOTES.md, that it catches up, that the invigilator hears each notice once,
-  and that everyone finishes if a server dies while the other is in step.
+  that a seating that was still held back is undone by a restart or a takeover, and that everyone finishes if a server dies while the other is in step.
 
 The tests put hundreds of random drills past the observer and the auditor, and make sure that they do fail
 a run that goes wrong. They also compare the credits with a second-by-second count, over random series of
@@ -204,5 +217,6 @@ moves, restarts and pauses.
 
 The proofs and the simulation take it that clocks run at the same rate, that a desk is woken on time and
 keeps its boot count, that a server's disk survives a crash, and that the invigilator acts on a server's
-notice at once. A three-hour exam for 900 candidates takes about 45 seconds, and up to twice that
-if every room has a standby.
+notice at once. A three-hour exam for 900 candidates takes up to about 45 seconds, even
+with hundreds of them waiting for desks, and up to twice that if every room has a standby. `slow/queues.sh`
+checks that such queues don't slow a run of that size much.
