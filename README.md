@@ -68,7 +68,8 @@ Both are JSON, and a `?` marks a field that can be left out.
 - **An access desk** offers something that a candidate in the plan needs, and any other is *plain*.
   Someone with no needs can have one only after a plain one has been sought for 60 seconds, which come
   after any wait, and only if it suits nobody with needs who is known to be seeking a desk, in any room
-  ([waits.stet](src/waits.stet)). During their wait, they can go back to their own 60 seconds after it was given up.
+  ([waits.stet](src/waits.stet)). During their wait, they can go back to their own 60 seconds after it
+  was given up.
 - **While someone with needs waits for their own desk,** one other that suits them is kept *in reserve*
   from those with no needs ([reserves.stet](src/reserves.stet)). It's in their own room if that has one, and
   otherwise each room that hears of them keeps one. It's a spare if possible, and else a desk that someone
@@ -119,7 +120,8 @@ Seating:
   when their desk was given up, and again from when their wait for it runs out, or from the server's restart.
   If they've changed rooms, it carries on from the last room's count.
 - Nor are they sent to one that would suit someone with needs who is waiting in that room, past any wait for
-  their own desk, or whom another room has asked it to seat in the last 20 seconds. A restart forgets who has asked.
+  their own desk, or whom another room has asked it to seat in the last 20 seconds. A restart forgets
+  who has asked.
 - If it suits someone with needs who is waiting for their own desk, they're sent there only if that leaves
   the room another working desk that suits that candidate. That covers the room's own candidates, and those
   that another room has named in the last 20 seconds. That each has a different desk is only tested.
@@ -209,7 +211,8 @@ delayed or repeated, and whenever either restarts or takes over:
 - For the wait for one's own desk: that the desk is kept from others when it comes back, when an access
   desk is given back, and what a takeover does to a wait.
 - For a standby: the times in NOTES.md, that it catches up, that the invigilator hears each notice once,
-  that a seating that was still held back is undone by a restart or a takeover, and that everyone finishes if a server dies while the other is in step.
+  that a seating that was still held back is undone by a restart or a takeover, and that everyone
+  finishes if a server dies while the other is in step.
 
 The tests put hundreds of random drills past the observer and the auditor, and make sure that they do fail
 a run that goes wrong. They also compare the credits with a second-by-second count, over random series of
