@@ -1,24 +1,19 @@
 # Notes
 
-## Open questions
-- **Should a desk in reserve also keep people from the desks beside it?** The ticket keeps one desk "and no more", so it doesn't. Someone with no needs and the same variant takes a plain desk beside it if their room has none as good, or if it's their own, and then it no longer suits. Another is then kept, in this room or the others, if there is one.
-
 ## Rules that must always hold
+Each holds whichever server serves me.
+
 1. An answer that I was shown as saved is still there after a move, unless I changed it myself.
 2. A section that I was shown as closed stays closed, and its answers never change.
 3. My time used plus my time remaining is my allowance.
-4. I'm charged only for time at a working desk, and a failure gives nobody more than 15 seconds of free time with the paper.
+4. I'm charged only for time at a working desk, so never for waiting. A failure gives nobody more than 15 seconds of free time with the paper.
 5. My desk meets my access needs, and never adjoins someone with my paper variant.
-6. My exam runs on one desk at a time. A machine that comes back can't overwrite it.
-7. If the faults end, I get to finish.
+6. My exam runs on one desk and one server at a time. A machine that comes back can't overwrite it.
+7. If the faults end, I get to finish. So I do if my room's server dies for good while its standby is in step, and all other faults end.
 8. If I have no needs, I'm not sent to an access desk within 60 seconds of my desk being given up. Unless it's the one that I lost, nor am I within 60 seconds of my wait for that running out.
 9. If I need a desk's equipment, and a room knows that I'm waiting, its last desk that suits me doesn't go to someone with no needs. Once any wait for my own desk is over, none of its desks that suit me does.
-10. Rules 1 to 9 and 13 to 15 hold whichever server serves me.
-11. Two servers never both run my exam, and one that comes back can't overwrite it.
-12. If my room's server dies for good while its standby is in step, and all other faults end, I get to finish.
-13. While my wait for my own desk lasts, I'm sent to no desk but the one that I lost.
-14. Waiting costs me none of my allowance.
-15. I'm never sent to a desk that has been dead since before its server started, or took the room over.
+10. While my wait for my own desk lasts, I'm sent to no desk but the one that I lost.
+11. I'm never sent to a desk that has been dead since before its server started, or took the room over.
 
 ## Other rules
 - Each time a candidate's desk is given up, they wait the plan's `wait_seconds` for it, counted from then. Meanwhile no other desk is sought for them, in any room. If the wait runs out, they join their room's queue by when the desk was given up, and the rules below move them.
@@ -26,6 +21,7 @@
 - While their desk is working and suits them, it's kept for them like one that's on offer, even if rule 8 or 9 or a reserve holds them back. While it's down, someone with their variant may be seated beside it, and then it can't take them.
 - For each candidate with needs who is waiting for their own desk, one working desk that suits them is *in reserve*: it's kept from those with no needs, and no more are. It's in their own room if that has one. Otherwise their room tells the others every second, and each that hears keeps one. It's released when they go back to their own, which another room learns by hearing nothing for 20 seconds.
 - A room reserves a spare if it can, one that isn't on offer first, and else a desk that someone with no needs is waiting to go back to. It picks one that will still suit when everyone is back, and serves its own candidates first. The choice is made afresh every second, and anyone else with needs can still be given that desk.
+- A desk in reserve doesn't keep people from the plain desks beside it. Someone with the same variant who sits there spoils it, and another is then kept, in this room or the others, if there is one.
 - Between desks with as much equipment to spare, someone with no needs is given one that spoils no reserve, and someone with needs one that keeps nobody from going back to their own.
 - Someone with no needs isn't given a desk that suits such a candidate if, by sitting there, they'd spoil the only others that do. Rule 9 then outranks "no more".
 - A server's restart or a takeover starts an unfinished wait again, even if it would have run out while no server was running. One that has run out isn't repeated, and arriving in another room's queue begins none. Like a save, a wait's end reaches the standby only with the next copy, and nobody is moved before then while it's in step.

@@ -194,8 +194,8 @@ delayed or repeated, and whenever either restarts or takes over:
 
 **Checked in every run,** yours included, by code that shares none of the nodes' rules:
 - An observer ([observer.stet](src/observer.stet), [witness.stet](src/witness.stet)) starts from the
-  plan, and follows each screen with its own notebook and stopwatch. It checks rules 1 to 6, 8 and 13
-  to 15, and stops the run at the first breach. It counts a wait from when the desk was given up, and not again
+  plan, and follows each screen with its own notebook and stopwatch. It checks rules 1 to 6, 8, 10
+  and 11, and stops the run at the first breach. It counts a wait from when the desk was given up, and not again
   from a restart. At the end, it checks that no exam is lost or in two rooms.
 - The observer also works out the seconds credited, which isn't proved. An auditor
   ([auditor.stet](src/auditor.stet)) works them out again from the desks' clocks, and fails the run at
