@@ -189,8 +189,19 @@ pub fn Seating.choose(
   best
 }
 
-// Ranks a desk, with the worst drawback first. Taking equipment that someone else may need can
-// leave them with no desk at all, while a weak circuit only risks another move.
+// The rule for choosing a desk: these are compared in their order, and the least wins. Taking
+// equipment that someone else may need can leave them with no desk at all, while a weak circuit
+// only risks another move.
+pub data Drawbacks {
+  is_access: Bool,
+  unneeded_features: Int,
+  spoils_kept_desk: Bool,
+  is_on_failed_circuit: Bool,
+  steps_from_lost_desk: Int,
+}
+
+pub Drawbacks is Ordered
+
 pub fn Seating.drawbacks(
   self,
   desk: Int,
@@ -198,9 +209,13 @@ pub fn Seating.drawbacks(
   from: Int?,
   health: Health,
   avoided: Set<Int> = Set(),
-) -> (Bool, Int, Bool, Bool, Int) {
+) -> Drawbacks {
   place = @places[desk]
-  unneeded = place.access.count(feature => not candidate.needs.has(feature))
-  walk = if from is some(lost) { place.steps_to(@places[lost]) } else { 0 }
-  (@is_access(desk), unneeded, avoided.has(desk), health.failed_circuits.has(place.circuit), walk)
+  Drawbacks {
+    is_access: @is_access(desk),
+    unneeded_features: place.access.count(feature => not candidate.needs.has(feature)),
+    spoils_kept_desk: avoided.has(desk),
+    is_on_failed_circuit: health.failed_circuits.has(place.circuit),
+    steps_from_lost_desk: if from is some(lost) { place.steps_to(@places[lost]) } else { 0 },
+  }
 }
