@@ -41,6 +41,7 @@ pub type Keeper {
   pub readonly unsent: List<Held<Message>> = [],
   pub readonly released: Int = 0,  // No later step has been made known.
   heard_at: Millis = 0,            // When the other was last known to be running.
+  starts_alone: Bool = false,      // From a restart with the other out of step, until it answers.
   shift_began: Millis = 0,         // The Server counts its time from here.
 }
 
@@ -133,9 +134,10 @@ pub fn Keeper.handle(edit self, now: Millis, input: Input, edit duty: Duty) -> O
 // The machine has started again, with only its disk.
 pub fn Keeper.restart(edit self, edit duty: Duty) {
   @heard_at = 0
-  if duty.serving != @side { return }
-  @ask_for_shift(0, edit duty)
-  if not duty.is_in_step { @heard_at = -patience }
+
+  // One that's out of step can't take over, so there's no need to hold anything back for it.
+  @starts_alone = duty.serving == @side and not duty.is_in_step
+  if duty.serving == @side { @ask_for_shift(0, edit duty) }
 }
 
 // A new Server waits out any lease that the last one may have granted.
@@ -182,6 +184,7 @@ fn Keeper.serve(edit self, now: Millis, input: Input, edit duty: Duty, edit outp
     :work(work) => output.to_other = @work(now, work)
     :sync(:stored(stamp)) => if stamp.shift == duty.shift {
       @heard_at = max(@heard_at, stamp.sent_at)
+      @starts_alone = false
       if stamp.step >= @released { @release(stamp.step, true, edit duty, edit output.released) }
     }
     :sync(:snapshot(_)) => {}
@@ -220,7 +223,7 @@ fn Keeper.work(edit self, now: Millis, input: server.Input) -> List<Sync> {
   List.filled(copies, Sync.snapshot(Frozen.of(snapshot)))
 }
 
-fn Keeper.is_alone(self, now: Millis) -> Bool { now - @heard_at >= patience }
+fn Keeper.is_alone(self, now: Millis) -> Bool { @starts_alone or now - @heard_at >= patience }
 
 fn Keeper.is_close(self, input: server.Input) -> Bool {
   input is :report(desk, report)

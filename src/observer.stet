@@ -40,7 +40,8 @@ data Followed { witness: Witness, desk: DeskId?, open_move: Int? = none }
 
 pub type Observer {
   followed: List<Followed>,
-  dark: Map<DeskId, Bool> = Map(),  // Each dead desk, and whether a server has started since.
+  dead: Set<DeskId> = Set(),
+  dead_before_server_start: Set<DeskId> = Set(),
   pub readonly moves: List<Move> = [],
   pub readonly last_worked_at: Millis = 0,
 }
@@ -92,17 +93,20 @@ pub fn Observer.see(edit self, now: Millis, desk: DeskId, screen: Screen) {
 }
 
 pub fn Observer.see_go_dark(edit self, now: Millis, desk: DeskId) {
-  _ = @dark.get_or_insert(desk, false)
+  @dead.add(desk)
   edit followed = @followed.first_where(each => each.desk == desk) else return
   followed.witness.stop(now)
 }
 
-pub fn Observer.see_light_up(edit self, desk: DeskId) { _ = @dark.swap_remove(desk) }
+pub fn Observer.see_light_up(edit self, desk: DeskId) {
+  _ = @dead.swap_remove(desk)
+  _ = @dead_before_server_start.swap_remove(desk)
+}
 
 // The room's server has restarted, or another has taken the room over.
 pub fn Observer.see_server_start(edit self, room: Int) {
-  for desk in @dark.keys() {
-    if desk.room == room { @dark[desk] = true }
+  for desk in @dead {
+    if desk.room == room { @dead_before_server_start.add(desk) }
   }
 }
 
@@ -138,7 +142,7 @@ fn Observer.objection(self, center: Plan, now: Millis, room: Int, notice: Notice
   if @followed[notice.candidate()].witness.is_working { return :second_desk }
   :seated(id, desk) = notice else return none
   if @followed[id].desk is not none { return :second_desk }
-  if @dark.get(DeskId { room, desk }) == true { return :dead_desk }
+  if @dead_before_server_start.has(DeskId { room, desk }) { return :dead_desk }
 
   if @followed[id].open_move is some(move)
       and now - @moves[move].at < center.own_desk_wait

@@ -426,7 +426,7 @@ fn Server.take_report(edit self, now: Millis, desk: Int, report: Report, edit ou
   is_trusted = @contacts[desk]?.is_trusted == true or report.server_boot == server_boot
   if @contacts[desk] is none or @silence(now, desk) >= silence_limit {
     // A desk that isn't trusted yet comes into view with its next report.
-    @gather(if is_trusted { now } else { now + report_interval })
+    @gather(now, extra_time: if is_trusted { 0 } else { report_interval })
   }
 
   @contacts[desk] = Contact { heard_at: now, sent_at: report.sent_at, is_trusted }
@@ -462,8 +462,9 @@ fn Server.distrust_circuit(edit self, desk: Int) {
   @failed_circuits.add(@ledger.seating.places[desk].circuit)
 }
 
-fn Server.gather(edit self, now: Millis) {
-  if @gathering_ends is none { @gathering_ends = now + gathering_time }
+// Puts off seating the queue, unless that's put off already.
+fn Server.gather(edit self, now: Millis, extra_time: Millis = 0) {
+  if @gathering_ends is none { @gathering_ends = now + gathering_time + extra_time }
 }
 
 // No sheet changes, no exam comes or goes, and one that the room has given up is left alone.

@@ -60,8 +60,6 @@ pub fn Sheet.remaining(self) -> Millis {
 
 pub fn Sheet.is_finished(self) -> Bool { @closed == @sections or @used == @allowance }
 
-pub fn Sheet.answered(self) -> Int { @answers.count(answer => answer.choice is not none) }
-
 // Returns false if the question isn't in the open section. A choice of none clears the answer.
 pub fn Sheet.answer(edit self, question: Int, choice: Choice?) -> Bool {
   claim result

@@ -11,7 +11,7 @@ test "only the open section takes answers" {
   expect sheet.answers.map(answer => answer.choice) == [some(:a), none, some(:c)]
 
   sheet.close_section()
-  expect sheet.is_finished() and sheet.answered() == 2
+  expect sheet.is_finished() and sheet.answers.count(answer => answer.choice is not none) == 2
 }
 
 test "the clock stops at the allowance, and ends the exam" {
