@@ -10,7 +10,7 @@ import ./sheet { Millis, carries_on }
 
 // The serving one carries on alone if no snapshot this recent has been stored. It's shorter than a
 // lease, so the desks work on meanwhile.
-const patience = 12_000
+const max_unconfirmed_time = 12_000
 
 // The other takes the room over after this much silence.
 const takeover_silence = 60_000
@@ -223,7 +223,9 @@ fn Keeper.work(edit self, now: Millis, input: server.Input) -> List<Sync> {
   List.filled(copies, Sync.snapshot(Frozen.of(snapshot)))
 }
 
-fn Keeper.is_alone(self, now: Millis) -> Bool { @starts_alone or now - @heard_at >= patience }
+fn Keeper.is_alone(self, now: Millis) -> Bool {
+  @starts_alone or now - @heard_at >= max_unconfirmed_time
+}
 
 fn Keeper.is_close(self, input: server.Input) -> Bool {
   input is :report(desk, report)

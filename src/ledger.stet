@@ -4,11 +4,12 @@ import ./seating { Candidate, Place, Seating }
 import ./sheet { Millis, Sheet, carries_on }
 
 // `turn` orders the queue, and `from` is the desk that the candidate lost in this room. While
-// `is_for_own_desk`, they can have no other. That's on the disk so that no restart repeats it.
-pub data Wait { turn: Int, from: Int?, is_for_own_desk: Bool = false }
+// `is_waiting_for_own_desk`, they can have no other. That's on the disk so that no restart repeats
+// it.
+pub data QueueEntry { turn: Int, from: Int?, is_waiting_for_own_desk: Bool = false }
 
 pub type Custody =
-  | waiting(Wait)
+  | queued(QueueEntry)
   | seated(desk: Int)
   | finished
   // That room may or may not have the exam yet, so this one can't take it back.
@@ -18,25 +19,25 @@ pub type Custody =
 // Whether this room is the one in charge of the exam.
 pub fn Custody.is_held(self) -> Bool {
   match self {
-    :waiting(_) | :seated(_) | :finished => true
+    :queued(_) | :seated(_) | :finished => true
     :leaving(_) | :gone => false
   }
 }
 
 // The desk that the candidate lost, for as long as their wait for it lasts.
 pub fn Custody.awaited_desk(self) -> Int? {
-  if self is :waiting(wait) and wait.is_for_own_desk { wait.from } else { none }
+  if self is :queued(entry) and entry.is_waiting_for_own_desk { entry.from } else { none }
 }
 
-// `hops` and `waited` are those of the exam's latest handover. `seated_from` is the wait that their
-// latest seating ended.
+// `hops` and `waited` are those of the exam's latest handover. `seated_from` is the place in the
+// queue that they were last seated from.
 pub data Record {
   candidate: Candidate,
   sheet: Sheet,
   custody: Custody,
   hops: Int = 0,
   waited: Millis = 0,
-  seated_from: Wait? = none,
+  seated_from: QueueEntry? = none,
 }
 
 // The only boot and term of a desk whose saves count.
@@ -137,7 +138,7 @@ pub fn Ledger.enroll(edit self, transfer: Transfer) -> Bool {
     if candidate != was.candidate { panic("an exam returns with the same needs and variant") }
   }
 
-  custody = Custody.waiting(Wait { turn: @next_turn, from: none })
+  custody = Custody.queued(QueueEntry { turn: @next_turn, from: none })
   @records[candidate.id] = Record { candidate, sheet, custody, hops, waited }
   @next_turn += 1
   true
@@ -169,7 +170,7 @@ pub spec fn Ledger.is_handing_over(self, room: Int, transfer: Transfer) -> Bool 
 }
 
 pub fn Ledger.hand_over(edit self, id: Int, room: Int, waited: Millis) {
-  require @records.get(id) is some(record) and record.custody is :waiting(_)
+  require @records.get(id) is some(record) and record.custody is :queued(_)
   claim @records[id].sheet == (old @records)[id].sheet and @records[id].custody == :leaving(room)
 
   @records[id].custody = :leaving(room)
@@ -184,11 +185,11 @@ pub fn Ledger.confirm_handover(edit self, id: Int, hops: Int) {
 }
 
 pub fn Ledger.seat(edit self, id: Int, desk: Int) {
-  require @records.get(id) is some(record) and record.custody is :waiting(_)
+  require @records.get(id) is some(record) and record.custody is :queued(_)
   proved require @seating.suits(desk, @records[id].candidate)
   claim @records[id].custody == :seated(desk) and @records[id].sheet == (old @records)[id].sheet
 
-  if @records[id].custody is :waiting(wait) { @records[id].seated_from = wait }
+  if @records[id].custody is :queued(entry) { @records[id].seated_from = entry }
   @seating.seat(desk, @records[id].candidate)
   @records[id].custody = :seated(desk)
   @grants[desk].term += 1
@@ -196,9 +197,9 @@ pub fn Ledger.seat(edit self, id: Int, desk: Int) {
 
 // Undoes a seating that nobody has been told of. The candidate waits on as they were.
 pub fn Ledger.unseat(edit self, id: Int) {
-  (:seated(desk), some(wait)) = (@records[id].custody, @records[id].seated_from)
+  (:seated(desk), some(entry)) = (@records[id].custody, @records[id].seated_from)
     else panic("a seating is made known before its desk can be given up")
-  @records[id].custody = :waiting(wait)
+  @records[id].custody = :queued(entry)
   @seating.vacate(desk)
   @grants[desk].term += 1
 }
@@ -208,11 +209,11 @@ pub fn Ledger.interrupt(edit self, desk: Int) {
   require @seating.occupants[desk] is not none
   claim every id, was in old @records { @records[id].sheet == was.sheet }
   claim @seating.occupants[desk] is none
-  claim if (old @seating).occupants[desk] is some(was) { @records[was.id].custody is :waiting(_) }
+  claim if (old @seating).occupants[desk] is some(was) { @records[was.id].custody is :queued(_) }
 
   candidate = @seating.occupants[desk] else panic("the desk has an occupant")
-  wait = Wait { turn: @next_turn, from: desk, is_for_own_desk: @own_desk_wait > 0 }
-  @records[candidate.id].custody = :waiting(wait)
+  entry = QueueEntry { turn: @next_turn, from: desk, is_waiting_for_own_desk: @own_desk_wait > 0 }
+  @records[candidate.id].custody = :queued(entry)
   @next_turn += 1
   @seating.vacate(desk)
   @grants[desk].term += 1
@@ -220,8 +221,8 @@ pub fn Ledger.interrupt(edit self, desk: Int) {
 
 // The candidate keeps their turn, and can now have any desk.
 pub fn Ledger.end_own_desk_wait(edit self, id: Int) {
-  :waiting(wait) = @records[id].custody else panic("the candidate is waiting")
-  @records[id].custody = :waiting(Wait { ..wait, is_for_own_desk: false })
+  :queued(entry) = @records[id].custody else panic("the candidate is in the queue")
+  @records[id].custody = :queued(QueueEntry { ..entry, is_waiting_for_own_desk: false })
 }
 
 // A desk that has restarted has forgotten its exam. A new term makes it load the saved one.
@@ -286,16 +287,16 @@ pub spec fn Ledger.has_saved(self, desk: Int, exam: Exam) -> Bool {
 
 // Those with the most needs go first, as they have the fewest desks to choose from. Then it's first
 // come, first served.
-pub fn Ledger.queue(self) -> List<(Int, Wait)> {
+pub fn Ledger.queue(self) -> List<(Int, QueueEntry)> {
   claim every id, record in @records {
-    if record.custody is :waiting(wait) { result.has((id, wait)) }
+    if record.custody is :queued(entry) { result.has((id, entry)) }
   }
 
-  var queue = List<(Int, Wait)>()
+  var queue = List<(Int, QueueEntry)>()
   for id, record in @records {
-    if record.custody is :waiting(wait) { queue.push((id, wait)) }
+    if record.custody is :queued(entry) { queue.push((id, entry)) }
   }
 
-  queue.sort_by(((id, wait)) => (-@records[id].candidate.needs.size, wait.turn))
+  queue.sort_by(((id, entry)) => (-@records[id].candidate.needs.size, entry.turn))
   queue
 }

@@ -128,7 +128,7 @@ pub proof fn a_dead_desk_is_never_chosen(link: Link) {
 }
 
 // The two clocks run at the same rate.
-pub fn Link.wait(edit self, time: Size) {
+pub fn Link.let_time_pass(edit self, time: Size) {
   @desk_clock += time
   @server_clock += time
 }

@@ -17,7 +17,7 @@ fn asha_at_work() -> Link {
 
 // Lets the time pass, and wakes both machines.
 fn Link.idle(edit self, time: Size) {
-  @wait(time)
+  @let_time_pass(time)
   @use_desk(:timer)
   @use_server(:timer)
 }

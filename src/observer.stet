@@ -8,7 +8,7 @@ import ./sheet { Millis }
 import ./witness { Breach, Witness }
 
 // From NOTES.md. It isn't the servers' own constant, so that a shorter one shows up as a breach.
-const min_wait_for_access = 60_000
+const access_delay = 60_000
 
 // A rule was broken, which means that the nodes have a bug.
 pub data BrokenRule { at: Millis, candidate: Int, breach: Breach }
@@ -28,7 +28,7 @@ pub data Move {
 
 // When someone with no needs may first have this desk, if it's an access desk.
 fn Move.may_have_access_at(self, center: Plan, desk: DeskId) -> Millis {
-  @at + min_wait_for_access + if desk == @from { 0 } else { center.own_desk_wait }
+  @at + access_delay + if desk == @from { 0 } else { center.own_desk_wait }
 }
 
 // A candidate's exam as the servers hold it at the end. `credited` is all the time that passed

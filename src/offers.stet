@@ -79,10 +79,10 @@ pub fn Offers.make(
   health: Health,
 ) -> List<Int> {
   var trial = copy self, refusals = Refusals()
-  for (id, wait) in ledger.queue() {
-    if wait.is_for_own_desk { continue }
+  for (id, entry) in ledger.queue() {
+    if entry.is_waiting_for_own_desk { continue }
     seeker = waiting.seeker(now, ledger.records[id].candidate)
-    _ = trial.book(now, seeker, wait.from, ledger, waiting, health, edit refusals)
+    _ = trial.book(now, seeker, entry.from, ledger, waiting, health, edit refusals)
   }
 
   var offered = List<Int>()

@@ -399,7 +399,7 @@ spec fn stays_put(was: Record, record: Record) -> Bool {
 }
 
 spec fn leaves_for(room: Int, was: Record, record: Record) -> Bool {
-  was.custody is :waiting(_) and record.custody == :leaving(room) and record.hops == was.hops + 1
+  was.custody is :queued(_) and record.custody == :leaving(room) and record.hops == was.hops + 1
 }
 
 spec fn has_taken_in(before: Ledger, after: Ledger, transfer: Transfer) -> Bool {
@@ -410,7 +410,7 @@ spec fn has_taken_in(before: Ledger, after: Ledger, transfer: Transfer) -> Bool 
 
   after.records.get(id) is some(record)
     and record.matches(transfer)
-    and record.custody is :waiting(_)
+    and record.custody is :queued(_)
 }
 
 fn Server.take_report(edit self, now: Millis, desk: Int, report: Report, edit outbox: Outbox) {
@@ -561,9 +561,9 @@ fn Server.call_for_reserves(self, now: Millis) -> Letter? {
   claim if result is some(letter) { letter is :awaiting(_) }
 
   var seekers = List<Seeker>()
-  for (id, wait) in @ledger.queue() {
+  for (id, entry) in @ledger.queue() {
     candidate = @ledger.records[id].candidate
-    if wait.is_for_own_desk
+    if entry.is_waiting_for_own_desk
         and not candidate.needs.is_empty()
         and @waits.reserves.desk_for(id) is none {
       seekers.push(@waits.seeker(now, candidate))
@@ -578,7 +578,7 @@ spec fn only_seats(before: Ledger, after: Ledger) -> Bool {
   only_reseats(before, after)
     and after.seating.places == before.seating.places
     and identical(after.seating.needed, before.seating.needed)
-    and (every id, was in before.records { was.custody is :waiting(_) or after.records[id] == was })
+    and (every id, was in before.records { was.custody is :queued(_) or after.records[id] == was })
     and every desk, occupant in before.seating.occupants {
       occupant is none
         or (after.seating.occupants[desk] == occupant and after.grants[desk] == before.grants[desk])
@@ -602,9 +602,7 @@ spec fn Server.keeps_to_wait(self, now: Millis, id: Int, was: Custody, began: Mi
         and if custody == :seated(desk) {
           @has_just_heard(now, desk) and @waits.began(id) == began
         } else {
-          custody is :waiting(_)
-            and now - began >= @ledger.own_desk_wait
-            and @waits.began(id) == now
+          custody is :queued(_) and now - began >= @ledger.own_desk_wait and @waits.began(id) == now
         }))
 }
 
@@ -662,7 +660,7 @@ fn Server.send_back(edit self, now: Millis, edit outbox: Outbox) {
 // Everyone who is sent to a desk is sent from here. These rules are about the room as it is just
 // then, which a later seating in the same tick can change.
 fn Server.seat(edit self, now: Millis, id: Int, desk: Int) -> Notice {
-  require @ledger.records.get(id) is some(record) and record.custody is :waiting(_)
+  require @ledger.records.get(id) is some(record) and record.custody is :queued(_)
   proved require @ledger.seating.suits(desk, @ledger.records[id].candidate)
   proved require @waits.spares_last_desks(
     now,
@@ -728,7 +726,7 @@ fn Server.seat_queue(edit self, now: Millis, edit outbox: Outbox) {
 
   health = @health(now)
   var unseated = List<Seeker>(), refusals = Refusals()
-  for (id, wait) in @ledger.queue() {
+  for (id, entry) in @ledger.queue() {
     // A later seating can't make an earlier one unfair, since it only leaves fewer desks that suit.
     invariant every notice in outbox.notices {
       @is_fair_seating(now, notice) or (old outbox).notices.has(notice)
@@ -738,7 +736,7 @@ fn Server.seat_queue(edit self, now: Millis, edit outbox: Outbox) {
 
     if @ledger.records[id].custody.awaited_desk() is not none { continue }
     seeker = @waits.seeker(now, @ledger.records[id].candidate)
-    if @offers.find(now, seeker, wait.from, @ledger, @waits, health, edit refusals) is some(desk) {
+    if @offers.find(now, seeker, entry.from, @ledger, @waits, health, edit refusals) is some(desk) {
       outbox.notices.push(@seat(now, id, desk))
       @offers.withdraw(id)
     } else {
@@ -783,7 +781,7 @@ fn Server.take_letter(edit self, now: Millis, letter: Letter, room: Int) -> List
       record = @ledger.records.get(id) else return []
       if record.custody == :leaving(room) { return [] }
       seeker = @waits.seeker(now, record.candidate)
-      if record.custody is not :waiting(_)
+      if record.custody is not :queued(_)
           or record.custody.awaited_desk() is not none
           or not @wants_vacancy(now, seeker, is_access) {
         return [:declined(id)]

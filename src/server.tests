@@ -153,7 +153,7 @@ test "an exam can come back, and the letters of its first trip then change nothi
 
   _ = first.ask(30, 1, receipt)
   _ = second.ask(0, 0, there)
-  expect first.ledger.records[2].custody is :waiting(_)
+  expect first.ledger.records[2].custody is :queued(_)
   expect second.ledger.records[2].custody == :leaving(0)
 
   // Nor does the old receipt end a second trip.

@@ -17,7 +17,7 @@ import ./sheet { Millis }
 
 // Once the drill has nothing more to break or mend, a run ends if nobody can work for this long,
 // beyond the wait for their own desks.
-const patience = 600_000
+const max_idle_time = 600_000
 
 // `by` is the room whose server it is.
 pub data Takeover { at: Millis, room: Int, by: Int }
@@ -65,7 +65,7 @@ type World {
 pub fn run(center: Plan, script: Drill, seed: Int) -> Run {
   var world = World(center, script, seed)
   last_change = script.faults.map(fault => fault.ends() else fault.starts()).max() else 0
-  idle_limit = center.own_desk_wait + patience
+  idle_limit = center.own_desk_wait + max_idle_time
   while world.unfinished > 0
       and world.now < max(last_change, world.observer.last_worked_at) + idle_limit {
     (at, event) = world.agenda.next() else panic("the servers' next tick is always on the agenda")

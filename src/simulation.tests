@@ -157,7 +157,7 @@ test "a room with one spare can strand only the one candidate who moved to it" {
 
 test "a network that loses everything ends the run with nobody charged" {
   done = run(small_center(), Drill { network: Conditions { loss_percent: 100 } }, 1)
-  expect done.ended_at == patience
+  expect done.ended_at == max_idle_time
   expect done.outcomes.all(outcome => not outcome.is_finished and outcome.kept.used == 0)
 }
 

@@ -80,11 +80,11 @@ fn Mention.stands(self, now: Millis, id: Int, ledger: Ledger) -> Bool {
 // The rest of this room's queue with needs is about to take desks, so it has to be counted too.
 pub fn Waits.claimants(self, now: Millis, ledger: Ledger) -> List<(Candidate, Int?)> {
   var claimants = List<(Candidate, Int?)>(), has_waiter = false
-  for (id, wait) in ledger.queue() {
+  for (id, entry) in ledger.queue() {
     candidate = ledger.records[id].candidate
     if candidate.needs.is_empty() { continue }
-    claimants.push((candidate, wait.from))
-    if wait.is_for_own_desk { has_waiter = true }
+    claimants.push((candidate, entry.from))
+    if entry.is_waiting_for_own_desk { has_waiter = true }
   }
 
   for id, mention in @awaiting {
@@ -160,7 +160,7 @@ fn Waits.is_wanted(self, now: Millis, desk: Int, ledger: Ledger) -> Bool {
   claim result == not @is_unwanted(now, ledger, desk)
 
   for id, record in ledger.records {
-    if record.custody is not :waiting(_) or record.candidate.needs.is_empty() { continue }
+    if record.custody is not :queued(_) or record.candidate.needs.is_empty() { continue }
     if record.custody.awaited_desk() is not none
         and now - (@since.get(id) else 0) < ledger.own_desk_wait {
       continue
@@ -281,7 +281,7 @@ pub spec fn Waits.allows(
 
 pub spec fn Waits.is_unwanted(self, now: Millis, ledger: Ledger, desk: Int) -> Bool {
   (every id, record in ledger.records {
-    if record.custody is :waiting(_)
+    if record.custody is :queued(_)
         and record.candidate.needs.size > 0
         and (record.custody.awaited_desk() is none or now - @began(id) >= ledger.own_desk_wait) {
       not ledger.seating.would_suit(desk, record.candidate)
