@@ -29,11 +29,11 @@ pub data Exam { candidate: Int, sheet: Sheet }
 
 // From one room server to another. A `vacancy` that gets no answer lapses, so losing one leaves
 // nothing to undo. A room takes any `handover`, and if the desk has gone by then, it seeks another
-// itself. `awaiting` asks for no desk. It names those with needs who are waiting for their own, and
-// whose room has no other to keep for them.
+// itself. `waiting_for_own_desks` asks for no offer. It names those with needs whose room has no
+// other desk to keep in reserve for them.
 pub type Letter =
   | seeking(queue: List<Seeker>)
-  | awaiting(List<Seeker>)
+  | waiting_for_own_desks(List<Candidate>)
   | vacancy(candidate: Int, is_access: Bool)
   | declined(candidate: Int)
   | handover(Transfer)

@@ -78,7 +78,8 @@ pub proof fn it_returns_in_good_order(relay: Relay) {
 // A timer, any report at all, or a letter that's neither a handover nor a receipt.
 pub fn Relay.use_server(edit self, room: Int, now: Millis, input: Input) {
   require if input is :letter(from, letter) {
-    from != room and letter is :seeking(_) | :awaiting(_) | :vacancy(_, _) | :declined(_)
+    from != room
+      and letter is :seeking(_) | :waiting_for_own_desks(_) | :vacancy(_, _) | :declined(_)
   }
 
   @step(room, now, input)
@@ -139,6 +140,6 @@ spec fn Relay.is_harmless(self, to: Int, letter: Letter) -> Bool {
       or (to == @home and transfer == @newest)
     :received(candidate, hops) =>
       candidate != id or hops < @newest.hops or (hops == @newest.hops and @has_arrived())
-    :seeking(_) | :awaiting(_) | :vacancy(_, _) | :declined(_) => true
+    :seeking(_) | :waiting_for_own_desks(_) | :vacancy(_, _) | :declined(_) => true
   }
 }

@@ -1,12 +1,13 @@
 // The rules that a room server follows. Its ledger is on disk before anything that a step puts in
 // the outbox is sent. All else is forgotten in a crash.
 import ./ledger { Custody, Grant, Ledger, Record, fences, freezes_handovers, keeps_work }
+import ./news { candidates_in, has_heard }
 import ./offers { Offers }
 import ./protocol { Letter, Reply, Report, Seeker, Transfer, lease, report_interval, silence_limit }
 import ./reserves { Reserves }
 import ./seating { Candidate, Health }
 import ./sheet { Millis }
-import ./waits { Refusals, Waits, has_heard, is_held_back }
+import ./waits { Refusals, Waits, is_held_back }
 
 // How often the server needs a `:timer`.
 pub const tick_interval = 1_000
@@ -243,16 +244,26 @@ pub fn Server.handle(edit self, now: Millis, input: Input) -> Outbox {
 
   // The room knows of everyone with needs in each queue that it's sent, and forgets none of them.
   claim if input is :letter(_, :seeking(queue)) {
-    has_heard(@waits.heard, (old @waits).heard, now, queue)
+    has_heard(
+      @waits.news.seeking_any_desk,
+      (old @waits).news.seeking_any_desk,
+      now,
+      candidates_in(queue),
+    )
   } else {
-    identical(@waits.heard, (old @waits).heard)
+    identical(@waits.news.seeking_any_desk, (old @waits).news.seeking_any_desk)
   }
 
   // It knows in the same way of those who are waiting for their own desks.
-  claim if input is :letter(_, :awaiting(seekers)) {
-    has_heard(@waits.awaiting, (old @waits).awaiting, now, seekers)
+  claim if input is :letter(_, :waiting_for_own_desks(waiters)) {
+    has_heard(
+      @waits.news.waiting_for_own_desk,
+      (old @waits).news.waiting_for_own_desk,
+      now,
+      waiters,
+    )
   } else {
-    identical(@waits.awaiting, (old @waits).awaiting)
+    identical(@waits.news.waiting_for_own_desk, (old @waits).news.waiting_for_own_desk)
   }
 
   // Giving a desk up begins a wait for it, if the plan has one. Nothing else does.
@@ -300,7 +311,7 @@ pub fn Server.handle(edit self, now: Millis, input: Input) -> Outbox {
       @reserve_desks(now)
       @send_back(now, edit outbox)
       @seat_queue(now, edit outbox)
-      if @call_for_reserves(now) is some(letter) { outbox.messages.push(:to_other_rooms(letter)) }
+      if @call_for_reserves() is some(letter) { outbox.messages.push(:to_other_rooms(letter)) }
       prove every id, was in (old @ledger).records {
         was.custody.is_held() or @ledger.records.get(id) == was
       }
@@ -353,7 +364,7 @@ spec fn Server.may_send(self, room: Int, letter: Letter, input: Input) -> Bool {
     :received(id, hops) => input is :letter(_, :handover(transfer))
       and transfer.candidate.id == id
       and transfer.hops == hops
-    :seeking(_) | :awaiting(_) | :vacancy(_, _) | :declined(_) => true
+    :seeking(_) | :waiting_for_own_desks(_) | :vacancy(_, _) | :declined(_) => true
   }
 }
 
@@ -371,7 +382,7 @@ spec fn Server.is_fair(self, now: Millis, id: Int, desk: Int) -> Bool {
 }
 
 spec fn seeks_for_no_waiter(ledger: Ledger, letter: Letter) -> Bool {
-  letter is :awaiting(_)
+  letter is :waiting_for_own_desks(_)
     or (letter is :seeking(queue) and every seeker in queue { is_past_waiting(ledger, seeker) })
 }
 
@@ -513,7 +524,7 @@ fn Server.give_up_silent_desks(edit self, now: Millis, edit outbox: Outbox) {
     }
   }
 
-  claim identical(@waits.heard, (old @waits).heard)
+  claim identical(@waits.news.seeking_any_desk, (old @waits).news.seeking_any_desk)
   claim every notice in (old outbox).notices { outbox.notices.has(notice) }
   claim if (old outbox).notices.is_empty() {
     every id: Int {
@@ -557,20 +568,20 @@ fn Server.reserve_desks(edit self, now: Millis) {
 
 // Has the other rooms keep a desk for each with needs who is waiting for their own, and has none
 // here.
-fn Server.call_for_reserves(self, now: Millis) -> Letter? {
-  claim if result is some(letter) { letter is :awaiting(_) }
+fn Server.call_for_reserves(self) -> Letter? {
+  claim if result is some(letter) { letter is :waiting_for_own_desks(_) }
 
-  var seekers = List<Seeker>()
+  var waiters = List<Candidate>()
   for (id, entry) in @ledger.queue() {
     candidate = @ledger.records[id].candidate
     if entry.is_waiting_for_own_desk
         and not candidate.needs.is_empty()
         and @waits.reserves.desk_for(id) is none {
-      seekers.push(@waits.seeker(now, candidate))
+      waiters.push(candidate)
     }
   }
 
-  if seekers.is_empty() { none } else { :awaiting(seekers) }
+  if waiters.is_empty() { none } else { :waiting_for_own_desks(waiters) }
 }
 
 // Only those in the queue are seated, and nobody leaves a desk.
@@ -616,7 +627,7 @@ fn Server.send_back(edit self, now: Millis, edit outbox: Outbox) {
     @is_fair_seating(now, notice) or (old outbox).notices.has(notice)
   }
 
-  claim identical(@waits.heard, (old @waits).heard)
+  claim identical(@waits.news.seeking_any_desk, (old @waits).news.seeking_any_desk)
   claim every id, was in (old @ledger).records {
     @keeps_to_wait(now, id, was.custody, (old @waits).began(id))
   }
@@ -771,12 +782,12 @@ fn Server.take_letter(edit self, now: Millis, letter: Letter, room: Int) -> List
 
   match letter {
     :seeking(queue) => {
-      @waits.hear(now, queue)
+      @waits.hear_seeking(now, queue)
       @reserve_desks(now)
       offered = @offers.make(now, queue, @ledger, @waits, @health(now))
       return offered.map(id => Letter.vacancy(id, @ledger.seating.is_access(@offers.desk_for(id))))
     }
-    :awaiting(seekers) => @waits.hear_awaiting(now, seekers)
+    :waiting_for_own_desks(waiters) => @waits.hear_waiting(now, waiters)
     :vacancy(id, is_access) => {
       record = @ledger.records.get(id) else return []
       if record.custody == :leaving(room) { return [] }

@@ -213,10 +213,10 @@ test "an exam that changes rooms takes its count of the 60 seconds with it" {
 }
 
 // Someone from another room, who needs a wheelchair desk.
+fn esha(variant: Str) -> Candidate { Candidate { id: 9, variant, needs: ["wheelchair"] } }
+
 fn esha_seeks(variant: Str = "c") -> Letter {
-  :seeking([
-    Seeker { candidate: seating.Candidate { id: 9, variant, needs: ["wheelchair"] }, waited: 0 },
-  ])
+  :seeking([Seeker { candidate: esha(variant), waited: 0 }])
 }
 
 test "an access desk that comes back is kept for 20 seconds after word of someone who needs it" {
@@ -382,10 +382,7 @@ test "his own access desk gives way to someone who needs it" {
 }
 
 // Esha is in another room, and is waiting for her own wheelchair desk.
-fn esha_awaits(variant: Str = "c") -> Letter {
-  :seeking(seekers) = esha_seeks(variant) else panic("it's a queue")
-  :awaiting(seekers)
-}
+fn esha_waits(variant: Str = "c") -> Letter { :waiting_for_own_desks([esha(variant)]) }
 
 // The north room with a wait of 120, and these spares for a wheelchair too.
 fn north_with_wheelchair_spares(desks: [Int]) -> Server {
@@ -399,15 +396,15 @@ fn north_with_wheelchair_spares(desks: [Int]) -> Server {
 
 test "other rooms are told of someone's wait only while her own room has no desk to keep" {
   var server = north_with_wheelchair_spares([8])
-  charu = Seeker { candidate: small_center().entrants[2].candidate, waited: 0 }
-  expect server.run(0, 20, [0, 1]).messages == [:to_other_rooms(:awaiting([charu]))]
+  charu = small_center().entrants[2].candidate
+  expect server.run(0, 20, [0, 1]).messages == [:to_other_rooms(:waiting_for_own_desks([charu]))]
   expect server.run(21, 139, [0, 1, 8]) == Outbox {}
 }
 
 test "a desk is kept for 20 seconds after word of her wait, but isn't offered to her" {
   var server = north_with_wheelchair_spares([8])
   _ = server.run(0, 10, [0, 1, 2, 8])
-  expect server.ask(10, 1, esha_awaits()) is none
+  expect server.ask(10, 1, esha_waits()) is none
   _ = server.run(11, 29, [0, 1, 2, 8])
   expect server.ask(29, 5, seeking([3])) is none
   expect server.ask(30, 5, seeking([3])) == :vacancy(3, true)
@@ -419,7 +416,7 @@ test "once a desk is sought for her, a late letter about her wait frees none" {
   is_sought = each(true, false)
   if is_sought { _ = server.ask(10, 1, esha_seeks()) }
   _ = server.ask(10, 1, :declined(9))
-  _ = server.ask(10, 1, esha_awaits())
+  _ = server.ask(10, 1, esha_waits())
   expect (server.ask(10, 5, seeking([3])) is none) == is_sought
 }
 
@@ -429,7 +426,7 @@ test "of two desks side by side, one doesn't go to someone who would spoil the o
 
   // Dev has variant B.
   is_twin = each(true, false)
-  _ = server.ask(10, 1, esha_awaits(if is_twin { "b" } else { "c" }))
+  _ = server.ask(10, 1, esha_waits(if is_twin { "b" } else { "c" }))
   expect (server.ask(10, 5, seeking([3])) is none) == is_twin
 }
 
@@ -437,7 +434,7 @@ test "a desk in reserve can go to someone else with needs" {
   var server = north_with_wheelchair_spares([8])
   expect server.run(0, 20, [0, 1, 8]) == Outbox { notices: [:interrupted(2)] }
   expect server.ask(20, 1, esha_seeks()) == :vacancy(9, true)
-  expect server.run(21, 21, [0, 1, 8]).messages is [:to_other_rooms(:awaiting(_))]
+  expect server.run(21, 21, [0, 1, 8]).messages is [:to_other_rooms(:waiting_for_own_desks(_))]
 }
 
 test "someone with her variant is seated away from her desk in reserve, if that's as good" {
@@ -445,6 +442,6 @@ test "someone with her variant is seated away from her desk in reserve, if that'
   live: List<Int> = if has_choice { [1, 2, 6, 7, 8] } else { [1, 2, 6, 7] }
   var server = north_with_wheelchair_spares([6])
   _ = server.run(0, 141, [1, 2])
-  _ = server.ask(141, 1, esha_awaits("a"))
+  _ = server.ask(141, 1, esha_waits("a"))
   expect server.run(142, 143, live).notices == [:seated(0, if has_choice { 8 } else { 7 })]
 }

@@ -1,5 +1,6 @@
 // Who is waiting for a desk, and which access desks are kept from them. A crash forgets it.
 import ./ledger { Ledger }
+import ./news { News }
 import ./protocol { Seeker }
 import ./reserves { Reserves }
 import ./seating { Candidate, Health, Seating, touches }
@@ -9,20 +10,11 @@ import ./sheet { Millis }
 // for them, or someone with needs loses theirs in the same failure.
 const hold_time = 60_000
 
-// How long a letter shows that someone is still waiting. Nothing cuts that short, since a letter
-// that leaves them out may be an old one, and they may decline an offer and then lose the other
-// desk.
-const memory_time = 20_000
-
-pub data Mention { candidate: Candidate, heard_at: Millis }
-
 // `since` has when each candidate's desk was last given up, or when their wait for it ran out if
-// it has, by this server's clock. `heard` has those with needs whom other rooms have named in their
-// queues, and `awaiting` those whom they've named as waiting for their own desks.
+// it has, by this server's clock.
 pub type Waits {
   pub readonly since: Map<Int, Millis> = Map(),
-  pub readonly heard: Map<Int, Mention> = Map(),
-  pub readonly awaiting: Map<Int, Mention> = Map(),
+  pub readonly news: News = News(),
   pub readonly reserves: Reserves = Reserves(),
 }
 
@@ -54,26 +46,12 @@ fn kind_of(seeker: Seeker) -> (Text, List<Text>, Bool) {
   (seeker.candidate.variant, seeker.candidate.needs, is_held_back(seeker))
 }
 
-// Takes note of another room's queue.
-pub fn Waits.hear(edit self, now: Millis, queue: [Seeker]) { note(now, queue, edit @heard) }
-
-// Takes note of those in another room who are waiting for their own desks.
-pub fn Waits.hear_awaiting(edit self, now: Millis, seekers: [Seeker]) {
-  note(now, seekers, edit @awaiting)
+pub fn Waits.hear_seeking(edit self, now: Millis, queue: [Seeker]) {
+  @news.hear_seeking(now, queue)
 }
 
-fn note(now: Millis, seekers: [Seeker], edit mentions: Map<Int, Mention>) {
-  claim has_heard(mentions, old mentions, now, seekers)
-
-  for seeker in seekers {
-    if seeker.candidate.needs.is_empty() { continue }
-    mentions[seeker.candidate.id] = Mention { candidate: seeker.candidate, heard_at: now }
-  }
-}
-
-// Whether the room still takes this candidate to be waiting in another.
-fn Mention.stands(self, now: Millis, id: Int, ledger: Ledger) -> Bool {
-  now - @heard_at < memory_time and not ledger.holds(id)
+pub fn Waits.hear_waiting(edit self, now: Millis, candidates: [Candidate]) {
+  @news.hear_waiting(now, candidates)
 }
 
 // Those who should each have a desk in reserve, in their order, with the desk that they lost here.
@@ -87,7 +65,7 @@ pub fn Waits.claimants(self, now: Millis, ledger: Ledger) -> List<(Candidate, In
     if entry.is_waiting_for_own_desk { has_waiter = true }
   }
 
-  for id, mention in @awaiting {
+  for id, mention in @news.waiting_for_own_desk {
     if not mention.stands(now, id, ledger) { continue }
     claimants.push((mention.candidate, none))
     has_waiter = true
@@ -169,7 +147,7 @@ fn Waits.is_wanted(self, now: Millis, desk: Int, ledger: Ledger) -> Bool {
     if ledger.seating.objection(desk, record.candidate) is none { return true }
   }
 
-  for id, mention in @heard {
+  for id, mention in @news.seeking_any_desk {
     if not mention.stands(now, id, ledger) { continue }
     if ledger.seating.objection(desk, mention.candidate) is none { return true }
   }
@@ -195,7 +173,7 @@ fn Waits.is_last_for_someone(
     if @is_last_for(record.candidate, desk, taker, ledger.seating, health) { return true }
   }
 
-  for id, mention in @awaiting {
+  for id, mention in @news.waiting_for_own_desk {
     if not mention.stands(now, id, ledger) { continue }
     if @is_last_for(mention.candidate, desk, taker, ledger.seating, health) { return true }
   }
@@ -287,7 +265,7 @@ pub spec fn Waits.is_unwanted(self, now: Millis, ledger: Ledger, desk: Int) -> B
       not ledger.seating.would_suit(desk, record.candidate)
     }
   })
-    and every id, mention in @heard {
+    and every id, mention in @news.seeking_any_desk {
       if now - mention.heard_at < 20_000 and not ledger.holds(id) {
         not ledger.seating.would_suit(desk, mention.candidate)
       }
@@ -321,7 +299,7 @@ spec fn Waits.strands_nobody(
       leaves_one_for(record.candidate, desk, taker, ledger.seating, health)
     }
   })
-    and every id, mention in @awaiting {
+    and every id, mention in @news.waiting_for_own_desk {
       if now - mention.heard_at < 20_000 and not ledger.holds(id) {
         leaves_one_for(mention.candidate, desk, taker, ledger.seating, health)
       }
@@ -357,22 +335,3 @@ spec fn could_still_have(
 }
 
 pub spec fn Waits.began(self, id: Int) -> Int { @since.get(id) else 0 }
-
-// Everyone with needs in the queue is on record as heard now, and no other record has changed.
-pub spec fn has_heard(
-  after: Map<Int, Mention>,
-  before: Map<Int, Mention>,
-  now: Millis,
-  queue: [Seeker],
-) -> Bool {
-  (every seeker in queue {
-    if seeker.candidate.needs.size > 0 { after.get(seeker.candidate.id)?.heard_at == now }
-  })
-    and (every id, _ in before { after.has(id) })
-    and every id, mention in after {
-      before.get(id) == mention
-        or (mention.heard_at == now
-          and mention.candidate.id == id
-          and any seeker in queue { seeker.candidate == mention.candidate })
-    }
-}
