@@ -2,6 +2,7 @@
 import ./drill { Fault, Kind }
 import ./ledger { Ledger }
 import ./plan { Plan }
+import ./seating { Health, Seating }
 import ./sheet { Choice, Sheet }
 
 // North:  N1 Asha   N2 Bilal  N3 Charu (wheelchair)    on the circuit "front"
@@ -88,6 +89,14 @@ pub fn north() -> Ledger { small_center().opening_ledgers[0] }
 
 pub fn north_with_wait(seconds: Int) -> Ledger {
   Plan.read(with_wait(small_plan, seconds)).opening_ledgers[0]
+}
+
+// Just these desks of the room are working.
+pub fn working(room: Seating, desks: [Int], failed_circuits: [Text] = []) -> Health {
+  Health {
+    is_working: List.filled_by(room.places.size, desk => desks.has(desk)),
+    failed_circuits: Set.of(failed_circuits),
+  }
 }
 
 pub fn fault(at: Int, kind: Kind, target: Str, lasts: Int? = none) -> Fault {

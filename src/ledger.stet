@@ -148,6 +148,11 @@ pub fn Ledger.holds(self, id: Int) -> Bool {
   @records.get(id) is some(record) and record.custody.is_held()
 }
 
+// The desk that someone in the queue lost in this room.
+pub fn Ledger.lost_desk(self, id: Int) -> Int? {
+  if @records.get(id)?.custody is some(:queued(entry)) { entry.from } else { none }
+}
+
 pub fn Record.as_transfer(self) -> Transfer {
   claim @matches(result)
 

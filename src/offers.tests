@@ -1,77 +1,92 @@
-import ./fixtures { north }
-
 // In the north room, desks 6 and 8 are spares that adjoin nobody, and desk 7 is between them.
-fn working(desks: [Int]) -> Health {
-  Health { is_working: List.filled_by(9, desk => desks.has(desk)), failed_circuits: Set() }
-}
+import ./clocks { Clocks }
+import ./fixtures { north, working }
+import ./kept { desk_found }
+import ./ledger { Ledger }
+import ./news { News }
+import ./seating { Candidate }
+import ./sheet { Millis }
 
 fn seekers(ids: [Int]) -> List<Seeker> {
   ids.map(id => Seeker { candidate: Candidate { id, variant: "C" }, waited: 0 })
 }
 
+// Those in the queue who are offered a desk, if just the `live` ones are working.
+fn offered(
+  edit kept: KeptDesks,
+  now: Millis,
+  queue: [Seeker],
+  live: [Int],
+  ledger: Ledger = north(),
+) -> List<Int> {
+  health = working(ledger.seating, live)
+  (clocks, news) = (Clocks(), News())
+  make(edit kept, RoomView { now, ledger, health, clocks, news }, queue).map(letter => {
+    :vacancy(id, _) = letter else panic("each letter is an offer")
+    id
+  })
+}
+
 test "desks are offered from the front of the queue, to those who can have them together" {
-  var offers = Offers()
+  var kept = KeptDesks()
   unsuited = Candidate { id: 10, variant: "C", needs: ["wheelchair"] }
   queue = [Seeker { candidate: unsuited, waited: 0 }] + seekers([13, 12, 11])
-  expect offers.make(0, queue, north(), Waits(), working([6, 7, 8])) == [13, 12]
-  expect offers.make(1000, queue, north(), Waits(), working([6, 7])) == [13]
+  expect offered(edit kept, 0, queue, [6, 7, 8]) == [13, 12]
+  expect offered(edit kept, 1000, queue, [6, 7]) == [13]
 }
 
 test "one candidate's refusal doesn't cost another their offer, or a desk that has just been freed" {
-  var offers = Offers()
-  expect offers.make(0, seekers([10]), north(), Waits(), working([7])) == [10]
-  expect offers.make(1000, seekers([11, 10]), north(), Waits(), working([7])) == [10]
+  var kept = KeptDesks()
+  expect offered(edit kept, 0, seekers([10]), [7]) == [10]
+  expect offered(edit kept, 1000, seekers([11, 10]), [7]) == [10]
 
   // The offer moves to desk 6, so desk 8 no longer adjoins it.
-  expect offers.make(2000, seekers([11, 10, 12]), north(), Waits(), working([6, 7, 8])) == [10, 12]
+  expect offered(edit kept, 2000, seekers([11, 10, 12]), [6, 7, 8]) == [10, 12]
 }
 
 test "a room's own queue comes first" {
-  var ledger = north(), offers = Offers()
+  var ledger = north(), kept = KeptDesks()
   ledger.interrupt(0)
-  expect offers.make(0, seekers([10, 11]), ledger, Waits(), working([6])).is_empty()
-  expect offers.make(0, seekers([10, 11]), ledger, Waits(), working([6, 8])) == [10]
+  expect offered(edit kept, 0, seekers([10, 11]), [6], ledger).is_empty()
+  expect offered(edit kept, 0, seekers([10, 11]), [6, 8], ledger) == [10]
 }
 
 test "an offered desk is kept for its candidate, and so are those beside it from their variant" {
-  var offers = Offers()
-  expect offers.make(0, seekers([10]), north(), Waits(), working([6])) == [10]
-
-  seating = north().seating
-  expect offers.choose(seating, Candidate { id: 10, variant: "C" }, none, working([6, 7])) == 6
-  expect offers.choose(seating, Candidate { id: 11, variant: "D" }, none, working([6, 7])) == 7
-  expect offers.choose(seating, Candidate { id: 11, variant: "C" }, none, working([6, 7])) is none
+  var kept = KeptDesks()
+  expect offered(edit kept, 0, seekers([10]), [6]) == [10]
+  expect desk_found(kept, north(), Candidate { id: 10, variant: "C" }, [6, 7]) == 6
+  expect desk_found(kept, north(), Candidate { id: 11, variant: "D" }, [6, 7]) == 7
+  expect desk_found(kept, north(), Candidate { id: 11, variant: "C" }, [6, 7]) is none
 }
 
 test "a late letter gets no second desk for someone who is here" {
-  var offers = Offers()
-  expect offers.make(0, seekers([0, 10]), north(), Waits(), working([6])) == [10]
+  var kept = KeptDesks()
+  expect offered(edit kept, 0, seekers([0, 10]), [6]) == [10]
 }
 
 test "an offer stands until it's withdrawn, or 20 seconds after it was last made" {
-  var offers = Offers()
-  one_desk = working([6])
-  expect offers.make(0, seekers([10]), north(), Waits(), one_desk) == [10]
-  expect offers.make(5000, seekers([11, 10]), north(), Waits(), one_desk) == [10]
-  offers.expire(24_999)
-  expect offers.make(24_999, seekers([11]), north(), Waits(), one_desk).is_empty()
-  offers.expire(25_000)
-  expect offers.make(25_000, seekers([11]), north(), Waits(), one_desk) == [11]
+  var kept = KeptDesks()
+  expect offered(edit kept, 0, seekers([10]), [6]) == [10]
+  expect offered(edit kept, 5000, seekers([11, 10]), [6]) == [10]
+  kept.expire_offers(24_999)
+  expect offered(edit kept, 24_999, seekers([11]), [6]).is_empty()
+  kept.expire_offers(25_000)
+  expect offered(edit kept, 25_000, seekers([11]), [6]) == [11]
 
-  offers.withdraw(11)
-  expect offers.make(25_000, seekers([12]), north(), Waits(), one_desk) == [12]
+  kept.release(11)
+  expect offered(edit kept, 25_000, seekers([12]), [6]) == [12]
 }
 
 test "an offer that has given way keeps nobody with needs from the desks beside it" {
   var places = copy north().seating.places
   for desk in [6, 7] { places[desk].access = ["ramp"] }
-  var ledger = Ledger(places, Set.of(["ramp"])), offers = Offers()
+  var ledger = Ledger(places, Set.of(["ramp"])), kept = KeptDesks()
   patient = Seeker { ..seekers([10])[0], waited: 60_000 }
-  expect offers.make(0, [patient], ledger, Waits(), working([6])) == [10]
+  expect offered(edit kept, 0, [patient], [6], ledger) == [10]
 
   first = Candidate { id: 11, variant: "D", needs: ["ramp"] }
-  expect offers.choose(ledger.seating, first, none, working([6, 7])) == 6
-  var room = copy ledger.seating
-  room.seat(6, first)
-  expect offers.choose(room, Candidate { ..first, id: 12, variant: "C" }, none, working([7])) == 7
+  expect desk_found(kept, ledger, first, [6, 7]) == 6
+  expect ledger.enroll(protocol.Transfer { ..north().records[0].as_transfer(), candidate: first })
+  ledger.seat(11, 6)
+  expect desk_found(kept, ledger, Candidate { ..first, id: 12, variant: "C" }, [7]) == 7
 }

@@ -1,3 +1,5 @@
+import ./fixtures { working }
+
 // Desks 0 to 3 are the front row, 4 to 7 the middle and 8 to 11 the back, each on its own circuit.
 // Desk 11 takes a wheelchair.
 fn three_rows() -> Seating {
@@ -10,13 +12,6 @@ fn three_rows() -> Seating {
   })
 
   Seating(places, Set.of(["wheelchair"]))
-}
-
-fn working(desks: [Int], failed_circuits: [Text] = []) -> Health {
-  Health {
-    is_working: List.filled_by(12, desk => desks.has(desk)),
-    failed_circuits: Set.of(failed_circuits),
-  }
 }
 
 const asha = Candidate { id: 0, variant: "A" }
@@ -41,22 +36,23 @@ test "a desk has to meet every need" {
   expect room.objection(11, charu) is none
   expect room.objection(11, Candidate { ..charu, needs: ["wheelchair", "large print"] })
     == :lacks("large print")
-  expect room.choose(charu, 10, working([9, 10])) is none
+  expect room.choose(charu, 10, working(room, [9, 10])) is none
 }
 
 test "the choice spares access desks, then avoids failed circuits, then keeps the walk short" {
   room = three_rows()
-  expect room.choose(asha, 7, working([0, 2, 4])) == 2
-  expect room.choose(asha, 7, working([2, 4], ["row 1"])) == 4
-  expect room.choose(asha, 7, working([0, 11], ["row 1"])) == 0
-  expect room.choose(asha, 7, working([11])) == 11
-  expect room.choose(asha, none, working([3, 8])) == 3
-  expect room.choose(asha, 7, working([])) is none
+  expect room.choose(asha, 7, working(room, [0, 2, 4])) == 2
+  expect room.choose(asha, 7, working(room, [2, 4], ["row 1"])) == 4
+  expect room.choose(asha, 7, working(room, [0, 11], ["row 1"])) == 0
+  expect room.choose(asha, 7, working(room, [11])) == 11
+  expect room.choose(asha, none, working(room, [3, 8])) == 3
+  expect room.choose(asha, 7, working(room, [])) is none
 }
 
 test "a plain desk is chosen before an access desk, however much it offers that nobody needs" {
-  var places = copy three_rows().places
+  room = three_rows()
+  var places = copy room.places
   places[0].access = ["lamp", "footrest"]
-  expect Seating(places, Set.of(["wheelchair"])).choose(asha, 7, working([0, 11])) == 0
-  expect Seating(places, Set()).choose(asha, 7, working([0, 11])) == 11
+  expect Seating(places, Set.of(["wheelchair"])).choose(asha, 7, working(room, [0, 11])) == 0
+  expect Seating(places, Set()).choose(asha, 7, working(room, [0, 11])) == 11
 }

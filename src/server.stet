@@ -1,13 +1,15 @@
 // The rules that a room server follows. Its ledger is on disk before anything that a step puts in
 // the outbox is sent. All else is forgotten in a crash.
+import ./clocks { Clocks }
+import ./kept {
+  KeptDesks, Refusals, RoomView, is_late_enough, is_restricted, is_too_soon, robs_no_seeker,
+}
 import ./ledger { Custody, Grant, Ledger, Record, fences, freezes_handovers, keeps_work }
-import ./news { candidates_in, has_heard }
-import ./offers { Offers }
+import ./news { News, candidates_in, has_heard }
+import ./offers
 import ./protocol { Letter, Reply, Report, Seeker, Transfer, lease, report_interval, silence_limit }
-import ./reserves { Reserves }
 import ./seating { Candidate, Health }
 import ./sheet { Millis }
-import ./waits { Refusals, Waits, is_held_back }
 
 // How often the server needs a `:timer`.
 pub const tick_interval = 1_000
@@ -49,8 +51,9 @@ pub type Server {
   pub readonly contacts: List<Contact?>,
   failed_circuits: Set<Text> = Set(),
   gathering_ends: Millis? = none,
-  offers: Offers = Offers(),
-  waits: Waits = Waits(),
+  clocks: Clocks = Clocks(),
+  news: News = News(),
+  kept: KeptDesks = KeptDesks(),
 }
   claim @contacts.size == @ledger.grants.size
   claim every method {
@@ -63,7 +66,7 @@ pub type Server {
 pub fn Server.new(take ledger: Ledger) -> Server {
   claim identical(result.ledger, old ledger)
   claim every contact in result.contacts { contact is none }
-  claim every id: Int { result.waits.began(id) == 0 }
+  claim every id: Int { result.clocks.began(id) == 0 }
 
   Server { contacts: List<Contact?>.filled(ledger.grants.size, none), ledger }
 }
@@ -220,50 +223,40 @@ pub fn Server.handle(edit self, now: Millis, input: Input) -> Outbox {
   // for their own desk runs out, the wait for another begins.
   claim every id, record in @ledger.records {
     if result.notices.has(:interrupted(id)) {
-      @waits.began(id) == now
+      @clocks.began(id) == now
     } else if input is :letter(_, :handover(transfer))
         and transfer.candidate.id == id
         and (old @ledger).records.get(id)?.hops != record.hops {
-      @waits.began(id) == now - transfer.waited
+      @clocks.began(id) == now - transfer.waited
     } else if (old @ledger).records.get(id) is some(was)
         and was.custody.awaited_desk() is some(desk)
         and record.custody != was.custody {
-      @waits.began(id) == now
-        or (record.custody == :seated(desk) and @waits.began(id) == (old @waits).began(id))
+      @clocks.began(id) == now
+        or (record.custody == :seated(desk) and @clocks.began(id) == (old @clocks).began(id))
     } else {
-      @waits.began(id) == (old @waits).began(id)
+      @clocks.began(id) == (old @clocks).began(id)
     }
   }
 
   // And a handover says just how long that was.
   claim every id, was in (old @ledger).records {
     if was.custody.is_held() and not @ledger.records[id].custody.is_held() {
-      @ledger.records[id].waited == now - @waits.began(id)
+      @ledger.records[id].waited == now - @clocks.began(id)
     }
   }
 
   // The room knows of everyone with needs in each queue that it's sent, and forgets none of them.
   claim if input is :letter(_, :seeking(queue)) {
-    has_heard(
-      @waits.news.seeking_any_desk,
-      (old @waits).news.seeking_any_desk,
-      now,
-      candidates_in(queue),
-    )
+    has_heard(@news.seeking_any_desk, (old @news).seeking_any_desk, now, candidates_in(queue))
   } else {
-    identical(@waits.news.seeking_any_desk, (old @waits).news.seeking_any_desk)
+    identical(@news.seeking_any_desk, (old @news).seeking_any_desk)
   }
 
   // It knows in the same way of those who are waiting for their own desks.
   claim if input is :letter(_, :waiting_for_own_desks(waiters)) {
-    has_heard(
-      @waits.news.waiting_for_own_desk,
-      (old @waits).news.waiting_for_own_desk,
-      now,
-      waiters,
-    )
+    has_heard(@news.waiting_for_own_desk, (old @news).waiting_for_own_desk, now, waiters)
   } else {
-    identical(@waits.news.waiting_for_own_desk, (old @waits).news.waiting_for_own_desk)
+    identical(@news.waiting_for_own_desk, (old @news).waiting_for_own_desk)
   }
 
   // Giving a desk up begins a wait for it, if the plan has one. Nothing else does.
@@ -282,7 +275,7 @@ pub fn Server.handle(edit self, now: Millis, input: Input) -> Outbox {
       @ledger.records[id].sheet == was.sheet
         and (@ledger.records[id].custody == was.custody
           or @ledger.records[id].custody == :seated(desk)
-          or now - (old @waits).began(id) >= @ledger.own_desk_wait)
+          or now - (old @clocks).began(id) >= @ledger.own_desk_wait)
     }
   }
 
@@ -306,12 +299,16 @@ pub fn Server.handle(edit self, now: Millis, input: Input) -> Outbox {
     }
     :timer => {
       outbox.messages = @unconfirmed_handovers()
-      @offers.expire(now)
+      @kept.expire_offers(now)
       @give_up_silent_desks(now, edit outbox)
-      @reserve_desks(now)
+      @renew_kept_desks(now)
       @send_back(now, edit outbox)
       @seat_queue(now, edit outbox)
-      if @call_for_reserves() is some(letter) { outbox.messages.push(:to_other_rooms(letter)) }
+      waiters = @kept.waiters_with_no_reserve(@ledger)
+      if not waiters.is_empty() {
+        outbox.messages.push(:to_other_rooms(:waiting_for_own_desks(waiters)))
+      }
+
       prove every id, was in (old @ledger).records {
         was.custody.is_held() or @ledger.records.get(id) == was
       }
@@ -323,9 +320,9 @@ pub fn Server.handle(edit self, now: Millis, input: Input) -> Outbox {
 
 // The invigilator hasn't yet been told to take this candidate from their desk.
 pub fn Server.postpone_wait(edit self, now: Millis, id: Int) {
-  claim @waits.began(id) == now
+  claim @clocks.began(id) == now
 
-  @waits.begin(id, now)
+  @clocks.begin(id, now)
 }
 
 // Neither the invigilator nor the desk has been told of this candidate's seating, and they won't
@@ -378,7 +375,9 @@ spec fn is_on_record(ledger: Ledger, notice: Notice) -> Bool {
 
 spec fn Server.is_fair(self, now: Millis, id: Int, desk: Int) -> Bool {
   @ledger.records.get(id) is some(record)
-    and @waits.allows(now, @ledger, record.candidate, now - @waits.began(id), desk)
+    and if is_restricted(@ledger.seating, desk, record.candidate) {
+      is_late_enough(now - @clocks.began(id)) and robs_no_seeker(now, @ledger, @clocks, @news, desk)
+    }
 }
 
 spec fn seeks_for_no_waiter(ledger: Ledger, letter: Letter) -> Bool {
@@ -399,7 +398,7 @@ pub spec fn Server.has_just_heard(self, now: Millis, desk: Int) -> Bool {
 
 // The wait has time left. The desk is silent or doesn't suit them, or rules 8 and 9 cover it.
 spec fn Server.must_wait_on(self, now: Millis, candidate: Candidate, desk: Int) -> Bool {
-  now - @waits.began(candidate.id) < @ledger.own_desk_wait
+  now - @clocks.began(candidate.id) < @ledger.own_desk_wait
     and (not @has_just_heard(now, desk)
       or not @ledger.seating.suits(desk, candidate)
       or (candidate.needs.size == 0 and @ledger.seating.offers_a_need(desk)))
@@ -524,12 +523,12 @@ fn Server.give_up_silent_desks(edit self, now: Millis, edit outbox: Outbox) {
     }
   }
 
-  claim identical(@waits.news.seeking_any_desk, (old @waits).news.seeking_any_desk)
+  claim identical(@news.seeking_any_desk, (old @news).seeking_any_desk)
   claim every notice in (old outbox).notices { outbox.notices.has(notice) }
   claim if (old outbox).notices.is_empty() {
     every id: Int {
-      @waits.began(id)
-        == if outbox.notices.has(:interrupted(id)) { now } else { (old @waits).began(id) }
+      @clocks.began(id)
+        == if outbox.notices.has(:interrupted(id)) { now } else { (old @clocks).began(id) }
     }
   }
 
@@ -537,7 +536,7 @@ fn Server.give_up_silent_desks(edit self, now: Millis, edit outbox: Outbox) {
     id = @ledger.seating.occupants[desk]?.id else continue
     if @silence(now, desk) < silence_limit { continue }
     @ledger.interrupt(desk)
-    @waits.begin(id, now)
+    @clocks.begin(id, now)
     @distrust_circuit(desk)
     @gather(now)
     outbox.notices.push(:interrupted(id))
@@ -554,34 +553,15 @@ fn Server.health(self, now: Millis) -> Health {
   Health { is_working, failed_circuits: @failed_circuits }
 }
 
-// Keeps their own desks for those who can go back to them, and one other for each with needs who
-// can't.
-fn Server.reserve_desks(edit self, now: Millis) {
-  if @ledger.own_desk_wait == 0 { return }
-  health = @health(now)
-  @offers.keep_own_desks(now, @ledger, health)
-  wishes = @waits.claimants(now, @ledger)
-    .filter(((candidate, _)) => not @offers.has_one_for(candidate.id))
-    .map(((candidate, from)) => @offers.wish(@ledger.seating, candidate, from, health))
-  @waits.reserve(Reserves.grant(wishes, @ledger.seating))
+fn Server.view(self, now: Millis, health: Health) -> RoomView {
+  RoomView { now, ledger: @ledger, health, clocks: @clocks, news: @news }
 }
 
-// Has the other rooms keep a desk for each with needs who is waiting for their own, and has none
-// here.
-fn Server.call_for_reserves(self) -> Letter? {
-  claim if result is some(letter) { letter is :waiting_for_own_desks(_) }
-
-  var waiters = List<Candidate>()
-  for (id, entry) in @ledger.queue() {
-    candidate = @ledger.records[id].candidate
-    if entry.is_waiting_for_own_desk
-        and not candidate.needs.is_empty()
-        and @waits.reserves.desk_for(id) is none {
-      waiters.push(candidate)
-    }
-  }
-
-  if waiters.is_empty() { none } else { :waiting_for_own_desks(waiters) }
+// With no wait, nobody has a desk of their own to go back to, or one in reserve.
+fn Server.renew_kept_desks(edit self, now: Millis) {
+  if @ledger.own_desk_wait == 0 { return }
+  health = @health(now)
+  @kept.renew(RoomView { now, ledger: @ledger, health, clocks: @clocks, news: @news })
 }
 
 // Only those in the queue are seated, and nobody leaves a desk.
@@ -607,13 +587,15 @@ spec fn Server.is_fair_seating(self, now: Millis, notice: Notice) -> Bool {
 // and begins to wait for another.
 spec fn Server.keeps_to_wait(self, now: Millis, id: Int, was: Custody, began: Millis) -> Bool {
   @ledger.records.get(id)?.custody is some(custody)
-    and ((custody == was and @waits.began(id) == began)
+    and ((custody == was and @clocks.began(id) == began)
       or (was.awaited_desk() is some(desk)
         and custody.awaited_desk() is none
         and if custody == :seated(desk) {
-          @has_just_heard(now, desk) and @waits.began(id) == began
+          @has_just_heard(now, desk) and @clocks.began(id) == began
         } else {
-          custody is :queued(_) and now - began >= @ledger.own_desk_wait and @waits.began(id) == now
+          custody is :queued(_)
+            and now - began >= @ledger.own_desk_wait
+            and @clocks.began(id) == now
         }))
 }
 
@@ -627,15 +609,16 @@ fn Server.send_back(edit self, now: Millis, edit outbox: Outbox) {
     @is_fair_seating(now, notice) or (old outbox).notices.has(notice)
   }
 
-  claim identical(@waits.news.seeking_any_desk, (old @waits).news.seeking_any_desk)
+  claim identical(@news.seeking_any_desk, (old @news).seeking_any_desk)
   claim every id, was in (old @ledger).records {
-    @keeps_to_wait(now, id, was.custody, (old @waits).began(id))
+    @keeps_to_wait(now, id, was.custody, (old @clocks).began(id))
   }
 
   claim every _, record in @ledger.records {
     if record.custody.awaited_desk() is some(desk) { @must_wait_on(now, record.candidate, desk) }
   }
 
+  health = @health(now)
   queue = @ledger.queue()
   for at, (id, _) in queue {
     invariant every notice in outbox.notices {
@@ -643,7 +626,7 @@ fn Server.send_back(edit self, now: Millis, edit outbox: Outbox) {
     }
 
     invariant every other, was in (old @ledger).records {
-      @keeps_to_wait(now, other, was.custody, (old @waits).began(other))
+      @keeps_to_wait(now, other, was.custody, (old @clocks).began(other))
     }
 
     invariant every other, record in @ledger.records {
@@ -654,18 +637,17 @@ fn Server.send_back(edit self, now: Millis, edit outbox: Outbox) {
     }
 
     desk = @ledger.records[id].custody.awaited_desk() else continue
-    @offers.withdraw(id)  // It's kept again below if they're still waiting for it.
-    seeker = @waits.seeker(now, @ledger.records[id].candidate)
-    if @can_take(now, desk, seeker) {
+    if @kept.can_go_back(@view(now, health), desk, @ledger.records[id].candidate) {
       outbox.notices.push(@seat(now, id, desk))
-    } else if seeker.waited >= @ledger.own_desk_wait {
+    } else if @clocks.waited(now, id) >= @ledger.own_desk_wait {
       @ledger.end_own_desk_wait(id)
-      @waits.begin(id, now)  // No plain desk has been sought for them yet.
-      @gather(now)           // A row's waits run out as far apart as they began.
+      @clocks.begin(id, now)  // No plain desk has been sought for them yet.
+      @gather(now)            // A row's waits run out as far apart as they began.
     }
   }
 
-  @offers.keep_own_desks(now, @ledger, @health(now))
+  // The queue is seated next, and mustn't be kept from a desk that nobody can now go back to.
+  @kept.recheck_own_desks(RoomView { now, ledger: @ledger, health, clocks: @clocks, news: @news })
 }
 
 // Everyone who is sent to a desk is sent from here. These rules are about the room as it is just
@@ -673,13 +655,9 @@ fn Server.send_back(edit self, now: Millis, edit outbox: Outbox) {
 fn Server.seat(edit self, now: Millis, id: Int, desk: Int) -> Notice {
   require @ledger.records.get(id) is some(record) and record.custody is :queued(_)
   proved require @ledger.seating.suits(desk, @ledger.records[id].candidate)
-  proved require @waits.spares_last_desks(
-    now,
-    @ledger,
-    @health(now),
-    @ledger.records[id].candidate,
-    desk,
-  )
+  proved require if is_restricted(@ledger.seating, desk, @ledger.records[id].candidate) {
+    @view(now, @health(now)).strands_no_waiter(desk, @ledger.records[id].candidate)
+  }
 
   claim result == :seated(id, desk) and only_seats(old @ledger, @ledger)
   claim @ledger.records[id].custody == :seated(desk)
@@ -692,22 +670,6 @@ fn Server.seat(edit self, now: Millis, id: Int, desk: Int) -> Notice {
 
   @ledger.seat(id, desk)
   :seated(id, desk)
-}
-
-// The rules on neighbors and on access desks hold even for someone's own desk.
-fn Server.can_take(self, now: Millis, desk: Int, seeker: Seeker) -> Bool {
-  claim result
-    == (@has_just_heard(now, desk)
-      and @ledger.seating.suits(desk, seeker.candidate)
-      and not @waits.keeps(now, seeker, @ledger, @health(now), desk))
-  claim if result {
-    @waits.spares_last_desks(now, @ledger, @health(now), seeker.candidate, desk)
-  }
-
-  health = @health(now)
-  health.is_working[desk]
-    and @ledger.seating.objection(desk, seeker.candidate) is none
-    and not @waits.is_kept_from(now, seeker, @ledger, health, desk)
 }
 
 fn Server.seat_queue(edit self, now: Millis, edit outbox: Outbox) {
@@ -737,7 +699,7 @@ fn Server.seat_queue(edit self, now: Millis, edit outbox: Outbox) {
 
   health = @health(now)
   var unseated = List<Seeker>(), refusals = Refusals()
-  for (id, entry) in @ledger.queue() {
+  for (id, _) in @ledger.queue() {
     // A later seating can't make an earlier one unfair, since it only leaves fewer desks that suit.
     invariant every notice in outbox.notices {
       @is_fair_seating(now, notice) or (old outbox).notices.has(notice)
@@ -746,10 +708,10 @@ fn Server.seat_queue(edit self, now: Millis, edit outbox: Outbox) {
     invariant every seeker in unseated { is_past_waiting(@ledger, seeker) }
 
     if @ledger.records[id].custody.awaited_desk() is not none { continue }
-    seeker = @waits.seeker(now, @ledger.records[id].candidate)
-    if @offers.find(now, seeker, entry.from, @ledger, @waits, health, edit refusals) is some(desk) {
+    seeker = @clocks.seeker(now, @ledger.records[id].candidate)
+    if @kept.find(@view(now, health), seeker, edit refusals) is some(desk) {
       outbox.notices.push(@seat(now, id, desk))
-      @offers.withdraw(id)
+      @kept.release(id)
     } else {
       unseated.push(seeker)
     }
@@ -762,8 +724,8 @@ fn Server.seat_queue(edit self, now: Millis, edit outbox: Outbox) {
 // An offer of an access desk can be a late copy, from the last time that the candidate waited.
 fn Server.wants_vacancy(self, now: Millis, seeker: Seeker, is_access: Bool) -> Bool {
   var refusals = Refusals()
-  not (is_access and is_held_back(seeker))
-    and @offers.find(now, seeker, none, @ledger, @waits, @health(now), edit refusals) is none
+  not (is_access and is_too_soon(seeker.candidate, seeker.waited))
+    and @kept.find(@view(now, @health(now)), seeker, edit refusals) is none
 }
 
 // Returns the answers to send to that room.
@@ -782,16 +744,17 @@ fn Server.take_letter(edit self, now: Millis, letter: Letter, room: Int) -> List
 
   match letter {
     :seeking(queue) => {
-      @waits.hear_seeking(now, queue)
-      @reserve_desks(now)
-      offered = @offers.make(now, queue, @ledger, @waits, @health(now))
-      return offered.map(id => Letter.vacancy(id, @ledger.seating.is_access(@offers.desk_for(id))))
+      @news.hear_seeking(now, queue)
+      @renew_kept_desks(now)
+      health = @health(now)
+      room_view = RoomView { now, ledger: @ledger, health, clocks: @clocks, news: @news }
+      return offers.make(edit @kept, room_view, queue)
     }
-    :waiting_for_own_desks(waiters) => @waits.hear_waiting(now, waiters)
+    :waiting_for_own_desks(waiters) => @news.hear_waiting(now, waiters)
     :vacancy(id, is_access) => {
       record = @ledger.records.get(id) else return []
       if record.custody == :leaving(room) { return [] }
-      seeker = @waits.seeker(now, record.candidate)
+      seeker = @clocks.seeker(now, record.candidate)
       if record.custody is not :queued(_)
           or record.custody.awaited_desk() is not none
           or not @wants_vacancy(now, seeker, is_access) {
@@ -801,10 +764,10 @@ fn Server.take_letter(edit self, now: Millis, letter: Letter, room: Int) -> List
       @ledger.hand_over(id, room, seeker.waited)
       return [:handover(@ledger.records[id].as_transfer())]
     }
-    :declined(id) => @offers.withdraw(id)
+    :declined(id) => @kept.release(id)
     :handover(transfer) => {
       if @ledger.enroll(transfer) {
-        @waits.begin(transfer.candidate.id, now - transfer.waited)
+        @clocks.begin(transfer.candidate.id, now - transfer.waited)
         @gather(now)
       }
 

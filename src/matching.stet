@@ -1,5 +1,5 @@
-// Picks one desk in a room for each candidate with needs who is waiting for their own, to keep from
-// those who have none. Picking for one at a time could take the only desk that suits the next.
+// Picks a different desk for each of several candidates, which is how kept.stet shares out the
+// reserves. Picking for one at a time could take the only desk that suits the next.
 import ./seating { Candidate, Seating }
 
 // Who else is after a desk, from the cheapest desk to keep to the dearest.
@@ -10,16 +10,9 @@ pub data Option { desk: Int, rival: Rival }
 // The desks that would do for a candidate, with the best first.
 pub data Wish { candidate: Candidate, options: List<Option> }
 
-// The same pairs, by desk and by the candidate's id.
-pub type Reserves {
-  pub readonly holders: Map<Int, Candidate> = Map(),
-  desks: Map<Int, Int> = Map(),
-}
-
-pub fn Reserves.new() -> Reserves { Reserves {} }
-
-// Grants the earlier wishes first, and takes no dearer desk where cheaper ones can go round.
-pub fn Reserves.grant(wishes: [Wish], seating: Seating) -> Reserves {
+// Returns whom each desk is picked for. It grants the earlier wishes first, and takes no dearer
+// desk where cheaper ones can go round.
+pub fn grant(wishes: [Wish], seating: Seating) -> Map<Int, Candidate> {
   var search = Search { wishes, seating }, is_granted = List.filled(wishes.size, false)
   for dearest in Rival.all {
     search.tried = Set()
@@ -30,18 +23,10 @@ pub fn Reserves.grant(wishes: [Wish], seating: Seating) -> Reserves {
     }
   }
 
-  var reserves = Reserves()
-  for desk, at in search.holders {
-    reserves.holders[desk] = wishes[at].candidate
-    reserves.desks[wishes[at].candidate.id] = desk
-  }
-
-  reserves
+  var granted = Map<Int, Candidate>()
+  for desk, at in search.holders { granted[desk] = wishes[at].candidate }
+  granted
 }
-
-pub fn Reserves.has(self, desk: Int) -> Bool { @holders.has(desk) }
-
-pub fn Reserves.desk_for(self, candidate: Int) -> Int? { @desks.get(candidate) }
 
 // `holders` has the position of the wish that each desk is kept for. A desk that has been `tried`
 // leads nowhere until someone else is placed.

@@ -35,19 +35,15 @@ test "as many as can be have a desk each, the earlier ones first, and as cheap a
       .map(desk => Option { desk, rival: rivals[desk] }),
   })
 
-  reserves = Reserves.grant(wishes, row_of(5, apart: 2))
+  granted = grant(wishes, row_of(5, apart: 2))
+  expect granted.all((desk, holder) => suits[holder.id][desk])
   for id in 0..4 {
-    if reserves.desk_for(id) is some(desk) {
-      expect suits[id][desk] and reserves.holders[desk].id == id
-    }
-
-    expect reserves.holders.count((_, holder) => holder.id <= id)
-      == most_served(suits[..id + 1], desks)
+    expect granted.count((_, holder) => holder.id <= id) == most_served(suits[..id + 1], desks)
   }
 
   for dearest in Rival.all {
     cheap = desks.filter(desk => Int(rivals[desk]) <= Int(dearest))
-    expect cheap.count(desk => reserves.has(desk)) == most_served(suits, cheap)
+    expect cheap.count(desk => granted.has(desk)) == most_served(suits, cheap)
   }
 }
 
@@ -59,5 +55,5 @@ test "desks that adjoin aren't kept for two candidates with one variant" {
     options: copy options,
   })
 
-  expect Reserves.grant(wishes, row_of(3, apart: 1)).desk_for(1) == desk
+  expect grant(wishes, row_of(3, apart: 1)).get(desk)?.id == 1
 }
