@@ -175,9 +175,10 @@ fn Keeper.store(edit self, now: Millis, snapshot: Snapshot) {
 }
 
 fn Keeper.serve(edit self, now: Millis, input: Input, edit duty: Duty, edit output: Output) {
-  // The waits for their own desk and for an access desk count from when the invigilator is told.
+  // The wait for their own desk and the 60 seconds for an access desk count from when the
+  // invigilator is told.
   for held in @untold {
-    if held.item is :interrupted(id) { @server.postpone_wait(now - @shift_began, id) }
+    if held.item is :interrupted(id) { @server.restart_clocks(now - @shift_began, id) }
   }
 
   match input {

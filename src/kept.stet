@@ -57,7 +57,7 @@ fn RoomView.can_seat(self, desk: Int, candidate: Candidate) -> Bool {
 
 // Picks a desk for the next in a queue, who is to be given it or offered it.
 pub fn KeptDesks.find(self, room: RoomView, seeker: Seeker, edit refusals: Refusals) -> Int? {
-  claim if result is some(desk) { room.may_give(desk, seeker.candidate, seeker.waited) }
+  claim if result is some(desk) { room.may_give(desk, seeker.candidate, seeker.sought_for) }
 
   candidate = seeker.candidate
   if refusals.covers(seeker) and not @offers.has(candidate.id) { return none }
@@ -72,7 +72,7 @@ pub fn KeptDesks.find(self, room: RoomView, seeker: Seeker, edit refusals: Refus
 // way to them.
 pub fn KeptDesks.can_go_back(self, room: RoomView, desk: Int, candidate: Candidate) -> Bool {
   require 0 <= desk < room.ledger.seating.places.size
-  spec waited = room.now - room.clocks.began(candidate.id)
+  spec waited = room.now - room.clocks.wait_began(candidate.id)
   claim result
     == (room.is_usable(desk, candidate) and @first_bar(room, desk, candidate, waited) is none)
   claim if result { room.may_give(desk, candidate, waited) }
@@ -94,7 +94,7 @@ fn Refusals.covers(self, seeker: Seeker) -> Bool { @kinds.has(kind_of(seeker)) }
 // All that decides which desks someone may have, unless one is already on offer to them.
 fn kind_of(seeker: Seeker) -> (Text, List<Text>, Bool) {
   candidate = seeker.candidate
-  (candidate.variant, candidate.needs, is_too_soon(candidate, seeker.waited))
+  (candidate.variant, candidate.needs, is_too_soon(candidate, seeker.sought_for))
 }
 
 // 1. Access desks are barred to those with no needs.
@@ -102,7 +102,8 @@ fn kind_of(seeker: Seeker) -> (Text, List<Text>, Bool) {
 type Bar = too_soon | in_reserve | wanted_by_seeker | last_for_waiter
 
 // Says why the candidate can't have this desk, though it works and suits them. `elapsed` is how
-// much of their 60 seconds has passed.
+// long a desk has been sought for them, or how long they've waited if they're going back to this
+// one.
 fn KeptDesks.access_bar(
   self,
   room: RoomView,
@@ -208,12 +209,12 @@ fn KeptDesks.barred_desks(self, room: RoomView, seeker: Seeker) -> List<Int> {
   claim every desk in 0..room.ledger.seating.places.size {
     result.has(desk)
       == (room.is_usable(desk, seeker.candidate)
-        and @first_bar(room, desk, seeker.candidate, seeker.waited) is not none)
+        and @first_bar(room, desk, seeker.candidate, seeker.sought_for) is not none)
   }
 
   claim every desk in 0..room.ledger.seating.places.size {
     if not result.has(desk) and room.is_usable(desk, seeker.candidate) {
-      room.may_give(desk, seeker.candidate, seeker.waited)
+      room.may_give(desk, seeker.candidate, seeker.sought_for)
     }
   }
 
@@ -223,7 +224,7 @@ fn KeptDesks.barred_desks(self, room: RoomView, seeker: Seeker) -> List<Int> {
   for desk in 0..room.ledger.seating.places.size {
     // In a crowded room most spares suit nobody, and the last two bars are slow to find that out.
     if not room.can_seat(desk, candidate) { continue }
-    if @access_bar(room, desk, candidate, seeker.waited) is not none { barred.push(desk) }
+    if @access_bar(room, desk, candidate, seeker.sought_for) is not none { barred.push(desk) }
   }
 
   barred

@@ -6,7 +6,7 @@ pub fn desk_found(kept: KeptDesks, ledger: Ledger, candidate: Candidate, live: [
   (clocks, news) = (Clocks(), News())
   var refusals = Refusals()
   room = RoomView { now: 0, ledger, health, clocks, news }
-  kept.find(room, Seeker { candidate, waited: 0 }, edit refusals)
+  kept.find(room, Seeker { candidate, sought_for: 0 }, edit refusals)
 }
 
 const newcomer = Candidate { id: 8, variant: "c" }
@@ -23,7 +23,7 @@ test "an access desk is barred for the first of four reasons that holds" {
   reasons = each(0..=4)
   if reasons >= 1 { news.hear_waiting(0, [esha]) }
   if reasons >= 2 {
-    news.hear_seeking(0, [Seeker { candidate: esha, waited: 0 }])
+    news.hear_seeking(0, [Seeker { candidate: esha, sought_for: 0 }])
   }
 
   room = RoomView { now: 0, ledger, health, clocks, news }

@@ -36,7 +36,7 @@ pub spec fn robs_no_seeker(
     if record.custody is :queued(_)
         and record.candidate.needs.size > 0
         and (record.custody.awaited_desk() is none
-          or now - clocks.began(id) >= ledger.own_desk_wait) {
+          or now - clocks.wait_began(id) >= ledger.own_desk_wait) {
       not ledger.seating.would_suit(desk, record.candidate)
     }
   })

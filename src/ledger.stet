@@ -29,14 +29,14 @@ pub fn Custody.awaited_desk(self) -> Int? {
   if self is :queued(entry) and entry.is_waiting_for_own_desk { entry.from } else { none }
 }
 
-// `hops` and `waited` are those of the exam's latest handover. `seated_from` is the place in the
-// queue that they were last seated from.
+// `hops` and `sought_for` are those of the exam's latest handover. `seated_from` is the place in
+// the queue that they were last seated from.
 pub data Record {
   candidate: Candidate,
   sheet: Sheet,
   custody: Custody,
   hops: Int = 0,
-  waited: Millis = 0,
+  sought_for: Millis = 0,
   seated_from: QueueEntry? = none,
 }
 
@@ -89,7 +89,7 @@ pub spec fn freezes_handovers(before: Ledger, after: Ledger) -> Bool {
         and after.records.get(id) is some(record)
         and record.hops == was.hops {
       record.sheet == was.sheet
-        and record.waited == was.waited
+        and record.sought_for == was.sought_for
         and (record.custody == was.custody or record.custody == :gone)
     }
   }
@@ -130,7 +130,7 @@ pub fn Ledger.enroll(edit self, transfer: Transfer) -> Bool {
 
   claim @seating == old @seating and @grants == old @grants
 
-  Transfer { candidate, sheet, hops, waited } = transfer
+  Transfer { candidate, sheet, hops, sought_for } = transfer
   if @records.get(candidate.id) is some(was) {
     if was.hops >= hops { return false }
     if was.custody.is_held() { panic("an exam can only return to a room that it left") }
@@ -139,7 +139,7 @@ pub fn Ledger.enroll(edit self, transfer: Transfer) -> Bool {
   }
 
   custody = Custody.queued(QueueEntry { turn: @next_turn, from: none })
-  @records[candidate.id] = Record { candidate, sheet, custody, hops, waited }
+  @records[candidate.id] = Record { candidate, sheet, custody, hops, sought_for }
   @next_turn += 1
   true
 }
@@ -156,15 +156,15 @@ pub fn Ledger.lost_desk(self, id: Int) -> Int? {
 pub fn Record.as_transfer(self) -> Transfer {
   claim @matches(result)
 
-  Transfer { candidate: @candidate, sheet: @sheet, hops: @hops, waited: @waited }
+  Transfer { candidate: @candidate, sheet: @sheet, hops: @hops, sought_for: @sought_for }
 }
 
-// The candidate, with their needs and variant, their sheet, its count of handovers and their wait.
+// The candidate, with their needs and variant, their sheet, and its counts of handovers and time.
 pub spec fn Record.matches(self, transfer: Transfer) -> Bool {
   transfer.candidate == @candidate
     and transfer.sheet == @sheet
     and transfer.hops == @hops
-    and transfer.waited == @waited
+    and transfer.sought_for == @sought_for
 }
 
 // This room has given the exam up to that one, and the transfer has all of it as it's on the disk.
@@ -174,13 +174,13 @@ pub spec fn Ledger.is_handing_over(self, room: Int, transfer: Transfer) -> Bool 
     and record.matches(transfer)
 }
 
-pub fn Ledger.hand_over(edit self, id: Int, room: Int, waited: Millis) {
+pub fn Ledger.hand_over(edit self, id: Int, room: Int, sought_for: Millis) {
   require @records.get(id) is some(record) and record.custody is :queued(_)
   claim @records[id].sheet == (old @records)[id].sheet and @records[id].custody == :leaving(room)
 
   @records[id].custody = :leaving(room)
   @records[id].hops += 1
-  @records[id].waited = waited
+  @records[id].sought_for = sought_for
 }
 
 // The record stays, so that a late copy of an earlier handover is still known to be old.

@@ -8,7 +8,7 @@ import ./seating { Candidate }
 import ./sheet { Millis }
 
 fn seekers(ids: [Int]) -> List<Seeker> {
-  ids.map(id => Seeker { candidate: Candidate { id, variant: "C" }, waited: 0 })
+  ids.map(id => Seeker { candidate: Candidate { id, variant: "C" }, sought_for: 0 })
 }
 
 // Those in the queue who are offered a desk, if just the `live` ones are working.
@@ -30,7 +30,7 @@ fn offered(
 test "desks are offered from the front of the queue, to those who can have them together" {
   var kept = KeptDesks()
   unsuited = Candidate { id: 10, variant: "C", needs: ["wheelchair"] }
-  queue = [Seeker { candidate: unsuited, waited: 0 }] + seekers([13, 12, 11])
+  queue = [Seeker { candidate: unsuited, sought_for: 0 }] + seekers([13, 12, 11])
   expect offered(edit kept, 0, queue, [6, 7, 8]) == [13, 12]
   expect offered(edit kept, 1000, queue, [6, 7]) == [13]
 }
@@ -81,7 +81,7 @@ test "an offer that has given way keeps nobody with needs from the desks beside 
   var places = copy north().seating.places
   for desk in [6, 7] { places[desk].access = ["ramp"] }
   var ledger = Ledger(places, Set.of(["ramp"])), kept = KeptDesks()
-  patient = Seeker { ..seekers([10])[0], waited: 60_000 }
+  patient = Seeker { ..seekers([10])[0], sought_for: 60_000 }
   expect offered(edit kept, 0, [patient], [6], ledger) == [10]
 
   first = Candidate { id: 11, variant: "D", needs: ["ramp"] }

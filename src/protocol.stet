@@ -39,10 +39,10 @@ pub type Letter =
   | handover(Transfer)
   | received(candidate: Int, hops: Int)
 
-// A candidate who is waiting. At least `waited` has passed since their desk was given up, or since
-// their wait for it ran out if it has.
-pub data Seeker { candidate: Candidate, waited: Millis }
+// A candidate for whom a desk has been sought for at least this long. Any wait for their own is
+// over.
+pub data Seeker { candidate: Candidate, sought_for: Millis }
 
-// `hops` counts this exam's handovers, which tells a repeated one from a new one. `waited` is as in
-// a Seeker.
-pub data Transfer { candidate: Candidate, sheet: Sheet, hops: Int, waited: Millis = 0 }
+// `hops` counts this exam's handovers, which tells a repeated one from a new one. `sought_for` is
+// as in a Seeker.
+pub data Transfer { candidate: Candidate, sheet: Sheet, hops: Int, sought_for: Millis = 0 }

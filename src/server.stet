@@ -66,7 +66,9 @@ pub type Server {
 pub fn Server.new(take ledger: Ledger) -> Server {
   claim identical(result.ledger, old ledger)
   claim every contact in result.contacts { contact is none }
-  claim every id: Int { result.clocks.began(id) == 0 }
+  claim every id: Int {
+    result.clocks.wait_began(id) == 0 and result.clocks.search_began(id) == 0
+  }
 
   Server { contacts: List<Contact?>.filled(ledger.grants.size, none), ledger }
 }
@@ -213,35 +215,50 @@ pub fn Server.handle(edit self, now: Millis, input: Input) -> Outbox {
     }
   }
 
-  // Someone with no needs is sent to an access desk only when their wait is 60 seconds old, and if
-  // the desk wouldn't suit anyone with needs for whom one is known to be sought.
+  // Someone with no needs is sent to an access desk only when one has been sought for 60 seconds,
+  // or to their own when they've waited that long for it.
+  claim every notice in result.notices {
+    if notice is :seated(id, desk) {
+      @is_in_good_time(now - @clocks.search_began(id), id, desk)
+        or ((old @ledger).records.get(id)?.custody.awaited_desk() == desk
+          and @is_in_good_time(now - @clocks.wait_began(id), id, desk))
+    }
+  }
+
+  // Nor would the desk suit anyone with needs for whom one is known to be sought.
   claim every notice in result.notices {
     if notice is :seated(id, desk) { @is_fair(now, id, desk) }
   }
 
-  // A wait begins when the invigilator is told of it, or as long ago as its handover says. When one
-  // for their own desk runs out, the wait for another begins.
+  // A wait counts from when the invigilator is told of it.
+  claim every id, _ in @ledger.records {
+    @clocks.wait_began(id)
+      == if result.notices.has(:interrupted(id)) { now } else { (old @clocks).wait_began(id) }
+  }
+
+  // A search counts from when that wait runs out, or from as long ago as its handover says.
   claim every id, record in @ledger.records {
-    if result.notices.has(:interrupted(id)) {
-      @clocks.began(id) == now
+    if result.notices.has(:interrupted(id)) and @ledger.own_desk_wait <= 0 {
+      @clocks.search_began(id) == now
     } else if input is :letter(_, :handover(transfer))
         and transfer.candidate.id == id
         and (old @ledger).records.get(id)?.hops != record.hops {
-      @clocks.began(id) == now - transfer.waited
+      @clocks.search_began(id) == now - transfer.sought_for
     } else if (old @ledger).records.get(id) is some(was)
         and was.custody.awaited_desk() is some(desk)
         and record.custody != was.custody {
-      @clocks.began(id) == now
-        or (record.custody == :seated(desk) and @clocks.began(id) == (old @clocks).began(id))
+      @clocks.search_began(id) == now
+        or (record.custody == :seated(desk)
+          and @clocks.search_began(id) == (old @clocks).search_began(id))
     } else {
-      @clocks.began(id) == (old @clocks).began(id)
+      @clocks.search_began(id) == (old @clocks).search_began(id)
     }
   }
 
   // And a handover says just how long that was.
   claim every id, was in (old @ledger).records {
     if was.custody.is_held() and not @ledger.records[id].custody.is_held() {
-      @ledger.records[id].waited == now - @clocks.began(id)
+      @ledger.records[id].sought_for == now - @clocks.search_began(id)
     }
   }
 
@@ -275,7 +292,7 @@ pub fn Server.handle(edit self, now: Millis, input: Input) -> Outbox {
       @ledger.records[id].sheet == was.sheet
         and (@ledger.records[id].custody == was.custody
           or @ledger.records[id].custody == :seated(desk)
-          or now - (old @clocks).began(id) >= @ledger.own_desk_wait)
+          or now - (old @clocks).wait_began(id) >= @ledger.own_desk_wait)
     }
   }
 
@@ -319,10 +336,11 @@ pub fn Server.handle(edit self, now: Millis, input: Input) -> Outbox {
 }
 
 // The invigilator hasn't yet been told to take this candidate from their desk.
-pub fn Server.postpone_wait(edit self, now: Millis, id: Int) {
-  claim @clocks.began(id) == now
+pub fn Server.restart_clocks(edit self, now: Millis, id: Int) {
+  claim @clocks.wait_began(id) == now
+  claim @ledger.own_desk_wait > 0 or @clocks.search_began(id) == now
 
-  @clocks.begin(id, now)
+  @clocks.begin_wait(id, now, @ledger.own_desk_wait)
 }
 
 // Neither the invigilator nor the desk has been told of this candidate's seating, and they won't
@@ -373,10 +391,15 @@ spec fn is_on_record(ledger: Ledger, notice: Notice) -> Bool {
   }
 }
 
+spec fn Server.is_in_good_time(self, elapsed: Int, id: Int, desk: Int) -> Bool {
+  @ledger.records.get(id) is some(record)
+    and if is_restricted(@ledger.seating, desk, record.candidate) { is_late_enough(elapsed) }
+}
+
 spec fn Server.is_fair(self, now: Millis, id: Int, desk: Int) -> Bool {
   @ledger.records.get(id) is some(record)
     and if is_restricted(@ledger.seating, desk, record.candidate) {
-      is_late_enough(now - @clocks.began(id)) and robs_no_seeker(now, @ledger, @clocks, @news, desk)
+      robs_no_seeker(now, @ledger, @clocks, @news, desk)
     }
 }
 
@@ -398,7 +421,7 @@ pub spec fn Server.has_just_heard(self, now: Millis, desk: Int) -> Bool {
 
 // The wait has time left. The desk is silent or doesn't suit them, or rules 8 and 9 cover it.
 spec fn Server.must_wait_on(self, now: Millis, candidate: Candidate, desk: Int) -> Bool {
-  now - @clocks.began(candidate.id) < @ledger.own_desk_wait
+  now - @clocks.wait_began(candidate.id) < @ledger.own_desk_wait
     and (not @has_just_heard(now, desk)
       or not @ledger.seating.suits(desk, candidate)
       or (candidate.needs.size == 0 and @ledger.seating.offers_a_need(desk)))
@@ -523,12 +546,17 @@ fn Server.give_up_silent_desks(edit self, now: Millis, edit outbox: Outbox) {
     }
   }
 
-  claim identical(@news.seeking_any_desk, (old @news).seeking_any_desk)
   claim every notice in (old outbox).notices { outbox.notices.has(notice) }
   claim if (old outbox).notices.is_empty() {
     every id: Int {
-      @clocks.began(id)
-        == if outbox.notices.has(:interrupted(id)) { now } else { (old @clocks).began(id) }
+      is_given_up = outbox.notices.has(:interrupted(id))
+      @clocks.wait_began(id) == (if is_given_up { now } else { (old @clocks).wait_began(id) })
+        and @clocks.search_began(id)
+          == if is_given_up and @ledger.own_desk_wait <= 0 {
+            now
+          } else {
+            (old @clocks).search_began(id)
+          }
     }
   }
 
@@ -536,7 +564,7 @@ fn Server.give_up_silent_desks(edit self, now: Millis, edit outbox: Outbox) {
     id = @ledger.seating.occupants[desk]?.id else continue
     if @silence(now, desk) < silence_limit { continue }
     @ledger.interrupt(desk)
-    @clocks.begin(id, now)
+    @clocks.begin_wait(id, now, @ledger.own_desk_wait)
     @distrust_circuit(desk)
     @gather(now)
     outbox.notices.push(:interrupted(id))
@@ -584,19 +612,35 @@ spec fn Server.is_fair_seating(self, now: Millis, notice: Notice) -> Bool {
 }
 
 // The candidate is as they were, or is back at the desk that they waited for, or has waited it out
-// and begins to wait for another.
-spec fn Server.keeps_to_wait(self, now: Millis, id: Int, was: Custody, began: Millis) -> Bool {
+// and another is now sought.
+spec fn Server.keeps_to_wait(
+  self,
+  now: Millis,
+  id: Int,
+  was: Custody,
+  search_began: Millis,
+) -> Bool {
   @ledger.records.get(id)?.custody is some(custody)
-    and ((custody == was and @clocks.began(id) == began)
+    and ((custody == was and @clocks.search_began(id) == search_began)
       or (was.awaited_desk() is some(desk)
         and custody.awaited_desk() is none
         and if custody == :seated(desk) {
-          @has_just_heard(now, desk) and @clocks.began(id) == began
+          @has_just_heard(now, desk) and @clocks.search_began(id) == search_began
         } else {
           custody is :queued(_)
-            and now - began >= @ledger.own_desk_wait
-            and @clocks.began(id) == now
+            and now - @clocks.wait_began(id) >= @ledger.own_desk_wait
+            and @clocks.search_began(id) == now
         }))
+}
+
+spec fn Server.is_fair_return(self, now: Millis, before: Ledger, notice: Notice) -> Bool {
+  notice is :seated(id, desk)
+    and before.records.get(id)?.custody.awaited_desk() == desk
+    and @is_in_good_time(now - @clocks.wait_began(id), id, desk)
+}
+
+spec fn Server.is_fair_move(self, now: Millis, notice: Notice) -> Bool {
+  notice is :seated(id, desk) and @is_in_good_time(now - @clocks.search_began(id), id, desk)
 }
 
 // Sends those who are waiting for their own desks back to them, and ends the waits that have run
@@ -609,9 +653,13 @@ fn Server.send_back(edit self, now: Millis, edit outbox: Outbox) {
     @is_fair_seating(now, notice) or (old outbox).notices.has(notice)
   }
 
-  claim identical(@news.seeking_any_desk, (old @news).seeking_any_desk)
+  claim every notice in outbox.notices {
+    @is_fair_return(now, old @ledger, notice) or (old outbox).notices.has(notice)
+  }
+
+  claim every id: Int { @clocks.wait_began(id) == (old @clocks).wait_began(id) }
   claim every id, was in (old @ledger).records {
-    @keeps_to_wait(now, id, was.custody, (old @clocks).began(id))
+    @keeps_to_wait(now, id, was.custody, (old @clocks).search_began(id))
   }
 
   claim every _, record in @ledger.records {
@@ -626,7 +674,7 @@ fn Server.send_back(edit self, now: Millis, edit outbox: Outbox) {
     }
 
     invariant every other, was in (old @ledger).records {
-      @keeps_to_wait(now, other, was.custody, (old @clocks).began(other))
+      @keeps_to_wait(now, other, was.custody, (old @clocks).search_began(other))
     }
 
     invariant every other, record in @ledger.records {
@@ -641,8 +689,8 @@ fn Server.send_back(edit self, now: Millis, edit outbox: Outbox) {
       outbox.notices.push(@seat(now, id, desk))
     } else if @clocks.waited(now, id) >= @ledger.own_desk_wait {
       @ledger.end_own_desk_wait(id)
-      @clocks.begin(id, now)  // No plain desk has been sought for them yet.
-      @gather(now)            // A row's waits run out as far apart as they began.
+      @clocks.begin_search(id, now)
+      @gather(now)  // A row's waits run out as far apart as they began.
     }
   }
 
@@ -690,6 +738,10 @@ fn Server.seat_queue(edit self, now: Millis, edit outbox: Outbox) {
     @is_fair_seating(now, notice) or (old outbox).notices.has(notice)
   }
 
+  claim every notice in outbox.notices {
+    @is_fair_move(now, notice) or (old outbox).notices.has(notice)
+  }
+
   claim every notice in (old outbox).notices {
     if (old self).is_fair_seating(now, notice) { @is_fair_seating(now, notice) }
   }
@@ -721,10 +773,10 @@ fn Server.seat_queue(edit self, now: Millis, edit outbox: Outbox) {
   if not unseated.is_empty() { outbox.messages.push(:to_other_rooms(:seeking(unseated))) }
 }
 
-// An offer of an access desk can be a late copy, from the last time that the candidate waited.
+// An offer of an access desk can be a late copy, from the last time that one was sought for them.
 fn Server.wants_vacancy(self, now: Millis, seeker: Seeker, is_access: Bool) -> Bool {
   var refusals = Refusals()
-  not (is_access and is_too_soon(seeker.candidate, seeker.waited))
+  not (is_access and is_too_soon(seeker.candidate, seeker.sought_for))
     and @kept.find(@view(now, @health(now)), seeker, edit refusals) is none
 }
 
@@ -761,13 +813,13 @@ fn Server.take_letter(edit self, now: Millis, letter: Letter, room: Int) -> List
         return [:declined(id)]
       }
 
-      @ledger.hand_over(id, room, seeker.waited)
+      @ledger.hand_over(id, room, seeker.sought_for)
       return [:handover(@ledger.records[id].as_transfer())]
     }
     :declined(id) => @kept.release(id)
     :handover(transfer) => {
       if @ledger.enroll(transfer) {
-        @clocks.begin(transfer.candidate.id, now - transfer.waited)
+        @clocks.begin_search(transfer.candidate.id, now - transfer.sought_for)
         @gather(now)
       }
 

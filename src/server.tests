@@ -94,9 +94,9 @@ fn Server.ask(edit self, second: Int, room: Int, letter: Letter) -> Letter? {
   answer
 }
 
-// By default, they've waited long enough to have any desk.
-fn seeking(ids: [Int], waited: Millis = 60_000) -> Letter {
-  :seeking(ids.map(id => Seeker { candidate: small_center().entrants[id].candidate, waited }))
+// By default, they can have any desk by now.
+fn seeking(ids: [Int], sought_for: Millis = 60_000) -> Letter {
+  :seeking(ids.map(id => Seeker { candidate: small_center().entrants[id].candidate, sought_for }))
 }
 
 // The north room's server, at second 30, with Charu waiting after some work.
@@ -105,7 +105,7 @@ fn north_with_charu_waiting() -> Server {
   sheet = worked_on(server.ledger.records[2].sheet, :d)
   _ = server.handle(0, :report(2, Report { boot: 0, term: 1, sent_at: 0, sheet }))
   messages = server.run(0, 30, [0, 1, 8]).messages
-  expect messages.has(:to_other_rooms(seeking([2], waited: 10_000)))
+  expect messages.has(:to_other_rooms(seeking([2], sought_for: 10_000)))
   server
 }
 
@@ -192,8 +192,8 @@ test "a server's restart starts the 60 seconds again" {
 test "another room offers its access desk to someone with no needs only after 60 seconds" {
   var south = Server(small_center().opening_ledgers[1])
   _ = south.run(0, 90, [0, 1])
-  expect south.ask(90, 0, seeking([0], waited: 59_999)) is none
-  expect south.ask(90, 0, seeking([0], waited: 60_000)) == :vacancy(0, true)
+  expect south.ask(90, 0, seeking([0], sought_for: 59_999)) is none
+  expect south.ask(90, 0, seeking([0], sought_for: 60_000)) == :vacancy(0, true)
 }
 
 test "within the 60 seconds, an offer of an access desk is declined, and a plain one is taken" {
@@ -216,7 +216,7 @@ test "an exam that changes rooms takes its count of the 60 seconds with it" {
 fn esha(variant: Str) -> Candidate { Candidate { id: 9, variant, needs: ["wheelchair"] } }
 
 fn esha_seeks(variant: Str = "c") -> Letter {
-  :seeking([Seeker { candidate: esha(variant), waited: 0 }])
+  :seeking([Seeker { candidate: esha(variant), sought_for: 0 }])
 }
 
 test "an access desk that comes back is kept for 20 seconds after word of someone who needs it" {
@@ -273,7 +273,7 @@ test "no other desk is sought during the wait, and the usual rules apply after i
     == if live[2] == 6 {
       Outbox { notices: [:seated(0, 6)] }
     } else {
-      Outbox { messages: [:to_other_rooms(seeking([0], waited: 3000))] }
+      Outbox { messages: [:to_other_rooms(seeking([0], sought_for: 3000))] }
     }
 }
 
@@ -341,7 +341,7 @@ test "a desk that has just come back isn't offered to another room, nor one that
   for desk in [0, 3] { _ = server.handle(30_000, :report(desk, heartbeat(30_000))) }
 
   // Both desks would suit someone with her variant.
-  twin = Seeker { candidate: seating.Candidate { id: 9, variant: "a" }, waited: 0 }
+  twin = Seeker { candidate: seating.Candidate { id: 9, variant: "a" }, sought_for: 0 }
   expect server.ask(30, 1, :seeking([twin])) is none
   expect server.run(31, 31, [0, 1, 2, 3]).notices == [:seated(0, 0)]
 }
@@ -349,7 +349,7 @@ test "a desk that has just come back isn't offered to another room, nor one that
 test "an offer that was made while her desk was down doesn't keep her from it" {
   var server = north_with_asha_waiting_for_her_desk()
   _ = server.run(21, 30, [1, 2, 3])
-  twin = Seeker { candidate: seating.Candidate { id: 9, variant: "a" }, waited: 0 }
+  twin = Seeker { candidate: seating.Candidate { id: 9, variant: "a" }, sought_for: 0 }
   expect server.ask(30, 1, :seeking([twin])) == :vacancy(9, false)
   expect server.run(31, 31, [0, 1, 2, 3]).notices == [:seated(0, 0)]
 }
