@@ -773,13 +773,6 @@ fn Server.seat_queue(edit self, now: Millis, edit outbox: Outbox) {
   if not unseated.is_empty() { outbox.messages.push(:to_other_rooms(:seeking(unseated))) }
 }
 
-// An offer of an access desk can be a late copy, from the last time that one was sought for them.
-fn Server.wants_vacancy(self, now: Millis, seeker: Seeker, is_access: Bool) -> Bool {
-  var refusals = Refusals()
-  not (is_access and is_too_soon(seeker.candidate, seeker.sought_for))
-    and @kept.find(@view(now, @health(now)), seeker, edit refusals) is none
-}
-
 // Returns the answers to send to that room.
 fn Server.take_letter(edit self, now: Millis, letter: Letter, room: Int) -> List<Letter> {
   // A handover is acknowledged only once it's on the disk.
@@ -803,19 +796,7 @@ fn Server.take_letter(edit self, now: Millis, letter: Letter, room: Int) -> List
       return offers.make(edit @kept, room_view, queue)
     }
     :waiting_for_own_desks(waiters) => @news.hear_waiting(now, waiters)
-    :vacancy(id, is_access) => {
-      record = @ledger.records.get(id) else return []
-      if record.custody == :leaving(room) { return [] }
-      seeker = @clocks.seeker(now, record.candidate)
-      if record.custody is not :queued(_)
-          or record.custody.awaited_desk() is not none
-          or not @wants_vacancy(now, seeker, is_access) {
-        return [:declined(id)]
-      }
-
-      @ledger.hand_over(id, room, seeker.sought_for)
-      return [:handover(@ledger.records[id].as_transfer())]
-    }
+    :vacancy(id, is_access) => return @answer_vacancy(now, room, id, is_access)
     :declined(id) => @kept.release(id)
     :handover(transfer) => {
       if @ledger.enroll(transfer) {
@@ -829,6 +810,35 @@ fn Server.take_letter(edit self, now: Millis, letter: Letter, room: Int) -> List
   }
 
   []
+}
+
+// Another room has offered this candidate a desk. The exam goes to the first room whose offer is
+// wanted, and a repeat of that offer needs no answer.
+fn Server.answer_vacancy(
+  edit self,
+  now: Millis,
+  room: Int,
+  id: Int,
+  is_access: Bool,
+) -> List<Letter> {
+  record = @ledger.records.get(id) else return []
+  if record.custody == :leaving(room) { return [] }
+  if record.custody is not :queued(_) or record.custody.awaited_desk() is not none {
+    return [:declined(id)]
+  }
+
+  // An offer of an access desk can be a late copy, from the last time that one was sought for them.
+  seeker = @clocks.seeker(now, record.candidate)
+  if is_access and is_too_soon(seeker.candidate, seeker.sought_for) { return [:declined(id)] }
+
+  // A desk in their own room comes first.
+  var refusals = Refusals()
+  if @kept.find(@view(now, @health(now)), seeker, edit refusals) is not none {
+    return [:declined(id)]
+  }
+
+  @ledger.hand_over(id, room, seeker.sought_for)
+  [:handover(@ledger.records[id].as_transfer())]
 }
 
 fn Server.unconfirmed_handovers(self) -> List<Message> {
