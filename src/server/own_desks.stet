@@ -23,11 +23,11 @@ fn Server.send_back(edit self, now: Millis, edit outbox: Outbox) {
   claim outbox.messages == old outbox.messages
   claim every notice in (old outbox).notices { outbox.notices.has(notice) }
   claim every notice in outbox.notices {
-    @is_fair_seating(now, notice) or (old outbox).notices.has(notice)
+    @is_sound_seating(now, notice) or (old outbox).notices.has(notice)
   }
 
   claim every notice in outbox.notices {
-    @is_fair_return(now, old @ledger, notice) or (old outbox).notices.has(notice)
+    @is_timely_return(now, old @ledger, notice) or (old outbox).notices.has(notice)
   }
 
   claim every id: Int { @clocks.wait_began(id) == (old @clocks).wait_began(id) }
@@ -43,7 +43,7 @@ fn Server.send_back(edit self, now: Millis, edit outbox: Outbox) {
   queue = @ledger.queue()
   for at, (id, _) in queue {
     invariant every notice in outbox.notices {
-      @is_fair_seating(now, notice) or (old outbox).notices.has(notice)
+      @is_sound_seating(now, notice) or (old outbox).notices.has(notice)
     }
 
     invariant every other, was in (old @ledger).records {
@@ -69,4 +69,13 @@ fn Server.send_back(edit self, now: Millis, edit outbox: Outbox) {
 
   // The queue is seated next, and mustn't be kept from a desk that nobody can now go back to.
   @kept.recheck_own_desks(RoomView { now, ledger: @ledger, health, clocks: @clocks, news: @news })
+}
+
+// Has the other rooms keep a desk for each with needs who is waiting for their own, and has none in
+// reserve here.
+fn Server.call_for_reserves(self) -> Letter? {
+  claim if result is some(letter) { letter is :waiting_for_own_desks(_) }
+
+  waiters = @kept.waiters_with_no_reserve(@ledger)
+  if waiters.is_empty() { none } else { :waiting_for_own_desks(waiters) }
 }

@@ -25,15 +25,15 @@ fn Server.seat_queue(edit self, now: Millis, edit outbox: Outbox) {
   claim every message in (old outbox).messages { outbox.messages.has(message) }
   claim every notice in (old outbox).notices { outbox.notices.has(notice) }
   claim every notice in outbox.notices {
-    @is_fair_seating(now, notice) or (old outbox).notices.has(notice)
+    @is_sound_seating(now, notice) or (old outbox).notices.has(notice)
   }
 
   claim every notice in outbox.notices {
-    @is_fair_move(now, notice) or (old outbox).notices.has(notice)
+    @is_timely_move(now, notice) or (old outbox).notices.has(notice)
   }
 
   claim every notice in (old outbox).notices {
-    if (old self).is_fair_seating(now, notice) { @is_fair_seating(now, notice) }
+    if (old self).is_sound_seating(now, notice) { @is_sound_seating(now, notice) }
   }
 
   if @gathering_ends is some(end) and now < end { return }
@@ -44,7 +44,7 @@ fn Server.seat_queue(edit self, now: Millis, edit outbox: Outbox) {
   for (id, _) in @ledger.queue() {
     // A later seating can't make an earlier one unfair, since it only leaves fewer desks that suit.
     invariant every notice in outbox.notices {
-      @is_fair_seating(now, notice) or (old outbox).notices.has(notice)
+      @is_sound_seating(now, notice) or (old outbox).notices.has(notice)
     }
 
     invariant every seeker in unseated { is_past_waiting(@ledger, seeker) }
@@ -76,10 +76,10 @@ fn Server.seat(edit self, now: Millis, id: Int, desk: Int) -> Notice {
   claim @ledger.records[id].custody == :seated(desk)
   claim every other, was in (old @ledger).records { other == id or @ledger.records[other] == was }
   claim every notice: Notice {
-    if (old self).is_fair_seating(now, notice) { @is_fair_seating(now, notice) }
+    if (old self).is_sound_seating(now, notice) { @is_sound_seating(now, notice) }
   }
 
-  claim if (old self).is_fair(now, id, desk) { @is_fair(now, id, desk) }
+  claim if (old self).is_fair_to_seekers(now, id, desk) { @is_fair_to_seekers(now, id, desk) }
 
   @ledger.seat(id, desk)
   :seated(id, desk)

@@ -1,6 +1,8 @@
 // The terms in which the server's claims are put. None of this runs.
 part of server
 
+// Reports and contacts
+
 spec fn Server.is_news(self, desk: Int, report: Report) -> Bool {
   0 <= desk < @contacts.size
     and (report.boot > @ledger.grants[desk].boot
@@ -34,6 +36,8 @@ pub spec fn Server.has_just_heard(self, now: Millis, desk: Int) -> Bool {
     and now - last.heard_at <= 6_000
 }
 
+// Seating
+
 spec fn is_on_record(ledger: Ledger, notice: Notice) -> Bool {
   match notice {
     :seated(id, desk) => ledger.records.get(id)?.custody == Custody.seated(desk)
@@ -64,34 +68,38 @@ spec fn only_seats(before: Ledger, after: Ledger) -> Bool {
     }
 }
 
+// Rule 8 of NOTES.md.
 spec fn Server.is_in_good_time(self, elapsed: Int, id: Int, desk: Int) -> Bool {
   @ledger.records.get(id) is some(record)
     and if is_restricted(@ledger.seating, desk, record.candidate) { is_late_enough(elapsed) }
 }
 
-spec fn Server.is_fair(self, now: Millis, id: Int, desk: Int) -> Bool {
+// Rule 9, for those whose wait is over. `Server.seat` requires the rest of it.
+spec fn Server.is_fair_to_seekers(self, now: Millis, id: Int, desk: Int) -> Bool {
   @ledger.records.get(id) is some(record)
     and if is_restricted(@ledger.seating, desk, record.candidate) {
       robs_no_seeker(now, @ledger, @clocks, @news, desk)
     }
 }
 
-spec fn Server.is_fair_seating(self, now: Millis, notice: Notice) -> Bool {
+spec fn Server.is_sound_seating(self, now: Millis, notice: Notice) -> Bool {
   notice is :seated(id, desk)
     and is_on_record(@ledger, notice)
-    and @is_fair(now, id, desk)
+    and @is_fair_to_seekers(now, id, desk)
     and @has_just_heard(now, desk)
 }
 
-spec fn Server.is_fair_return(self, now: Millis, before: Ledger, notice: Notice) -> Bool {
+spec fn Server.is_timely_return(self, now: Millis, before: Ledger, notice: Notice) -> Bool {
   notice is :seated(id, desk)
     and before.records.get(id)?.custody.awaited_desk() == desk
     and @is_in_good_time(now - @clocks.wait_began(id), id, desk)
 }
 
-spec fn Server.is_fair_move(self, now: Millis, notice: Notice) -> Bool {
+spec fn Server.is_timely_move(self, now: Millis, notice: Notice) -> Bool {
   notice is :seated(id, desk) and @is_in_good_time(now - @clocks.search_began(id), id, desk)
 }
+
+// The wait for one's own desk
 
 // The wait has time left. The desk is silent or doesn't suit them, or rules 8 and 9 cover it.
 spec fn Server.must_wait_on(self, now: Millis, candidate: Candidate, desk: Int) -> Bool {
@@ -131,6 +139,8 @@ spec fn seeks_for_no_waiter(ledger: Ledger, letter: Letter) -> Bool {
 spec fn is_past_waiting(ledger: Ledger, seeker: Seeker) -> Bool {
   ledger.records.get(seeker.candidate.id) is some(record) and record.custody.awaited_desk() is none
 }
+
+// Handovers
 
 spec fn Server.may_send(self, room: Int, letter: Letter, input: Input) -> Bool {
   match letter {
