@@ -86,6 +86,11 @@ pub fn Keeper.handle(edit self, now: Millis, input: Input, edit duty: Duty) -> O
   // A server that isn't serving says nothing to a desk, another room or the invigilator.
   claim duty.serving == @side or (result.released == Outbox {} and duty == old duty)
 
+  // Its disk changes only by storing a snapshot from the present shift.
+  claim duty.serving == @side
+    or (@stamp == old @stamp and identical(@server.ledger, (old @server).ledger))
+    or (input is :sync(sync) and @is_copied_in(sync) and @stamp.shift == duty.shift)
+
   // It takes the room just when it's in step, and the room is its own or has gone silent.
   claim (duty.serving != (old duty).serving)
     == ((old duty).serving != @side

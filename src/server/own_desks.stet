@@ -46,6 +46,10 @@ fn Server.send_back(edit self, now: Millis, edit outbox: Outbox) {
       @is_sound_seating(now, notice) or (old outbox).notices.has(notice)
     }
 
+    invariant every notice in outbox.notices {
+      @is_timely_return(now, old @ledger, notice) or (old outbox).notices.has(notice)
+    }
+
     invariant every other, was in (old @ledger).records {
       @keeps_to_wait(now, other, was.custody, (old @clocks).search_began(other))
     }

@@ -25,7 +25,7 @@ spec fn Step.replies_with_the_disk(self, after: Server, outbox: Outbox) -> Bool 
   }
 }
 
-// Nothing but such a report changes a sheet that's in this room's charge.
+// A sheet in this room's charge changes only by a report from its desk's present term.
 spec fn Step.changes_sheets_only_by_reports(self, after: Server) -> Bool {
   every id, was in @before.ledger.records {
     after.ledger.records[id].sheet == was.sheet
