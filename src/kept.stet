@@ -60,11 +60,12 @@ pub fn KeptDesks.find(self, room: RoomView, seeker: Seeker, edit refusals: Refus
   claim if result is some(desk) { room.may_give(desk, seeker.candidate, seeker.sought_for) }
 
   candidate = seeker.candidate
-  if refusals.covers(seeker) and not @offers.has(candidate.id) { return none }
+  kind = kind_of(seeker)
+  if refusals.kinds.has(kind) and not @offers.has(candidate.id) { return none }
   barred = @barred_desks(room, seeker)
   from = room.ledger.lost_desk(candidate.id)
   found = @choose(room.ledger.seating, candidate, from, room.health, barred)
-  if found is none { refusals.add(seeker) } else { refusals = Refusals() }
+  if found is none { refusals.kinds.add(kind) } else { refusals = Refusals() }
   found
 }
 
@@ -86,10 +87,6 @@ pub fn KeptDesks.can_go_back(self, room: RoomView, desk: Int, candidate: Candida
 pub type Refusals { kinds: Set<(Text, List<Text>, Bool)> = Set() }
 
 pub fn Refusals.new() -> Refusals { Refusals {} }
-
-fn Refusals.add(edit self, seeker: Seeker) { @kinds.add(kind_of(seeker)) }
-
-fn Refusals.covers(self, seeker: Seeker) -> Bool { @kinds.has(kind_of(seeker)) }
 
 // All that decides which desks someone may have, unless one is already on offer to them.
 fn kind_of(seeker: Seeker) -> (Text, List<Text>, Bool) {

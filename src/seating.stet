@@ -174,16 +174,14 @@ pub fn Seating.choose(
     every desk in 0..@places.size { not (health.is_working[desk] and @suits(desk, candidate)) }
   }
 
-  var best: Int? = none
+  var best: Int? = none, least: Drawbacks? = none
   for desk in 0..@places.size {
-    if not health.is_working[desk] or @objection(desk, candidate) is not none { continue }
-    if best is some(rival)
-        and @drawbacks(rival, candidate, from, health, avoided)
-          <= @drawbacks(desk, candidate, from, health, avoided) {
-      continue
-    }
+    invariant (best is none) == (least is none)
 
-    best = desk
+    if not health.is_working[desk] or @objection(desk, candidate) is not none { continue }
+    drawbacks = @drawbacks(desk, candidate, from, health, avoided)
+    if least is some(rival) and rival <= drawbacks { continue }
+    (best, least) = (desk, drawbacks)
   }
 
   best
