@@ -1,43 +1,10 @@
-// A small center that the tests share.
+// Small things that the tests share.
 import ./drill { Fault, Kind }
+import ./layouts { Spot, small_layout, small_plan }
 import ./ledger { Ledger }
 import ./plan { Plan }
 import ./seating { Health, Seating }
 import ./sheet { Choice, Sheet }
-
-// North:  N1 Asha   N2 Bilal  N3 Charu (wheelchair)    on the circuit "front"
-//         N4        N5        N6                       on the circuit "middle"
-//         N7        N8        N9                       on the circuit "back", with the server
-// South:  S1 Dev    S2 (wheelchair)                    on the circuit "south"
-pub const small_plan = """
-  \{
-    "minutes": 10,
-    "sections": [\{"name": "Physics", "questions": 6}, \{"name": "Maths", "questions": 4}],
-    "rooms": [
-      \{"name": "North", "server_circuit": "back", "desks": [
-        \{"name": "N1", "row": 1, "column": 1, "circuit": "front"},
-        \{"name": "N2", "row": 1, "column": 2, "circuit": "front"},
-        \{"name": "N3", "row": 1, "column": 3, "circuit": "front", "access": ["wheelchair"]},
-        \{"name": "N4", "row": 2, "column": 1, "circuit": "middle"},
-        \{"name": "N5", "row": 2, "column": 2, "circuit": "middle"},
-        \{"name": "N6", "row": 2, "column": 3, "circuit": "middle"},
-        \{"name": "N7", "row": 3, "column": 1, "circuit": "back"},
-        \{"name": "N8", "row": 3, "column": 2, "circuit": "back"},
-        \{"name": "N9", "row": 3, "column": 3, "circuit": "back"}
-      ]},
-      \{"name": "South", "desks": [
-        \{"name": "S1", "row": 1, "column": 1, "circuit": "south"},
-        \{"name": "S2", "row": 1, "column": 2, "circuit": "south", "access": ["wheelchair"]}
-      ]}
-    ],
-    "candidates": [
-      \{"name": "Asha", "variant": "A", "desk": "N1"},
-      \{"name": "Bilal", "variant": "B", "desk": "N2"},
-      \{"name": "Charu", "variant": "A", "desk": "N3", "needs": ["wheelchair"], "extra_minutes": 2},
-      \{"name": "Dev", "variant": "B", "desk": "S1"}
-    ]
-  }
-  """
 
 pub fn small_center() -> Plan { Plan.read(small_plan) }
 
@@ -88,7 +55,7 @@ pub fn worked_on(take sheet: Sheet, choice: Choice) -> Sheet {
 pub fn north() -> Ledger { small_center().opening_ledgers[0] }
 
 pub fn north_with_wait(seconds: Int) -> Ledger {
-  Plan.read(with_wait(small_plan, seconds)).opening_ledgers[0]
+  small_layout().with_wait(seconds).plan().opening_ledgers[0]
 }
 
 // Just these desks of the room are working.
@@ -101,15 +68,6 @@ pub fn working(room: Seating, desks: [Int], failed_circuits: [Text] = []) -> Hea
 
 pub fn fault(at: Int, kind: Kind, target: Str, lasts: Int? = none) -> Fault {
   Fault { at, kind, target, lasts: lasts.map(seconds => drill.Seconds(seconds)) }
-}
-
-// A desk that's either spare or has a candidate, who needs a ramp if it has one, unless told not
-// to.
-pub data Spot {
-  room: Int,
-  is_spare: Bool = false,
-  has_ramp: Bool = false,
-  needs_nothing: Bool = false,
 }
 
 // A ten-minute exam at desks that are too far apart to adjoin. The desks are D0, D1 and so on, each

@@ -1,6 +1,7 @@
 // These tests run the real main on a simulated machine.
 import server/scenarios { CommandResult, run_command, write_file }
-import ./fixtures { hall_and_lab, small_plan, with_standby, with_wait }
+import ./fixtures { hall_and_lab, with_standby, with_wait }
+import ./layouts { small_plan }
 
 const row_dies = `{"faults": [{"at": 400, "kind": "power_cut", "target": "front"}]}`
 

@@ -1,4 +1,5 @@
-import ./fixtures { small_center, small_plan, with_wait }
+import ./fixtures { small_center }
+import ./layouts { small_layout }
 import ./protocol { Report, Transfer }
 
 fn north_desk(desk: Int) -> DeskId { DeskId { room: 0, desk } }
@@ -69,7 +70,7 @@ test "an access desk is a breach within 60 seconds, for someone with no needs" {
 }
 
 test "for any access desk but their own, the 60 seconds come after the wait" {
-  center = Plan.read(with_wait(small_plan, 120))
+  center = small_layout().with_wait(120).plan()
   var observer = Observer(center)
   observer.hear(center, 5000, 0, :interrupted(0))
   expect observer.hear(center, 184_999, 1, :seated(0, 1)) fails BrokenRule {
@@ -81,7 +82,7 @@ test "for any access desk but their own, the 60 seconds come after the wait" {
 }
 
 test "during the wait, any desk but the one that was lost is a breach" {
-  center = Plan.read(with_wait(small_plan, 120))
+  center = small_layout().with_wait(120).plan()
   var observer = Observer(center)
   for id in [0, 1] { observer.hear(center, 5000, 0, :interrupted(id)) }
   (room, desk) = each((0, 6), (1, 1))

@@ -1,4 +1,5 @@
-import ./fixtures { small_center, small_plan, with_wait }
+import ./fixtures { small_center }
+import ./layouts { small_layout, small_plan }
 
 fn mistake_after(from: Str, to: Str) -> Text {
   _ = Plan.read(small_plan.replace(from, to)) catch e { return e.message }
@@ -49,7 +50,7 @@ test "a standby is another room in the plan" {
 test "the wait for one's own desk is a whole number of seconds up to 900, and none by default" {
   expect small_center().own_desk_wait == 0
   seconds = each(0, 1, 900)
-  expect Plan.read(with_wait(small_plan, seconds)).own_desk_wait == seconds * 1000
+  expect small_layout().with_wait(seconds).plan().own_desk_wait == seconds * 1000
 
   wrong = each("-1", "901", "1.5", `"120"`, "null", "true", "[]", "99999999999999999999")
   expect mistake_after(`"minutes"`, `"wait_seconds": #, "minutes"`.replace("#", wrong))

@@ -1,5 +1,5 @@
-import ./fixtures { north, north_with_wait, small_center, small_plan, with_wait, worked_on }
-import ./plan { Plan }
+import ./fixtures { north, north_with_wait, small_center, worked_on }
+import ./layouts { small_layout }
 import ./protocol { Exam }
 
 fn heartbeat(sent_at: Millis, boot: Int = 0) -> Report {
@@ -357,10 +357,8 @@ test "an offer that was made while her desk was down doesn't keep her from it" {
 // Bilal starts at the wheelchair desk, and Charu at another. Asha's wait has run out when Bilal's
 // desk is given up, at second 220.
 fn north_with_bilal_waiting_for_an_access_desk(wait: Int) -> Server {
-  plan = with_wait(small_plan, wait)
-    .replace(`"desk": "N3"`, `"desk": "S2"`)
-    .replace(`"desk": "N2"`, `"desk": "N3"`)
-  var server = Server(Plan.read(plan).opening_ledgers[0])
+  layout = small_layout().with_wait(wait).with_start("Charu", "S2").with_start("Bilal", "N3")
+  var server = Server(layout.plan().opening_ledgers[0])
   expect server.run(0, 200, [2]).notices == [:interrupted(0)]
   expect server.run(201, 220, []).notices == [:interrupted(1)]
   server
@@ -386,12 +384,9 @@ fn esha_waits(variant: Str = "c") -> Letter { :waiting_for_own_desks([esha(varia
 
 // The north room with a wait of 120, and these spares for a wheelchair too.
 fn north_with_wheelchair_spares(desks: [Int]) -> Server {
-  var plan = with_wait(small_plan, 120)
-  for desk in desks {
-    plan = plan.replace("\"N{desk + 1}\",", "\"N{desk + 1}\", \"access\": [\"wheelchair\"],")
-  }
-
-  Server(Plan.read(plan).opening_ledgers[0])
+  var layout = small_layout().with_wait(120)
+  for desk in desks { layout = layout.with_access("N{desk + 1}", ["wheelchair"]) }
+  Server(layout.plan().opening_ledgers[0])
 }
 
 test "other rooms are told of someone's wait only while her own room has no desk to keep" {

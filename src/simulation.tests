@@ -1,9 +1,9 @@
 // Every run here is also watched by the observer, which fails it if a rule is broken.
 import ./drill { Conditions, Fault, Kind }
 import ./fixtures {
-  Spot, center_of, fault, hall_and_lab, small_center, small_plan, spots_plan, with_standby,
-  with_wait,
+  center_of, fault, hall_and_lab, small_center, spots_plan, with_standby, with_wait,
 }
+import ./layouts { Spot, small_plan }
 import ./observer { BrokenRule }
 
 fn run_faults(faults: [Fault], seed: Int = 1) -> Run {

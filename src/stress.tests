@@ -1,46 +1,36 @@
 import json
-import ./fixtures { Spot, small_center, small_plan, spots_plan, with_standby, with_wait }
+import ./fixtures { small_center }
+import ./layouts { Layout, entry, place, small_layout, three_pairs }
+import ./plan { Room, Section }
 
 // Three rooms of three desks, with one spare between them, so that exams race for it and are passed
 // from room to room.
-fn crowded_plan() -> Text {
-  rooms = ["X", "Y", "Z"].map(room => {
-    desks = [1, 2, 3].map(column => {
-      `{"name": "#%", "row": 1, "column": %, "circuit": "#"}`.replace("%", "{column}")
-    })
-
-    (`{"name": "#", "desks": [` + desks.join(",") + "]}").replace("#", room)
-  })
-
-  candidates = ["X1", "X2", "X3", "Y1", "Y2", "Y3", "Z1", "Z2"].map(desk => {
-    `{"name": "#", "desk": "#", "variant": "%"}`.replace("#", desk).replace("%", desk[1..])
-  })
-
-  `{"minutes": 4, "sections": [{"name": "A", "questions": 20}, {"name": "B", "questions": 20}],`
-    + `"rooms": [`
-    + rooms.join(",")
-    + `], "candidates": [`
-    + candidates.join(",")
-    + "]}"
+fn crowded() -> Layout {
+  desks = ["X1", "X2", "X3", "Y1", "Y2", "Y3", "Z1", "Z2"]
+  Layout {
+    minutes: 4,
+    sections: ["A", "B"].map(name => Section { name, questions: 20 }),
+    rooms: ["X", "Y", "Z"].map(name => Room {
+      name,
+      desks: [1, 2, 3].map(column => place("{name}{column}", 1, column, name)),
+    }),
+    candidates: desks.map(desk => entry(desk, desk[1..], desk)),
+  }
 }
 
-fn crowded_center() -> Plan { Plan.read(crowded_plan()) }
-
-// X and Y stand by for each other, and X for Z too.
-fn crowded_with_standbys(wait: Int = 0) -> Plan {
-  mutual = with_standby(with_standby(crowded_plan(), "X", "Y"), "Y", "X")
-  Plan.read(with_wait(with_standby(mutual, "Z", "X"), wait))
+fn crowded_with_standbys() -> Layout {
+  crowded().with_standby("X", "Y").with_standby("Y", "X").with_standby("Z", "X")
 }
 
 test "invented drills break no rule, and reach every kind of move" {
   set_time_limit(120s)
-  totals = search(each(small_center(), crowded_center()), 300, 1)
+  totals = search(each(small_layout(), crowded()).plan(), 300, 1)
   expect totals.moves > 60 and totals.between_rooms > 10 and totals.restarts > 10
 }
 
 test "invented drills break no rule with standbys either, and reach takeovers" {
   set_time_limit(120s)
-  center = each(Plan.read(with_standby(small_plan, "North", "South")), crowded_with_standbys())
+  center = each(small_layout().with_standby("North", "South"), crowded_with_standbys()).plan()
   var rng = random.new(1), takeovers = 0
   for seed in 0..200 {
     takeovers += try_drill(center, invent(center, edit rng), seed).takeovers.size
@@ -49,23 +39,16 @@ test "invented drills break no rule with standbys either, and reach takeovers" {
   expect takeovers > 40
 }
 
-// Every spare has a ramp, and three of the six candidates need one.
-fn ramps_center(wait: Int = 0) -> Plan {
-  seated = List.filled_by(6, number => Spot { room: number / 2, has_ramp: number % 2 == 0 })
-  spares = [0, 3].map(room => Spot { room, is_spare: true, has_ramp: true })
-  Plan.read(with_wait(spots_plan(seated + spares), wait))
-}
-
 test "everyone finishes, though access desks are kept back" {
   set_time_limit(120s)
-  totals = search(ramps_center(), 300, 1)
+  totals = search(three_pairs(spare_ramps_in: [0, 3]).plan(), 300, 1)
   expect totals.moves > 60 and totals.between_rooms > 10
 }
 
 test "invented drills break no rule with a wait, and reach both of its endings" {
   set_time_limit(120s)
-  wait = each(1, 90)
-  center = each(crowded_with_standbys(wait), ramps_center(wait))
+  layout = each(crowded_with_standbys(), three_pairs(spare_ramps_in: [0, 3]))
+  center = layout.with_wait(each(1, 90)).plan()
   var rng = random.new(1), returns = 0, departures = 0
   for seed in 0..150 {
     for move in try_drill(center, invent(center, edit rng), seed).moves {
@@ -90,9 +73,7 @@ test "an invented drill can be saved, and run again" (seed: Int) {
 }
 
 test "an empty center has nothing to break" {
-  empty =
-    `{"minutes": 1, "sections": [{"name": "A", "questions": 1}], "rooms": [], "candidates": []}`
-  expect search(Plan.read(empty), 3, 1) == Totals { runs: 3 }
+  expect search(Layout { minutes: 1 }.plan(), 3, 1) == Totals { runs: 3 }
 }
 
 type EarlySecond = Int where 0 <= it <= 300
@@ -105,7 +86,7 @@ test "no rule is broken even when nobody can finish" (
   seed: Int,
 ) {
   set_time_limit(120s)
-  center = each(crowded_center(), crowded_with_standbys(), crowded_with_standbys(wait: 45))
+  center = each(crowded(), crowded_with_standbys(), crowded_with_standbys().with_wait(45)).plan()
   faults = blows.map(blow => {
     names = targets(center, blow.kind)
     lasts = blow.lasts.map(seconds => drill.Seconds(seconds))
