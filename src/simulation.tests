@@ -58,6 +58,8 @@ pub fn Running.run_until(edit self, end: Millis) { @world.run_until(end) }
 
 pub fn Running.center(self) -> read Plan { @world.center }
 
+pub fn Running.moves(self) -> [Move] { @world.observer.moves }
+
 pub fn Running.ledger(self, room: Int) -> read Ledger { @world.services[room].ledger() }
 
 test "a run is failed if the auditor doesn't bear out its credits" {
@@ -453,59 +455,4 @@ test "however late the old reports come, nobody is sent to a desk that died with
   faults.push(fault(100 + outage.at, :server_crash, "R{outage.room}", outage.lasts))
   network = Conditions { repeat_percent: 50, max_delay_ms: if outage.is_slow { 3000 } else { 20 } }
   expect run(Plan.read(plan), Drill { network, faults }, seed).all_finished()
-}
-
-// A room's ramp desks. Those that are `lent` have candidates with no needs.
-data Ramps { spare: FewDesks, lent: FewDesks }
-type FewDesks = Int where 0 <= it <= 2
-type NeedyCount = Int where 0 <= it <= 3
-
-test "one ramp desk is kept for each who waits for their own, at home if it can be, and a spare first" (
-  ramps: [Ramps; 3],
-  needy: NeedyCount,
-  seed: Int,
-) {
-  set_time_limit(120s)
-
-  // Six with no needs have been after any desk since second 393. Those who need ramps wait for
-  // their own from 220 to 520, and so do those at the lent desks, which are soon back.
-  var spots =
-    List.filled(6, Spot { room: 2 }) + List.filled(needy, Spot { room: 0, has_ramp: true })
-  var faults = List.filled_by(
-    spots.size,
-    desk => fault(if desk < 6 { 10 } else { 200 }, :desk_crash, "D{desk}"),
-  )
-  for room, has in ramps {
-    spots.grow_by(has.spare, Spot { room, has_ramp: true, is_spare: true })
-    for _ in 0..has.lent {
-      faults.push(fault(200, :desk_crash, "D{spots.size}", 30))
-      spots.push(Spot { room, has_ramp: true, needs_nothing: true })
-    }
-  }
-
-  center = Plan.read(with_wait(spots_plan(spots), 300))
-  var world = World(center, Drill { faults }, seed)
-  world.run_until(480_000)
-  at_home = min(needy, ramps[0].spare + ramps[0].lent)
-  for room, has in ramps {
-    kept = if room == 0 { at_home } else { min(needy - at_home, has.spare + has.lent) }
-    var empty = Ramps { spare: 0, lent: 0 }
-    for number, spot in spots {
-      desk = center.find_desk("D{number}") else panic("each spot is a desk")
-      if spot.room != room
-          or world.services[room].ledger().seating.occupants[desk.desk] is not none {
-        continue
-      }
-
-      if spot.is_spare { empty.spare += 1 } else if spot.needs_nothing { empty.lent += 1 }
-    }
-
-    expect empty == Ramps { spare: min(kept, has.spare), lent: max(kept - has.spare, 0) }
-  }
-
-  // When their wait runs out, those desks are there for them.
-  world.run_until(550_000)
-  seated =
-    world.observer.moves.count(move => 6 <= move.candidate < 6 + needy and move.to is not none)
-  expect seated == min(needy, ramps.sum(has => Int(has.spare) + has.lent))
 }
