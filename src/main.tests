@@ -1,11 +1,11 @@
 // These tests run the real main on a simulated machine.
 import server/scenarios { CommandResult, run_command, write_file }
 import ./fixtures { hall_and_lab, with_standby, with_wait }
-import ./layouts { small_plan }
+import ./layouts { Layout, small_plan }
 
 const row_dies = `{"faults": [{"at": 400, "kind": "power_cut", "target": "front"}]}`
 
-fn with_tool(scene: fn()) {
+pub fn with_tool(scene: fn()) {
   scenarios.run(main, autostart: false, files: [("plan", small_plan), ("row", row_dies)], scene)
 }
 
@@ -67,7 +67,9 @@ test "stress runs as many exams as it's asked to" with scenarios {
   })
 }
 
-fn lab_stands_by() -> Text { with_standby(hall_and_lab, "Hall", "Lab") }
+pub fn run_layout(layout: Layout, script: Drill, options: Str = "--brief") -> CommandResult {
+  run_plan(layout.text(), json.encode(script), options)
+}
 
 fn run_plan(plan: Str, script: Str, options: Str = "--brief") -> CommandResult {
   write_file("plan", plan)
@@ -79,21 +81,10 @@ fn drill_of(faults: [Str], network: Str = "") -> Text {
   `{"network": {#}, "faults": [%]}`.replace("#", network).replace("%", faults.join(","))
 }
 
-fn printed(lines: [Str]) -> CommandResult { CommandResult { stdout: lines.join("\n") + "\n" } }
+pub fn printed(lines: [Str]) -> CommandResult { CommandResult { stdout: lines.join("\n") + "\n" } }
 
-const front_dies = `{"at": 300, "kind": "power_cut", "target": "front"}`
-
-const hall_is_stranded: List<Str> = [
-  "Hall: served by Hall",
-  "Lab: served by Lab",
-  "Asha: H1, unfinished",
-  "Ben: H2, unfinished",
-  "Chitra: H4, unfinished",
-  "Dev: L2, finished",
-  "1 of 4 finished. No rule was broken.",
-]
-
-fn all_finish(hall: Str, lab: Str, desks: [Str; 4]) -> CommandResult {
+// What `--brief` prints for hall_and_lab, given who served each room and where each finished.
+pub fn all_finish(hall: Str, lab: Str, desks: [Str; 4]) -> CommandResult {
   printed([
     "Hall: served by {hall}",
     "Lab: served by {lab}",
@@ -105,104 +96,12 @@ fn all_finish(hall: Str, lab: Str, desks: [Str; 4]) -> CommandResult {
   ])
 }
 
-test "a room whose server loses its power for good finishes only with a standby" with scenarios {
-  with_tool(() => {
-    expect run_plan(hall_and_lab, drill_of([front_dies])) == printed(hall_is_stranded)
-    expect run_plan(lab_stands_by(), drill_of([front_dies]))
-      == all_finish("Hall, then Lab", "Lab", ["H3", "L1", "H4", "L2"])
-  })
-}
-
-test "a short crash, or the standby's, brings no takeover" with scenarios {
-  script = drill_of([
-    `{"at": 300, "kind": "server_crash", "target": "Hall", "lasts": 40}`,
-    `{"at": 900, "kind": "server_crash", "target": "Lab", "lasts": 300}`,
-  ])
-
-  with_tool(() => {
-    expect run_plan(lab_stands_by(), script) == all_finish("Hall", "Lab", ["H1", "H2", "H4", "L2"])
-  })
-}
-
-test "a standby that was cut off catches up with the moves that it missed" with scenarios {
-  script = drill_of([
-    `{"at": 300, "kind": "room_cut_off", "target": "Hall", "lasts": 600}`,
-    `{"at": 400, "kind": "desk_crash", "target": "H1"}`,
-    `{"at": 1200, "kind": "server_crash", "target": "Hall"}`,
-  ])
-
-  with_tool(() => {
-    expect run_plan(lab_stands_by(), script)
-      == all_finish("Hall, then Lab", "Lab", ["H3", "H2", "H4", "L2"])
-  })
-}
-
-test "a standby that's out of step leaves the room waiting" with scenarios {
-  script = drill_of([
-    `{"at": 300, "kind": "server_crash", "target": "Lab", "lasts": 300}`,
-    `{"at": 500, "kind": "server_crash", "target": "Hall"}`,
-  ])
-
-  with_tool(() => {
-    expect run_plan(lab_stands_by(), script) == printed(hall_is_stranded)
-  })
-}
-
-test "rooms stand by for each other, and one that returns takes its room back" with scenarios {
-  plan = with_standby(lab_stands_by(), "Lab", "Hall")
-  script = drill_of([
-    `{"at": 300, "kind": "server_crash", "target": "Hall", "lasts": 600}`,
-    `{"at": 600, "kind": "desk_crash", "target": "H1"}`,
-    `{"at": 1200, "kind": "server_crash", "target": "Lab"}`,
-  ])
-
-  with_tool(() => {
-    expect run_plan(plan, script)
-      == all_finish("Hall, then Lab, then Hall", "Lab, then Hall", ["H3", "H2", "H4", "L2"])
-    expect run_plan(plan, script, "").stdout.contains("""
-      server crash: Lab, for good
-
-      Takeovers
-        0:06:00  Lab's server took over Hall
-        0:15:02  Hall's server took over Hall
-        0:21:00  Hall's server took over Lab
-
-      Moves
-      """)
-  })
-}
-
-test "a standby serves someone who had just come from its own room" with scenarios {
-  script = drill_of(
-    [
-      `{"at": 300, "kind": "power_cut", "target": "lab"}`,
-      `{"at": 420, "kind": "server_crash", "target": "Hall"}`,
-    ],
-    `"loss_percent": 10, "repeat_percent": 20, "max_delay_ms": 200`,
-  )
-
-  with_tool(() => {
-    expect run_plan(lab_stands_by(), script)
-      == all_finish("Hall, then Lab", "Lab", ["H1", "H2", "H4", "H3"])
-  })
-}
-
-test "a plan with a standby reports that there was no takeover, and can be stressed"
-    with scenarios {
-  with_tool(() => {
-    expect run_plan(lab_stands_by(), drill_of([]), "").stdout
-      .starts_with("Faults\n  none\n\nTakeovers\n  none\n\nMoves\n  none\n")
-    expect run_command("stress plan --runs 3").exit_code == 0
-  })
-}
-
 test "an unknown standby exits with 2, and is quoted" with scenarios {
   with_tool(() => {
-    expect run_plan(with_standby(hall_and_lab, "Hall", "Annex"), drill_of([front_dies]))
-      == CommandResult {
-        exit_code: 2,
-        stderr: "exam-desks: plan: Hall's standby has to be another room, and \"Annex\" isn't one\n",
-      }
+    expect run_plan(with_standby(hall_and_lab, "Hall", "Annex"), drill_of([])) == CommandResult {
+      exit_code: 2,
+      stderr: "exam-desks: plan: Hall's standby has to be another room, and \"Annex\" isn't one\n",
+    }
   })
 }
 

@@ -1,9 +1,10 @@
 // Every run here is also watched by the observer, which fails it if a rule is broken.
 import ./drill { Conditions, Fault, Kind }
+import ./exams/harness { Storm }
 import ./fixtures {
   center_of, fault, hall_and_lab, small_center, spots_plan, with_standby, with_wait,
 }
-import ./layouts { Layout, Spot, small_plan }
+import ./layouts { Layout, Spot, far_apart, small_plan }
 import ./observer { BrokenRule }
 
 fn run_faults(faults: [Fault], seed: Int = 1) -> Run {
@@ -55,6 +56,25 @@ pub fn Running.new(layout: Layout, script: Drill, seed: Int) -> Running {
 }
 
 pub fn Running.run_until(edit self, end: Millis) { @world.run_until(end) }
+
+pub fn Running.now(self) -> Millis { @world.now }
+
+pub fn Running.takeovers(self) -> [Takeover] { @world.takeovers }
+
+pub fn Running.has_ended(self) -> Bool { @world.unfinished == 0 }
+
+pub fn Running.wind_up(self) -> Run { @world.wind_up() }
+
+pub fn Running.kill_server(edit self, host: Int) { @world.handle(:breaks(:server(host))) }
+
+pub fn Running.is_paused(self, id: DeskId) -> Bool {
+  @world.desks[id.room][id.desk].node.screen()?.mode == :paused
+}
+
+pub fn Running.duty(self, room: Int) -> Duty {
+  :paired(_, duty) = @world.services[room] else panic("the room has a standby")
+  duty
+}
 
 pub fn Running.center(self) -> read Plan { @world.center }
 
@@ -113,197 +133,6 @@ test "a run is stopped if a server takes an access desk for a plain one" {
   disk = Plan.read(small_plan.replace(`"needs": ["wheelchair"], `, "")).opening_ledgers[1]
   world.services[1] = :single(Server(disk))
   expect world.run_until(60_000) fails BrokenRule { candidate: 3, breach: :access_too_soon, .. }
-}
-
-// Each takeover as (second, room, the room whose server took it).
-fn Run.turns(self) -> List<(Int, Int, Int)> {
-  @takeovers.map(takeover => (takeover.at / 1000, takeover.room, takeover.by))
-}
-
-fn run_with_standby(faults: [Fault], seed: Int = 1) -> Run {
-  run(Plan.read(with_standby(small_plan, "North", "South")), Drill { faults: copy faults }, seed)
-}
-
-test "when a server dies for good, its standby serves the same desks within 90 seconds" {
-  done = run_with_standby([fault(100, :server_crash, "North")], each(1..=5))
-  expect done.turns() == [(160, 0, 1)]
-  expect done.moves.is_empty() and done.all_finished()
-
-  // They work on for the rest of their lease, and their desks save that to the standby.
-  expect done.outcomes[..3].all(outcome => 45_000 <= outcome.credited <= 51_000)
-}
-
-test "those whose desks die with the server are moved, in their own room first" {
-  faults = [fault(100, :power_cut, "back"), fault(100, :power_cut, "front")]
-  done = run_with_standby(faults, each(1..=5))
-  expect done.routes() == ["Asha N1 N4", "Bilal N2 N5", "Charu N3 S2"] and done.all_finished()
-}
-
-// Dev's desk dies, and the only other that he can reach is an access desk.
-fn dev_moves(faults: [Fault]) -> Move {
-  plan = with_standby(small_plan, "South", "North")
-  dead = ["S1", "N4", "N5", "N6", "N7", "N8", "N9"].map(desk => fault(100, :desk_crash, desk))
-  done = run(Plan.read(plan), Drill { faults: dead + faults }, 1)
-  [move] = done.moves else panic("only Dev moves")
-  move
-}
-
-test "the wait for an access desk counts from telling the invigilator, even if that's held back" {
-  move = dev_moves([fault(115, :room_cut_off, "South")])
-  expect move.at == 126_000 and move.resumed is some(resumed) and 216_000 <= resumed.at <= 219_000
-}
-
-test "a takeover starts the wait for an access desk again" {
-  move = dev_moves([fault(150, :server_crash, "South")])
-  expect move.resumed is some(resumed) and 300_000 <= resumed.at <= 303_000
-}
-
-test "with 20% loss, a standby costs nobody a minute in an hour, however many sections there are" {
-  sections = List.filled(each(1, 200), `{"name": "Maths", "questions": 1}`)
-  plan = hall_and_lab.replace(`{"name": "Maths", "questions": 10}`, sections.join(","))
-  script = Drill { network: Conditions { loss_percent: 20 } }
-  seed = each(1..=3)
-  without = run(Plan.read(plan), script, seed)
-  done = run(Plan.read(with_standby(plan, "Hall", "Lab")), script, seed)
-  expect done.takeovers.is_empty() and done.moves.is_empty() and done.all_finished()
-  for id in 0..3 {
-    expect done.outcomes[id].credited <= without.outcomes[id].credited + 60_000
-  }
-}
-
-// The longest time for which any of the north room's candidates is paused, up to that second.
-fn World.longest_pause(edit self, end: Int) -> Millis {
-  var worked_at = [@now; 3], longest = 0
-  while @now < end * 1000 {
-    @run_until(@now + 1)
-    for desk, edit at in worked_at {
-      if @desks[0][desk].node.screen()?.mode != :paused { at = @now }
-      longest = max(longest, @now - at)
-    }
-  }
-
-  longest
-}
-
-// Sections close every few seconds, since it's a close that has to wait for the other server.
-fn busy_world(faults: [Fault], seed: Int) -> World {
-  sections = List.filled(40, `{"name": "Maths", "questions": 1}`).join(",")
-  plan = small_plan.replace(`{"name": "Maths", "questions": 4}`, sections)
-  World(Plan.read(with_standby(plan, "North", "South")), Drill { faults: copy faults }, seed)
-}
-
-fn World.north_duty(self) -> Duty {
-  :paired(_, duty) = @services[0] else panic("the north room has a standby")
-  duty
-}
-
-test "losing the standby pauses nobody over 20 seconds, and it catches up when it's back" {
-  (kind, room) =
-    each((Kind.server_crash, "South"), (:room_cut_off, "South"), (:room_cut_off, "North"))
-  var world = busy_world([fault(200, kind, room, lasts: 100)], each(1..=3))
-  expect 5000 < world.longest_pause(299) <= 20_000 and not world.north_duty().is_in_step
-  expect world.longest_pause(360) < 1000 and world.north_duty().is_in_step
-  expect world.takeovers.is_empty() and world.observer.moves.all(move => move.candidate == 3)
-}
-
-test "taking a room back pauses nobody over 20 seconds, even if the standby dies in the middle" {
-  faults = [
-    fault(100, :server_crash, "North", lasts: 100),
-    fault(each(202..=204), :server_crash, "South"),
-  ]
-  var world = busy_world(faults, each(1..=3))
-  world.run_until(190_000)
-  expect world.north_duty().serving == :standby
-  expect world.longest_pause(260) <= 20_000 and world.north_duty().serving == :own
-  expect world.observer.moves.is_empty()
-}
-
-test "a standby that's cut off from the room that it serves sends its candidates elsewhere" {
-  faults = [fault(100, :server_crash, "North"), fault(200, :room_cut_off, each("North", "South"))]
-  done = run_with_standby(faults)
-  expect done.turns() == [(160, 0, 1)] and done.all_finished()
-  expect done.moves.size == 3 and done.moves.all(move => move.to?.room == 1)
-}
-
-test "a standby's crash stops it for both of its rooms, and it serves both when it's back" {
-  faults = [fault(100, :server_crash, "North"), fault(200, :server_crash, "South", lasts: 100)]
-  done = run_with_standby(faults)
-  expect done.turns() == [(160, 0, 1)] and done.moves.is_empty() and done.all_finished()
-  expect done.outcomes[0].credited > 130_000 and done.outcomes[3].credited > 85_000
-}
-
-test "the duty never passes to a third server" {
-  var plan = with_standby(spots_plan([0, 1, 2].map(room => Spot { room })), "R0", "R1")
-  plan = with_standby(plan, "R1", "R2")
-  faults = [fault(100, :server_crash, "R0"), fault(200, :server_crash, "R1")]
-  done = run(Plan.read(plan), Drill { faults }, 1)
-  expect done.turns() == [(160, 0, 1), (260, 1, 2)] and done.finishers() == [false, true, true]
-}
-
-test "an exam on its way between rooms carries on, whichever server dies at whatever second" {
-  set_time_limit(120s)
-  center = Plan.read(with_standby(with_standby(small_plan, "North", "South"), "South", "North"))
-  death = fault(each(115..=130), :server_crash, each("North", "South"))
-  done = run(center, Drill { faults: [fault(100, :desk_crash, "N3"), death] }, 1)
-  expect done.routes() == ["Charu N3 S2"] and done.all_finished()
-}
-
-// Faults that strike close together, and all end. The server of `doomed` then dies for good.
-data Storm {
-  blows: [Blow; 6],
-  is_lossy: Bool,
-  is_slow: Bool,
-  doomed: StormRoom,
-  dies_at: StormSecond,
-}
-
-data Blow { at: StormSecond, kind: Kind, target: u8, lasts: StormSecond }
-type StormRoom = Int where 0 <= it <= 2
-type StormSecond = Int where 0 <= it <= 200
-
-// Each room has two candidates, one of whom needs a ramp, and the last has a spare ramp.
-fn ring_of_standbys() -> Plan {
-  seated = List.filled_by(6, number => Spot { room: number / 2, has_ramp: number % 2 == 0 })
-  var plan = spots_plan(seated + [Spot { room: 2, is_spare: true, has_ramp: true }])
-  for room in 0..3 { plan = with_standby(plan, "R{room}", "R{(room + 1) % 3}") }
-  Plan.read(plan)
-}
-
-fn Storm.drill(self) -> Drill {
-  faults = @blows.map(blow => {
-    number = Int(blow.target)
-    target = if blow.kind.target == "room" { "R{number % 3}" } else { "D{number % 7}" }
-    fault(blow.at, blow.kind, target, blow.lasts)
-  })
-
-  network = Conditions {
-    loss_percent: if @is_lossy { 30 } else { 0 },
-    repeat_percent: if @is_lossy { 30 } else { 0 },
-    max_delay_ms: if @is_slow { 3000 } else { 20 },
-  }
-
-  Drill { network, faults: copy faults }
-}
-
-fn World.has_only_good_copy(self, host: Int) -> Bool {
-  [0, 1, 2].any(room => {
-    @services[room] is :paired(_, duty)
-      and @post(room, duty.serving)?.host == host
-      and not duty.is_in_step
-  })
-}
-
-test "if a server dies for good while the other is in step, everyone finishes" (
-  storm: Storm,
-  seed: Int,
-) {
-  set_time_limit(120s)
-  var world = World(ring_of_standbys(), storm.drill(), seed)
-  world.run_until(storm.dies_at * 1000)
-  while world.has_only_good_copy(storm.doomed) { world.run_until(world.now + 1) }
-  world.handle(:breaks(:server(storm.doomed)))
-  while world.unfinished > 0 and world.now < 7_200_000 { world.run_until(world.now + 1) }
-  expect world.wind_up().all_finished()
 }
 
 // C0 is the only candidate, and D1 and D2 are spares in their room and in another.
@@ -375,9 +204,9 @@ test "a takeover doesn't repeat a wait that has run out" {
 test "if every fault ends within the wait, nobody changes desks" (storm: Storm, seed: Int) {
   set_time_limit(120s)
   seated = List.filled_by(6, number => Spot { room: number / 2 })
-  var plan = with_wait(spots_plan(seated + [Spot { room: 2, is_spare: true }]), 500)
-  for room in 0..2 { plan = with_standby(plan, "R{room}", "R{room + 1}") }
-  done = run(Plan.read(plan), storm.drill(), seed)
+  var layout = far_apart(seated + [Spot { room: 2, is_spare: true }]).with_wait(500)
+  for room in 0..2 { layout = layout.with_standby("R{room}", "R{room + 1}") }
+  done = run(layout.plan(), storm.drill(layout), seed)
   expect done.all_finished() and done.moves.all(move => move.to == move.from)
 }
 

@@ -1,5 +1,5 @@
 import json
-import ./fixtures { small_center }
+import ./fixtures { fault, small_center }
 import ./layouts { Layout, entry, place, small_layout, three_pairs }
 import ./plan { Room, Section }
 
@@ -76,8 +76,14 @@ test "an empty center has nothing to break" {
   expect search(Layout { minutes: 1 }.plan(), 3, 1) == Totals { runs: 3 }
 }
 
+// A fault that tests can generate for any center.
+pub data Blow { at: EarlySecond, kind: Kind, target: u8, lasts: EarlySecond? }
 type EarlySecond = Int where 0 <= it <= 300
-data Blow { at: EarlySecond, kind: Kind, target: u8, lasts: EarlySecond? }
+
+pub fn Blow.fault(self, center: Plan) -> Fault {
+  names = targets(center, @kind)
+  fault(@at, @kind, names[Int(@target) % names.size], @lasts.map(seconds => Int(seconds)))
+}
 
 // Unlike the invented drills, these may never end, and their network may be useless.
 test "no rule is broken even when nobody can finish" (
@@ -87,11 +93,6 @@ test "no rule is broken even when nobody can finish" (
 ) {
   set_time_limit(120s)
   center = each(crowded(), crowded_with_standbys(), crowded_with_standbys().with_wait(45)).plan()
-  faults = blows.map(blow => {
-    names = targets(center, blow.kind)
-    lasts = blow.lasts.map(seconds => drill.Seconds(seconds))
-    Fault { at: blow.at, kind: blow.kind, target: names[Int(blow.target) % names.size], lasts }
-  })
-
+  faults = blows.map(blow => blow.fault(center))
   _ = simulation.run(center, Drill { network, faults }, seed)
 }

@@ -1,11 +1,12 @@
 // Runs whole exams for the tests in this folder, which has a file for each topic. Every run is also
 // watched by the observer, which fails it if a rule is broken.
-import ../drill { Drill }
+import ../drill { Conditions, Drill }
 import ../layouts { Layout }
 import ../observer { Move, Outcome }
 import ../plan { Plan }
 import ../sheet { Millis }
 import ../simulation { Takeover }
+import ../stress { Blow }
 
 // An exam that has been run to its end.
 pub data ExamDay {
@@ -48,4 +49,19 @@ pub fn ExamDay.timed_routes(self) -> List<Text> {
 fn ExamDay.route(self, move: Move) -> Text {
   to = move.to.map(id => @center.place(id).name) else "nowhere"
   "{@center.entrants[move.candidate].name} {@center.place(move.from).name} {to}"
+}
+
+// Faults that strike close together, and are all over by second 400.
+pub data Storm { blows: [BriefBlow; 6], is_lossy: Bool, is_slow: Bool }
+pub type BriefBlow = Blow where it.at <= 200 and it.lasts is some(seconds) and seconds <= 200
+
+pub fn Storm.drill(self, layout: Layout) -> Drill {
+  center = layout.plan()
+  network = Conditions {
+    loss_percent: if @is_lossy { 30 } else { 0 },
+    repeat_percent: if @is_lossy { 30 } else { 0 },
+    max_delay_ms: if @is_slow { 3000 } else { 20 },
+  }
+
+  Drill { network, faults: @blows.map(blow => blow.fault(center)) }
 }
