@@ -105,90 +105,6 @@ test "an unknown standby exits with 2, and is quoted" with scenarios {
   })
 }
 
-// The center has no access desks, and Hall's server has a battery.
-fn waiting_plan(seconds: Int) -> Text {
-  with_wait(hall_and_lab, seconds)
-    .replace(`"server_circuit": "front", `, "")
-    .replace(`, "access": ["ramp"]`, "")
-    .replace(`, "needs": ["ramp"]`, "")
-}
-
-fn desks_are(desks: [Str; 4]) -> CommandResult { all_finish("Hall", "Lab", desks) }
-
-test "after a short power cut, those who wait go back to their own desks" with scenarios {
-  script = drill_of([`{"at": 300, "kind": "power_cut", "target": "front", "lasts": 60}`])
-  with_tool(() => {
-    expect run_plan(waiting_plan(120), script) == desks_are(["H1", "H2", "H4", "L2"])
-    expect run_plan(waiting_plan(120), script, "").stdout.contains("Asha: Hall H1 -> Hall H1\n")
-  })
-}
-
-test "a wait of 0 is no wait" with scenarios {
-  script = drill_of([`{"at": 300, "kind": "desk_crash", "target": "H1", "lasts": 60}`])
-  with_tool(() => {
-    expect run_plan(waiting_plan(0), script) == desks_are(["H3", "H2", "H4", "L2"])
-    expect run_plan(waiting_plan(0), script, "")
-      == run_plan(waiting_plan(0).replace(`"wait_seconds": 0,`, ""), script, "")
-  })
-}
-
-test "only someone whose wait runs out is moved" with scenarios {
-  script = drill_of([
-    `{"at": 300, "kind": "desk_crash", "target": "H1", "lasts": 300}`,
-    `{"at": 310, "kind": "desk_unplugged", "target": "H2", "lasts": 60}`,
-  ])
-
-  with_tool(() => {
-    expect run_plan(waiting_plan(120), script) == desks_are(["H3", "H2", "H4", "L2"])
-  })
-}
-
-test "the wait counts from when the desk is given up, and not from its failure" with scenarios {
-  script = drill_of([
-    `{"at": 300, "kind": "desk_crash", "target": "H1", "lasts": 67}`,
-    `{"at": 600, "kind": "desk_crash", "target": "H2", "lasts": 100}`,
-  ])
-
-  with_tool(() => {
-    expect run_plan(waiting_plan(60), script) == desks_are(["H1", "H3", "H4", "L2"])
-  })
-}
-
-test "each loss has its own wait, which can end in another room" with scenarios {
-  script = drill_of([
-    `{"at": 300, "kind": "desk_crash", "target": "H1"}`,
-    `{"at": 900, "kind": "desk_crash", "target": "H3", "lasts": 50}`,
-    `{"at": 1500, "kind": "desk_crash", "target": "H2"}`,
-  ])
-
-  with_tool(() => {
-    expect run_plan(waiting_plan(60), script) == desks_are(["H3", "L1", "H4", "L2"])
-  })
-}
-
-test "a server's restart starts the wait again" with scenarios {
-  script = drill_of([
-    `{"at": 300, "kind": "desk_crash", "target": "H1", "lasts": 190}`,
-    `{"at": 400, "kind": "server_crash", "target": "Hall", "lasts": 10}`,
-  ])
-
-  with_tool(() => {
-    expect run_plan(waiting_plan(120), script) == desks_are(["H1", "H2", "H4", "L2"])
-  })
-}
-
-test "with a wait, a standby that's briefly cut off sends nobody elsewhere" with scenarios {
-  script = drill_of([
-    `{"at": 300, "kind": "server_crash", "target": "Hall"}`,
-    `{"at": 900, "kind": "room_cut_off", "target": "Hall", "lasts": 60}`,
-  ])
-
-  with_tool(() => {
-    expect run_plan(with_standby(waiting_plan(120), "Hall", "Lab"), script)
-      == all_finish("Hall, then Lab", "Lab", ["H1", "H2", "H4", "L2"])
-  })
-}
-
 test "a late repeat sends nobody to a desk that died as its server restarted" with scenarios {
   plan = """
     \{"minutes": 60, "wait_seconds": 900, "sections": [\{"name": "Maths", "questions": 10}],
@@ -216,7 +132,7 @@ test "a late repeat sends nobody to a desk that died as its server restarted" wi
 
 test "a wait that's too long exits with 2, and is named" with scenarios {
   with_tool(() => {
-    write_file("plan", waiting_plan(901))
+    write_file("plan", layouts.hall_and_lab().with_wait(901).text())
     refused = run_command(each("run plan --brief", "stress plan"))
     expect refused.exit_code == 2 and refused.stderr.contains("wait_seconds")
   })

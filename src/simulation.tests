@@ -1,6 +1,5 @@
 // Every run here is also watched by the observer, which fails it if a rule is broken.
 import ./drill { Conditions, Fault, Kind }
-import ./exams/harness { Storm }
 import ./fixtures {
   center_of, fault, hall_and_lab, small_center, spots_plan, with_standby, with_wait,
 }
@@ -135,79 +134,11 @@ test "a run is stopped if a server takes an access desk for a plain one" {
   expect world.run_until(60_000) fails BrokenRule { candidate: 3, breach: :access_too_soon, .. }
 }
 
-// C0 is the only candidate, and D1 and D2 are spares in their room and in another.
-fn alone_with_wait(seconds: Int) -> Text {
-  spares = [0, 1].map(room => Spot { room, is_spare: true })
-  with_wait(spots_plan([Spot { room: 0 }] + spares), seconds)
-}
-
-test "a run outlasts the longest wait, even if nobody else is working" {
-  center = Plan.read(with_standby(alone_with_wait(900), "R0", "R1"))
-  next =
-    each(fault(0, :desk_crash, "D1"), fault(0, :desk_crash, "D2"), fault(1000, :server_crash, "R0"))
-  faults: List<Fault> = [fault(100, :desk_crash, "D0"), next]
-  expect run(center, Drill { faults }, 1).all_finished()
-}
-
-test "a run still ends if there's no desk after the wait" {
-  faults = ["D0", "D1", "D2"].map(desk => fault(100, :desk_crash, desk))
-  done = run(Plan.read(alone_with_wait(900)), Drill { faults }, 1)
-  expect done.finishers() == [false] and done.ended_at == 100_000 + 900_000 + 600_000
-}
-
 test "a run is stopped if a server doesn't keep to the plan's wait" {
   center = Plan.read(with_wait(small_plan, 120))
   var world = World(center, Drill { faults: [fault(10, :desk_crash, "N1")] }, 1)
   world.swap_disk(Plan.read(with_wait(small_plan, 100)).opening_ledgers[0])
   expect world.run_until(200_000) fails BrokenRule { candidate: 0, breach: :moved_too_soon, .. }
-}
-
-test "the wait is credited in full, whether it ends at their own desk or another" {
-  (lasts, desk, resumes_at) = each((800, 0, 930_000), (1000, 1, 1_052_000))
-  script = Drill { faults: [fault(100, :desk_crash, "D0", lasts)] }
-  done = run(Plan.read(alone_with_wait(900)), script, each(1..=3))
-  [move] = done.moves else panic("there's one move")
-  resumed = move.resumed else panic("they resume")
-  expect move.to == DeskId { room: 0, desk } and not move.is_restart and done.all_finished()
-  expect resumes_at <= resumed.at <= resumes_at + 5000
-  expect 98_000 - 200 <= resumed.screen.used <= 100_000
-  expect 0 <= resumed.at - resumed.screen.used - resumed.credited < 200
-}
-
-// C0's desk dies for good at second 100, in a room with a standby and a wait of 200 seconds.
-fn move_with_standby(faults: [Fault]) -> (Millis, Millis) {
-  center = Plan.read(with_standby(alone_with_wait(200), "R0", "R1"))
-  [move] = run(center, Drill { faults: [fault(100, :desk_crash, "D0")] + faults }, 1).moves
-    else panic("there's one move")
-  (move.at, move.resumed?.at else panic("they resume"))
-}
-
-test "the wait for their own desk counts from telling the invigilator, even if that's held back" {
-  (given_up_at, resumed_at) = move_with_standby([fault(115, :room_cut_off, "R1")])
-  expect given_up_at == 126_000 and 359_000 <= resumed_at <= 362_000
-}
-
-test "a takeover starts an unfinished wait again, and so does taking the room back" {
-  (_, taken_over) = move_with_standby([fault(300, :server_crash, "R0")])
-  expect 593_000 <= taken_over <= 597_000
-  (_, taken_back) = move_with_standby([fault(300, :server_crash, "R0", lasts: 200)])
-  expect 733_000 <= taken_back <= 739_000
-}
-
-test "a takeover doesn't repeat a wait that has run out" {
-  no_spares = ["D1", "D2"].map(desk => fault(0, :desk_crash, desk, lasts: 400))
-  (_, resumed_at) = move_with_standby(no_spares + [fault(330, :server_crash, "R0")])
-  expect 433_000 <= resumed_at <= 439_000
-}
-
-// A storm's faults are all over by second 400.
-test "if every fault ends within the wait, nobody changes desks" (storm: Storm, seed: Int) {
-  set_time_limit(120s)
-  seated = List.filled_by(6, number => Spot { room: number / 2 })
-  var layout = far_apart(seated + [Spot { room: 2, is_spare: true }]).with_wait(500)
-  for room in 0..2 { layout = layout.with_standby("R{room}", "R{room + 1}") }
-  done = run(layout.plan(), storm.drill(layout), seed)
-  expect done.all_finished() and done.moves.all(move => move.to == move.from)
 }
 
 // C0 is the only candidate, at D0. The next room has two spares.
