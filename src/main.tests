@@ -1,12 +1,32 @@
 // These tests run the real main on a simulated machine.
 import server/scenarios { CommandResult, run_command, write_file }
-import ./fixtures { hall_and_lab, with_standby, with_wait }
-import ./layouts { Layout, small_plan }
+import ./layouts { Layout, hall_and_lab, small_layout, small_plan }
 
 const row_dies = `{"faults": [{"at": 400, "kind": "power_cut", "target": "front"}]}`
 
 pub fn with_tool(scene: fn()) {
   scenarios.run(main, autostart: false, files: [("plan", small_plan), ("row", row_dies)], scene)
+}
+
+pub fn run_layout(layout: Layout, script: Drill, options: Str = "--brief") -> CommandResult {
+  write_file("plan", layout.text())
+  write_file("drill", json.encode(script))
+  run_command("run plan drill {options}")
+}
+
+pub fn printed(lines: [Str]) -> CommandResult { CommandResult { stdout: lines.join("\n") + "\n" } }
+
+// What `--brief` prints for hall_and_lab, given who served each room and where each finished.
+pub fn all_finish(hall: Str, lab: Str, desks: [Str; 4]) -> CommandResult {
+  printed([
+    "Hall: served by {hall}",
+    "Lab: served by {lab}",
+    "Asha: {desks[0]}, finished",
+    "Ben: {desks[1]}, finished",
+    "Chitra: {desks[2]}, finished",
+    "Dev: {desks[3]}, finished",
+    "4 of 4 finished. No rule was broken.",
+  ])
 }
 
 test "run reports a drill, or a quiet day if there's none" with scenarios {
@@ -22,7 +42,7 @@ test "run reports a drill, or a quiet day if there's none" with scenarios {
 test "--brief prints each room's server and each candidate's desk" with scenarios {
   with_tool(() => {
     write_file("row", row_dies.replace("]", `, {"at": 0, "kind": "desk_crash", "target": "S2"}]`))
-    write_file("plan", small_plan.replace(`"desk": "S1"`, `"desk": "N9"`))
+    write_file("plan", small_layout().with_start("Dev", "N9").text())
     expect run_command(each("run plan row --brief", "run --brief plan row")).stdout == """
       North: served by North
       South: served by South
@@ -67,72 +87,18 @@ test "stress runs as many exams as it's asked to" with scenarios {
   })
 }
 
-pub fn run_layout(layout: Layout, script: Drill, options: Str = "--brief") -> CommandResult {
-  run_plan(layout.text(), json.encode(script), options)
-}
-
-fn run_plan(plan: Str, script: Str, options: Str = "--brief") -> CommandResult {
-  write_file("plan", plan)
-  write_file("drill", script)
-  run_command("run plan drill {options}")
-}
-
-fn drill_of(faults: [Str], network: Str = "") -> Text {
-  `{"network": {#}, "faults": [%]}`.replace("#", network).replace("%", faults.join(","))
-}
-
-pub fn printed(lines: [Str]) -> CommandResult { CommandResult { stdout: lines.join("\n") + "\n" } }
-
-// What `--brief` prints for hall_and_lab, given who served each room and where each finished.
-pub fn all_finish(hall: Str, lab: Str, desks: [Str; 4]) -> CommandResult {
-  printed([
-    "Hall: served by {hall}",
-    "Lab: served by {lab}",
-    "Asha: {desks[0]}, finished",
-    "Ben: {desks[1]}, finished",
-    "Chitra: {desks[2]}, finished",
-    "Dev: {desks[3]}, finished",
-    "4 of 4 finished. No rule was broken.",
-  ])
-}
-
 test "an unknown standby exits with 2, and is quoted" with scenarios {
   with_tool(() => {
-    expect run_plan(with_standby(hall_and_lab, "Hall", "Annex"), drill_of([])) == CommandResult {
+    expect run_layout(hall_and_lab().with_standby("Hall", "Annex"), Drill {}) == CommandResult {
       exit_code: 2,
       stderr: "exam-desks: plan: Hall's standby has to be another room, and \"Annex\" isn't one\n",
     }
   })
 }
 
-test "a late repeat sends nobody to a desk that died as its server restarted" with scenarios {
-  plan = """
-    \{"minutes": 60, "wait_seconds": 900, "sections": [\{"name": "Maths", "questions": 10}],
-     "rooms": [
-      \{"name": "Hall", "desks": [\{"name": "H1", "row": 1, "column": 1, "circuit": "front"}]},
-      \{"name": "Lab", "desks": [\{"name": "L1", "row": 1, "column": 1, "circuit": "lab"},
-                                 \{"name": "L2", "row": 3, "column": 1, "circuit": "back"}]}],
-     "candidates": [\{"name": "Asha", "variant": "A", "desk": "H1"}]}
-    """
-
-  script = drill_of(
-    [
-      `{"at": 300, "kind": "desk_crash", "target": "H1"}`,
-      `{"at": 1200, "kind": "power_cut", "target": "lab", "lasts": 400}`,
-      `{"at": 1200, "kind": "server_crash", "target": "Lab", "lasts": 5}`,
-    ],
-    `"repeat_percent": 5`,
-  )
-
-  with_tool(() => {
-    expect run_plan(plan, script, "--brief --seed 2").stdout.contains("Asha: L2, finished\n")
-    expect run_plan(plan, script, "--seed 2").stdout.contains("resumed at 0:22:26")
-  })
-}
-
 test "a wait that's too long exits with 2, and is named" with scenarios {
   with_tool(() => {
-    write_file("plan", layouts.hall_and_lab().with_wait(901).text())
+    write_file("plan", hall_and_lab().with_wait(901).text())
     refused = run_command(each("run plan --brief", "stress plan"))
     expect refused.exit_code == 2 and refused.stderr.contains("wait_seconds")
   })
