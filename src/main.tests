@@ -1,6 +1,7 @@
 // These tests run the real main on a simulated machine.
 import server/scenarios { CommandResult, run_command, write_file }
-import ./layouts { Layout, hall_and_lab, small_layout, small_plan }
+import ./fixtures { fault }
+import ./layouts { Layout, asha_and_ben, h1, h2, hall_and_lab, l1, place, small_layout, small_plan }
 
 const row_dies = `{"faults": [{"at": 400, "kind": "power_cut", "target": "front"}]}`
 
@@ -101,5 +102,74 @@ test "a wait that's too long exits with 2, and is named" with scenarios {
     write_file("plan", hall_and_lab().with_wait(901).text())
     refused = run_command(each("run plan --brief", "stress plan"))
     expect refused.exit_code == 2 and refused.stderr.contains("wait_seconds")
+  })
+}
+
+test "a plan that starts two with one variant side by side exits with 2" with scenarios {
+  var layout = asha_and_ben([[h1, place("H2", 2, 2, "back")]])
+  layout.candidates[1].variant = "A"
+  with_tool(() => {
+    refused = run_layout(layout, Drill {})
+    expect refused.exit_code == 2 and refused.stderr.contains("adjoins")
+  })
+}
+
+// The Lab stands by for the Hall, and has no desk with a ramp.
+fn two_sections() -> Layout {
+  var layout = asha_and_ben([[h1, h2], [l1]]).with_standby("Hall", "Lab")
+  layout.sections = ["Physics", "Maths"].map(name => plan.Section { name, questions: 5 })
+  layout.candidates[1].extra_minutes = 10
+  layout
+}
+
+test "the report has a restart, a takeover, a move and someone left with no desk" with scenarios {
+  faults: List<drill.Fault> = [
+    fault(300, :desk_crash, "H2", lasts: 5),
+    fault(900, :server_crash, "Hall"),
+    fault(2400, :power_cut, "front"),
+  ]
+
+  with_tool(() => {
+    reported = run_layout(two_sections(), Drill { faults }, "")
+    expect reported.exit_code == 0 and reported.stdout == """
+      Faults
+        0:05:00  desk crash: H2, until 0:05:05
+        0:15:00  server crash: Hall, for good
+        0:40:00  power cut: front, for good
+
+      Takeovers
+        0:16:00  Lab's server took over Hall
+
+      Moves
+        0:05:07  Ben: Hall H2 restarted
+                 resumed at 0:05:07 with 0:04:58 used and 1:05:02 left, 7 s credited
+                 2 answers recovered: Physics C..A.  Maths .....
+        0:40:19  Ben: Hall H2 -> Lab L1
+                 resumed at 0:42:26 with 0:39:01 used and 0:30:59 left, 147 s credited
+                 6 answers recovered: Physics [CBDAD]  Maths B....
+        0:40:20  Asha: Hall H1 -> no desk was found
+
+      Candidates
+        Name  Desk  Moves  Answers  Closed     Used     Left  Allowed  Credited  Status
+        Asha  none      0     9/10     1/2  0:39:09  0:20:51  1:00:00      50 s  UNFINISHED
+        Ben   L1        1    10/10     2/2  0:58:12  0:11:48  1:10:00     205 s  submitted
+
+      Messages: 18478 sent, 0 lost, 0 repeated, 4845 stopped by a fault.
+      1 of 2 finished by 1:11:36. No rule was broken.
+
+      """
+  })
+}
+
+test "stress sums up its exams" with scenarios {
+  with_tool(() => {
+    write_file("plan", two_sections().text())
+    expect run_command("stress plan --runs 20 --seed 7") == printed([
+      "Exams: 20",
+      "Faults: 161",
+      "Moves: 28, with 16 to another room",
+      "Restarts at the same desk: 28",
+      "Everyone finished, and no rule was broken.",
+    ])
   })
 }

@@ -1,8 +1,10 @@
 // A desk fails, and its exam carries on with its answers and its clock.
 import ../drill { Drill }
 import ../fixtures { fault }
-import ../layouts { small_layout }
-import ./harness { sit }
+import ../layouts { Layout, entry, h2, place, small_layout }
+import ../plan { Room }
+import ../seating { Place }
+import ./harness { finish, sit }
 
 test "with no faults, everyone finishes where they began" {
   done = sit(small_layout(), Drill {}, each(1..=3))
@@ -90,4 +92,30 @@ test "with no suitable desk, a candidate waits with the clock stopped" {
   expect stranded.routes() == ["Charu N3 nowhere"]
   expect stranded.finishers() == [true, true, false, true]
   expect 97_800 <= stranded.outcomes[2].kept.used <= 100_000
+}
+
+test "a spare beside someone with the same variant is passed over, however that's spelled" {
+  desks: List<Place> = [
+    place("H1", 1, 1, "front"),
+    place("H2", 3, 3, "back"),
+    place("H3", 2, 2, "middle"),
+    place("H4", 2, 7, "middle"),
+  ]
+  layout = Layout {
+    rooms: [Room { name: "Hall", desks }],
+    candidates: [entry("Asha", "A", "H1"), entry("Ben", "a ", "H2")],
+  }
+
+  expect finish(layout, Drill { faults: [fault(300, :desk_crash, "H2")] }).routes() == ["Ben H2 H4"]
+}
+
+test "the new desk is the nearest on a circuit where none has failed" {
+  desks: List<Place> = [
+    h2,
+    place("H3", 1, 4, "front"),
+    place("H4", 5, 3, "back"),
+    place("H5", 3, 3, "back"),
+  ]
+  layout = Layout { rooms: [Room { name: "Hall", desks }], candidates: [entry("Ben", "B", "H2")] }
+  expect finish(layout, Drill { faults: [fault(300, :desk_crash, "H2")] }).routes() == ["Ben H2 H5"]
 }

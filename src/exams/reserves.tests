@@ -51,6 +51,25 @@ test "if her wait ends in Ben's first 60 seconds, Asha still takes the spare and
     == ["Asha H1 H4", "Ben H3 H3"]
 }
 
+// Ben has Asha's variant, and his wait ends during hers.
+fn twins(rooms: [List<Place>]) -> Layout {
+  var layout = asha_and_ben(rooms, wait: 120)
+  layout.candidates[1].variant = "A"
+  layout
+}
+
+test "Ben may spoil her reserve from the plain desk beside it, and another room then keeps one" {
+  layout = twins([[h1, h2, h3, place("H4", 3, 2, "back")], [l2]])
+  script = Drill { faults: [fault(300, :desk_crash, "H2"), fault(400, :desk_crash, "H1")] }
+  expect finish(layout, script).routes() == ["Ben H2 H4", "Asha H1 L2"]
+}
+
+test "he isn't given a second ramp desk from which he'd spoil her only other" {
+  layout = twins([[h1, h2, h3, place("H4", 4, 1, "back", has_ramp: true)]])
+  script = Drill { faults: [fault(300, :desk_crash, "H2", 600), fault(400, :desk_crash, "H1")] }
+  expect finish(layout, script).routes() == ["Ben H2 H2", "Asha H1 H3"]
+}
+
 // A full room with four variants and a wait of 900, in which just the candidate at desk `needy`
 // needs a ramp. The power is cut for 30 seconds at second 300, and that desk dies for good.
 fn blackout(columns: Int, has_ramp: [Bool], needy: Int) -> ExamDay {
